@@ -1,0 +1,67 @@
+// Who is calling, and which rows they may reach. A statement takes each table from one of these
+// functions, and each of them asks for the kind of caller that may use it.
+
+import json { Json }
+import keys
+import sql { Everyone, Row, Rows, Writable }
+import server/auth
+import server/http
+import server/row_ids { Id }
+import server/tables
+import server/verbs
+
+// ## Callers
+
+// In order of rank, since the library knows a role by its number.
+pub type Role = client | producer | finance
+pub Role is Json
+pub Role is Row
+
+// Anyone who works for the agency, as a producer or in finance.
+pub type Staff = http.Staff<Text>
+
+pub type Finance = verbs.HasRole<Text, 2>
+expect Int(Role.finance) == 2
+
+// The first migration adds this account, which is in finance.
+const admin_id: Str = "1"
+
+data TokenOwner is Row { id: Int, role: Role }
+
+// The admin's token is a setting. Every other is stored, as its hash.
+pub fn sign_in(request: http.SignInRequest, admin_token: keys.Key) -> auth.SignIn<Text> {
+  proof = auth.verify_key("ADMIN_TOKEN", request.bearer(), admin_token) catch e {
+    return auth.key_unavailable(e)
+  }
+
+  if proof is not none {
+    return auth.by_proof_lookup(proof, _ => :found(copy admin_id, Int(Role.finance)))
+  }
+
+  auth.by_hash(request.bearer(), hash => {
+    owner = Accounts.whole().find_by_token<TokenOwner>("token_hash", hash) else return :unknown
+    :found("{owner.id}", Int(owner.role))
+  })
+}
+
+// ## Accounts and clients
+
+pub type Accounts {}
+Accounts is tables.Shared { name = "account" }
+
+pub Accounts is row_ids.Table {
+  Key = Int
+  fn column() -> row_ids.Column { Accounts.whole().ids_in("id") }
+}
+
+pub fn accounts(_: Finance) -> Writable<Accounts, Everyone> { Accounts.rows() }
+
+pub type Clients {}
+Clients is tables.Shared { name = "client" }
+
+pub Clients is row_ids.Table {
+  Key = Int
+  fn column() -> row_ids.Column { Clients.whole().ids_in("id") }
+}
+
+pub fn editable_clients(_: Finance) -> Writable<Clients, Everyone> { Clients.rows() }

@@ -1,0 +1,47 @@
+// Finance adds accounts, and hands out their tokens.
+import error
+import json { Json }
+import sql { Row }
+import server/auth
+import server/db { Tx }
+import server/http { Created }
+import server/row
+import server/row_ids { Id }
+import server/verbs { Verbs }
+import ./access { Accounts, Clients, Finance, Role }
+import ./fields { Name }
+
+pub fn add_routes(edit router: http.Router<Text>) {
+  router.change("POST /accounts", add_account)
+
+  // A token is never stored, so a retry can't be sent the same one. It gets a new one.
+  router.change("POST /accounts/:id/token", replace_token, key: :ignored)
+}
+
+data NewAccount is Json { name: Name, role: Role, client_id: Id<Clients>? }
+data Account is Json, Row { id: Id<Accounts>, name: Text, role: Role, client_id: Id<Clients>? }
+
+fn add_account(finance: Finance, edit tx: Tx, new: NewAccount) -> Created<Account> {
+  error.check(
+    (new.role is :client) == (new.client_id is not none),
+    "A client's account needs a client_id, and no other may have one.",
+  )
+
+  if new.client_id is some(id) {
+    _ = error.found(
+      tx.one<Int>("select id from {access.editable_clients(finance)} where id = {id}")
+    )
+  }
+
+  Created(row.required(tx.execute_one<Account>("""
+    insert into {access.accounts(finance)} (name, role, client_id)
+    values ({new.name}, {new.role}, {new.client_id}) returning *
+    """)))
+}
+
+// The account's last token stops working.
+fn replace_token(finance: Finance, edit tx: Tx, id: Id<Accounts>) -> http.Response {
+  token = auth.new_token()
+  tx.must_change("update {access.accounts(finance)} set token_hash = {token.hash} where id = {id}")
+  http.json_with_token(201, "token", token)
+}

@@ -1,0 +1,6 @@
+// The types of the fields that several routes take.
+import unicode
+
+pub type Name = Text
+  where 1 <= it.char_count() <= 200 and not unicode.trim(it).is_empty(),
+    "must have 1 to 200 characters, and can't be blank"

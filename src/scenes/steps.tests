@@ -1,0 +1,35 @@
+// Helpers for the tests that run the real server beside an empty database.
+import json
+import server/db { Schema }
+import server/scenarios { Reply, TestClient, as_user }
+import server/test_db
+import ../database
+import ../main
+
+const admin_token: Str = "the-admin's-token-for-tests"
+
+pub fn with_server(scene: fn()) {
+  test_db.run(main.main, database.Migrations.steps, settings: ["ADMIN_TOKEN={admin_token}"], scene)
+}
+
+fn with_token(name: Str, token: Str) -> TestClient {
+  as_user(name).with_header("authorization", "Bearer {token}")
+}
+
+pub fn finance() -> TestClient { with_token("finance", admin_token) }
+
+// The id of what a request has created.
+pub fn created(reply: Reply) -> Int {
+  expect reply.status() == 201
+  reply.int_at("id")
+}
+
+pub fn add_client(name: Str) -> Int {
+  created(finance().post("/clients", json.object().put("name", name).finish()))
+}
+
+pub fn add_account(name: Str, role: Str, client_id: Int? = none) -> TestClient {
+  body = json.object().put("name", name).put("role", role).put("client_id", client_id).finish()
+  id = created(finance().post("/accounts", body))
+  with_token(name, finance().post("/accounts/{id}/token", "").text_at("token"))
+}
