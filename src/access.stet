@@ -64,4 +64,5 @@ pub Clients is row_ids.Table {
   fn column() -> row_ids.Column { Clients.whole().ids_in("id") }
 }
 
+pub fn clients(_: Staff) -> Rows<Clients> { Clients.rows().read_only() }
 pub fn editable_clients(_: Finance) -> Writable<Clients, Everyone> { Clients.rows() }

@@ -3,15 +3,17 @@ import error
 import json { Json }
 import sql { Row }
 import server/auth
-import server/db { Tx }
+import server/db { Page, Tx }
 import server/http { Created }
 import server/row
 import server/row_ids { Id }
 import server/verbs { Verbs }
 import ./access { Accounts, Clients, Finance, Role }
-import ./fields { Name }
+import ./fields { Name, Paging }
 
 pub fn add_routes(edit router: http.Router<Text>) {
+  router.query("GET /accounts", list_accounts)
+  router.change("DELETE /accounts/:id/token", revoke_token)
   router.change("POST /accounts", add_account)
 
   // A token is never stored, so a retry can't be sent the same one. It gets a new one.
@@ -20,6 +22,10 @@ pub fn add_routes(edit router: http.Router<Text>) {
 
 data NewAccount is Json { name: Name, role: Role, client_id: Id<Clients>? }
 data Account is Json, Row { id: Id<Accounts>, name: Text, role: Role, client_id: Id<Clients>? }
+
+fn list_accounts(finance: Finance, edit tx: Tx, paging: Paging) -> Page<Account> {
+  tx.page<Account>(access.accounts(finance), "id", paging.page())
+}
 
 fn add_account(finance: Finance, edit tx: Tx, new: NewAccount) -> Created<Account> {
   error.check(
@@ -44,4 +50,8 @@ fn replace_token(finance: Finance, edit tx: Tx, id: Id<Accounts>) -> http.Respon
   token = auth.new_token()
   tx.must_change("update {access.accounts(finance)} set token_hash = {token.hash} where id = {id}")
   http.json_with_token(201, "token", token)
+}
+
+fn revoke_token(finance: Finance, edit tx: Tx, id: Id<Accounts>) {
+  tx.must_change("update {access.accounts(finance)} set token_hash = null where id = {id}")
 }

@@ -27,3 +27,16 @@ test "a client's account names its client, and no other does" {
     }
   })
 }
+
+test "someone who has left is shut out, and stays in the list" {
+  with_server(() => {
+    mona = add_account("mona", "producer")
+    _ = add_client("Nile Dairy")
+    expect mona.get("/clients").text_at("items.0.name") == "Nile Dairy"
+    expect mona.get("/accounts").status() == 403
+    expect finance().delete("/accounts/2/token").status() == 204
+    expect mona.get("/clients").status() == 401
+    expect finance().get("/accounts").json_at("items.1")
+      == `{"id":2,"name":"mona","role":"producer"}`
+  })
+}
