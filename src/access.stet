@@ -5,7 +5,9 @@ import json { Json }
 import keys
 import sql { Everyone, Row, Rows, Writable }
 import server/auth
-import server/http
+import server/db { Tx }
+import server/http { SignedIn }
+import server/row
 import server/row_ids { Id }
 import server/tables
 import server/verbs
@@ -22,6 +24,30 @@ pub type Staff = http.Staff<Text>
 
 pub type Finance = verbs.HasRole<Text, 2>
 expect Int(Role.finance) == 2
+
+type Side = agency | client(Id<Clients>)
+
+// Anyone who is signed in. The agency sees every job, and a client's people only their own.
+pub check Viewer { side: Side }
+
+pub Viewer is verbs.Caller<Text> {
+  checks = []
+
+  fn admit(take by: SignedIn<Text>, _given: (), edit tx: Tx) -> Viewer {
+    if by.role != Int(Role.client) { return Viewer { side: :agency } }
+    Viewer { side: :client(client_of(edit tx, by)) }
+  }
+}
+
+fn account_id(caller: SignedIn<Text>) -> Id<Accounts> {
+  Id(caller.id.to_int() else panic("sign_in gives each caller their account's id"))
+}
+
+fn client_of(edit tx: Tx, caller: SignedIn<Text>) -> Id<Clients> {
+  row.required(tx.one<Id<Clients>>("""
+    select client_id from {Accounts.rows()} where id = {account_id(caller)} and client_id is not null
+    """))
+}
 
 // The first migration adds this account, which is in finance.
 const admin_id: Str = "1"
@@ -66,3 +92,22 @@ pub Clients is row_ids.Table {
 
 pub fn clients(_: Staff) -> Rows<Clients> { Clients.rows().read_only() }
 pub fn editable_clients(_: Finance) -> Writable<Clients, Everyone> { Clients.rows() }
+
+// ## Jobs
+
+pub type Jobs {}
+Jobs is tables.Shared { name = "job" }
+
+pub Jobs is row_ids.Table {
+  Key = Int
+  fn column() -> row_ids.Column { Jobs.whole().ids_in("id") }
+}
+
+pub fn jobs(_: Staff) -> Writable<Jobs, Everyone> { Jobs.rows() }
+
+pub fn visible_jobs(viewer: Viewer) -> Rows<Jobs> {
+  match viewer.side {
+    :agency => Jobs.rows().read_only()
+    :client(client_id) => Jobs.rows().where("client_id = {client_id}").read_only()
+  }
+}

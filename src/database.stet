@@ -27,5 +27,16 @@ pub Migrations is db.Schema {
         insert into account (name, role) values ('admin', 'finance')
         """,
     ),
+    db.step(
+      "create_job",
+      """
+        create table job (
+          id bigserial primary key,
+          client_id bigint not null references client,
+          name text not null,
+          status text not null default 'open' check (status in ('open', 'closed')));
+        create index job_by_client on job (client_id, id)
+        """,
+    ),
   ]
 }

@@ -13,10 +13,12 @@ import ./access { Role }
 import ./accounts
 import ./clients
 import ./database
+import ./jobs
 
 fn add_routes(edit router: http.Router<Text>) {
   accounts.add_routes(edit router)
   clients.add_routes(edit router)
+  jobs.add_routes(edit router)
   router.health("/healthz", () => true)
 }
 

@@ -33,3 +33,28 @@ pub fn add_account(name: Str, role: Str, client_id: Int? = none) -> TestClient {
   id = created(finance().post("/accounts", body))
   with_token(name, finance().post("/accounts/{id}/token", "").text_at("token"))
 }
+
+// A commercial, and someone who works for its client.
+pub data Commercial { id: Int, client: TestClient }
+
+pub fn add_commercial(producer: TestClient, name: Str) -> Commercial {
+  client_id = add_client(name)
+  body = json.object().put("client_id", client_id).put("name", "{name} for Ramadan").finish()
+  Commercial {
+    id: created(producer.post("/jobs", body)),
+    client: add_account(name, "client", client_id),
+  }
+}
+
+// A producer, and three commercials for three clients, whose jobs are 1, 2 and 3.
+pub data Agency { producer: TestClient, dairy: Commercial, bank: Commercial, phone: Commercial }
+
+pub fn with_agency(scene: fn(Agency)) {
+  with_server(() => {
+    producer = add_account("mona", "producer")
+    dairy = add_commercial(producer, "dairy")
+    bank = add_commercial(producer, "bank")
+    phone = add_commercial(producer, "phone")
+    scene(Agency { producer, dairy, bank, phone })
+  })
+}
