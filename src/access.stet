@@ -111,3 +111,29 @@ pub fn visible_jobs(viewer: Viewer) -> Rows<Jobs> {
     :client(client_id) => Jobs.rows().where("client_id = {client_id}").read_only()
   }
 }
+
+// ## Estimates
+
+pub type Estimates {}
+Estimates is tables.Shared { name = "estimate" }
+
+pub Estimates is row_ids.Table {
+  Key = Int
+  fn column() -> row_ids.Column { Estimates.whole().ids_in("id") }
+}
+
+pub type Lines {}
+Lines is tables.Shared { name = "estimate_line" }
+
+pub fn estimates(_: Staff) -> Writable<Estimates, Everyone> { Estimates.rows() }
+pub fn lines(_: Staff) -> Writable<Lines, Everyone> { Lines.rows() }
+
+pub fn visible_estimates(viewer: Viewer) -> Rows<Estimates> {
+  Estimates.rows().where("job_id in (select job.id from {visible_jobs(viewer)})").read_only()
+}
+
+pub fn visible_lines(viewer: Viewer) -> Rows<Lines> {
+  Lines.rows()
+    .where("estimate_id in (select estimate.id from {visible_estimates(viewer)})")
+    .read_only()
+}

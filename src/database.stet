@@ -1,5 +1,6 @@
 // The tables. `stet test` checks every statement in the program against them.
 import server/db
+import server/db_rules
 import server/idempotency_sql
 
 pub type Migrations {}
@@ -38,5 +39,30 @@ pub Migrations is db.Schema {
         create index job_by_client on job (client_id, id)
         """,
     ),
+    db.step(
+      "create_estimate",
+      """
+        create table estimate (
+          id bigserial primary key,
+          job_id bigint not null references job,
+          status text not null default 'pending'
+            check (status in ('pending', 'approved', 'declined', 'withdrawn')),
+          decided_by bigint references account,
+          decided_at timestamptz,
+          check ((status = 'pending') = (decided_by is null)));
+        create index estimate_by_job on estimate (job_id, id);
+        create unique index one_standing_estimate on estimate (job_id)
+          where status in ('pending', 'approved');
+        create table estimate_line (
+          estimate_id bigint not null references estimate,
+          position integer not null,
+          category text not null,
+          pricing text not null check (pricing in ('fixed', 'reimbursable')),
+          amount numeric(12, 2) not null check (amount >= 0),
+          description text not null,
+          primary key (estimate_id, category))
+        """,
+    ),
+    db_rules.on_update("line_is_final", "estimate_line", "false"),
   ]
 }

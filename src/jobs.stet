@@ -31,6 +31,10 @@ pub fn show_job(viewer: Viewer, edit tx: Tx, id: Id<Jobs>) -> Job {
   error.found(tx.find<Job>(access.visible_jobs(viewer), id))
 }
 
+pub fn find(edit tx: Tx, staff: Staff, id: Id<Jobs>) -> Job {
+  error.found(tx.find<Job>(access.jobs(staff), id))
+}
+
 data NewJob is Json { client_id: Id<Clients>, name: Name }
 
 fn add_job(staff: Staff, edit tx: Tx, new: NewJob) -> Created<Job> {

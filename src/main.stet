@@ -13,12 +13,14 @@ import ./access { Role }
 import ./accounts
 import ./clients
 import ./database
+import ./estimates
 import ./jobs
 
 fn add_routes(edit router: http.Router<Text>) {
   accounts.add_routes(edit router)
   clients.add_routes(edit router)
   jobs.add_routes(edit router)
+  estimates.add_routes(edit router)
   router.health("/healthz", () => true)
 }
 
@@ -32,7 +34,8 @@ fn main() {
     fail config.invalid("ADMIN_TOKEN", "it's under 16 bytes, so it could be guessed")
   }
 
-  http_config = http.Config { max_body: 65_536, staff_role: Int(Role.producer) }
+  // The largest body is an estimate of 500 lines, which can be over a megabyte in Arabic.
+  http_config = http.Config { max_body: 2_000_000, staff_role: Int(Role.producer) }
 
   // Check the settings first, since a migration can't be undone.
   http_config.validate(host)

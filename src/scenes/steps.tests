@@ -58,3 +58,16 @@ pub fn with_agency(scene: fn(Agency)) {
     scene(Agency { producer, dairy, bank, phone })
   })
 }
+
+pub fn refusal(reply: Reply) -> Text { "{reply.status()} {reply.text_at("code")}" }
+
+// A crew at a fixed 50,000, and up to 20,000 of catering at cost.
+pub const usual_estimate: Str = `
+  {"lines":[
+  {"category":"crew","pricing":"fixed","amount":50000},
+  {"category":"catering","pricing":"reimbursable","amount":20000}]}
+  `
+
+pub fn Agency.send_estimate(self, job: Commercial, body: Str = usual_estimate) -> Reply {
+  @producer.post("/jobs/{job.id}/estimates", body)
+}

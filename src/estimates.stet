@@ -1,0 +1,90 @@
+// The agency sends a job's estimate to its client. An estimate is never edited, so the client
+// approves exactly what it read. To revise one, withdraw it and send another.
+import error
+import format
+import json { Json }
+import sql { Row }
+import server/db { Page, Tx }
+import server/http { Created }
+import server/row
+import server/row_ids { Id }
+import server/verbs { Verbs }
+import ./access { Accounts, Estimates, Jobs, Staff, Viewer }
+import ./category { Category }
+import ./fields { Note, Paging }
+import ./jobs
+import ./money { Amount }
+
+pub fn add_routes(edit router: http.Router<Text>) {
+  router.query("GET /jobs/:id/estimates", list_estimates)
+  router.query("GET /estimates/:id", show_estimate)
+  router.change("POST /jobs/:id/estimates", add_estimate)
+}
+
+pub type Pricing = fixed | reimbursable
+pub Pricing is Json
+pub Pricing is Row
+
+// The amount is a fixed line's price, or the most that a reimbursable line may bill.
+pub data Line is Json, Row {
+  category: Category,
+  pricing: Pricing,
+  amount: Amount,
+  description: Note = "",
+}
+
+pub type Approval = pending | approved | declined | withdrawn
+pub Approval is Json
+pub Approval is Row
+
+data Heading is Json, Row {
+  id: Id<Estimates>,
+  job_id: Id<Jobs>,
+  status: Approval,
+  decided_by: Id<Accounts>?,
+  decided_at: Moment?,
+}
+
+data Estimate is Json { heading: format.Flat<Heading>, lines: List<Line> }
+Estimate is row_ids.Searchable { skip lines }
+
+fn list_estimates(viewer: Viewer, edit tx: Tx, id: Id<Jobs>, paging: Paging) -> Page<Heading> {
+  job = jobs.show_job(viewer, edit tx, id)
+  tx.page<Heading>(access.visible_estimates(viewer).where("job_id = {job.id}"), "id", paging.page())
+}
+
+fn show_estimate(viewer: Viewer, edit tx: Tx, id: Id<Estimates>) -> Estimate {
+  heading = error.found(tx.find<Heading>(access.visible_estimates(viewer), id))
+  lines = tx.all<Line>(
+    "select * from {access.visible_lines(viewer)} where estimate_id = {id} order by position"
+  )
+  Estimate { heading: format.Flat(heading), lines }
+}
+
+type Lines = List<Line> where 1 <= it.size <= 500, "must have 1 to 500 lines"
+data NewEstimate is Json { lines: Lines }
+data LineRow is Row { estimate_id: Id<Estimates>, position: Int, line: Line }
+
+fn add_estimate(staff: Staff, edit tx: Tx, id: Id<Jobs>, new: NewEstimate) -> Created<Estimate> {
+  job = jobs.find(edit tx, staff, id)
+  categories = Set.of(new.lines.map(line => line.category))
+  error.check(categories.size == new.lines.size, "Each line needs a category of its own.")
+
+  estimates = access.estimates(staff)
+  standing = tx.one<Int>(
+    "select id from {estimates} where job_id = {job.id} and status in ('pending', 'approved')"
+  )
+  if standing is some(other) {
+    fail error.conflict("The job already has estimate {other}.", code: "has_estimate")
+  }
+
+  heading = row.required(
+    tx.execute_one<Heading>("insert into {estimates} (job_id) values ({job.id}) returning *")
+  )
+  rows = List.filled_by(new.lines.size, position => {
+    LineRow { estimate_id: heading.id, position, line: new.lines[position] }
+  })
+
+  _ = tx.insert_all(access.lines(staff), rows)
+  Created(Estimate { heading: format.Flat(heading), lines: new.lines })
+}
