@@ -1,6 +1,7 @@
 // Who is calling, and which rows they may reach. A statement takes each table from one of these
 // functions, and each of them asks for the kind of caller that may use it.
 
+import error
 import json { Json }
 import keys
 import sql { Everyone, Row, Rows, Writable }
@@ -39,13 +40,30 @@ pub Viewer is verbs.Caller<Text> {
   }
 }
 
-fn account_id(caller: SignedIn<Text>) -> Id<Accounts> {
-  Id(caller.id.to_int() else panic("sign_in gives each caller their account's id"))
+// Someone who works for a client. Nobody at the agency can answer for one.
+pub check Approver { pub viewer: Viewer, pub account_id: Id<Accounts> }
+
+pub Approver is verbs.Caller<Text> {
+  checks = ["client"]
+
+  fn admit(take by: SignedIn<Text>, _given: (), edit tx: Tx) -> Approver {
+    if by.role != Int(Role.client) { fail error.forbidden("Only the client can answer this.") }
+    Approver {
+      viewer: Viewer { side: :client(client_of(edit tx, by)) },
+      account_id: account_id(by.id),
+    }
+  }
+}
+
+pub fn as_viewer(_: Staff) -> Viewer { Viewer { side: :agency } }
+
+pub fn account_id(caller_id: Str) -> Id<Accounts> {
+  Id(caller_id.to_int() else panic("sign_in gives each caller their account's id"))
 }
 
 fn client_of(edit tx: Tx, caller: SignedIn<Text>) -> Id<Clients> {
   row.required(tx.one<Id<Clients>>("""
-    select client_id from {Accounts.rows()} where id = {account_id(caller)} and client_id is not null
+    select client_id from {Accounts.rows()} where id = {account_id(caller.id)} and client_id is not null
     """))
 }
 
@@ -136,4 +154,8 @@ pub fn visible_lines(viewer: Viewer) -> Rows<Lines> {
   Lines.rows()
     .where("estimate_id in (select estimate.id from {visible_estimates(viewer)})")
     .read_only()
+}
+
+pub fn answerable_estimates(approver: Approver) -> Writable<Estimates, Everyone> {
+  Estimates.rows().where("job_id in (select job.id from {visible_jobs(approver.viewer)})")
 }

@@ -64,5 +64,15 @@ pub Migrations is db.Schema {
         """,
     ),
     db_rules.on_update("line_is_final", "estimate_line", "false"),
+    db_rules.on_update("estimate_is_decided_once", "estimate", "old.status = 'pending'"),
+    db_rules.on_update(
+      "only_client_answers_estimate",
+      "estimate",
+      """
+        new.status = 'withdrawn' or exists (
+          select 1 from account join job on job.client_id = account.client_id
+          where account.id = new.decided_by and job.id = new.job_id)
+        """,
+    ),
   ]
 }

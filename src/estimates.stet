@@ -9,7 +9,8 @@ import server/http { Created }
 import server/row
 import server/row_ids { Id }
 import server/verbs { Verbs }
-import ./access { Accounts, Estimates, Jobs, Staff, Viewer }
+import ./access { Accounts, Approver, Estimates, Jobs, Staff, Viewer }
+import ./approvals { Approval }
 import ./category { Category }
 import ./fields { Note, Paging }
 import ./jobs
@@ -19,6 +20,9 @@ pub fn add_routes(edit router: http.Router<Text>) {
   router.query("GET /jobs/:id/estimates", list_estimates)
   router.query("GET /estimates/:id", show_estimate)
   router.change("POST /jobs/:id/estimates", add_estimate)
+  router.change("POST /estimates/:id/approve", approve)
+  router.change("POST /estimates/:id/decline", decline)
+  router.change("POST /estimates/:id/withdraw", withdraw)
 }
 
 pub type Pricing = fixed | reimbursable
@@ -32,10 +36,6 @@ pub data Line is Json, Row {
   amount: Amount,
   description: Note = "",
 }
-
-pub type Approval = pending | approved | declined | withdrawn
-pub Approval is Json
-pub Approval is Row
 
 data Heading is Json, Row {
   id: Id<Estimates>,
@@ -87,4 +87,29 @@ fn add_estimate(staff: Staff, edit tx: Tx, id: Id<Jobs>, new: NewEstimate) -> Cr
 
   _ = tx.insert_all(access.lines(staff), rows)
   Created(Estimate { heading: format.Flat(heading), lines: new.lines })
+}
+
+fn approve(approver: Approver, edit tx: Tx, id: Id<Estimates>) -> Estimate {
+  answer(approver, edit tx, id, :approved)
+}
+
+fn decline(approver: Approver, edit tx: Tx, id: Id<Estimates>) -> Estimate {
+  answer(approver, edit tx, id, :declined)
+}
+
+fn answer(approver: Approver, edit tx: Tx, id: Id<Estimates>, outcome: Approval) -> Estimate {
+  estimates = access.answerable_estimates(approver)
+  approvals.decide(edit tx, estimates, id.value, outcome, approver.account_id)
+  show_estimate(approver.viewer, edit tx, id)
+}
+
+fn withdraw(staff: Staff, edit tx: Tx, id: Id<Estimates>) -> Estimate {
+  approvals.decide(
+    edit tx,
+    access.estimates(staff),
+    id.value,
+    :withdrawn,
+    access.account_id(staff.id),
+  )
+  show_estimate(access.as_viewer(staff), edit tx, id)
 }

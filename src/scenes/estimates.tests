@@ -1,5 +1,6 @@
+import tasks
 import server/scenarios
-import ./steps { created, refusal, with_agency }
+import ./steps { created, finance, refusal, with_agency }
 
 with scenarios
 
@@ -39,5 +40,47 @@ test "an estimate's lines have exact amounts, and a category each" {
     ] {
       expect agency.send_estimate(agency.dairy, "\{\"lines\":[{lines}]}").status() == 400
     }
+  })
+}
+
+test "only the job's client approves its estimate, and that's final" {
+  with_agency(agency => {
+    path = "/estimates/{created(agency.send_estimate(agency.dairy))}"
+    expect finance().post("{path}/approve", "").status() == 403
+    expect agency.bank.client.post("{path}/approve", "").status() == 404
+    expect agency.dairy.client.post("{path}/withdraw", "").status() == 403
+
+    approved = agency.dairy.client.post("{path}/approve", "")
+    expect approved.text_at("status") == "approved" and approved.int_at("decided_by") == 3
+    expect refusal(agency.dairy.client.post("{path}/decline", "")) == "409 not_pending"
+    expect refusal(agency.producer.post("{path}/withdraw", "")) == "409 not_pending"
+    expect refusal(agency.send_estimate(agency.dairy)) == "409 has_estimate"
+  })
+}
+
+test "an estimate that's declined or withdrawn makes way for another" {
+  with_agency(agency => {
+    client = agency.dairy.client
+    first = created(agency.send_estimate(agency.dairy))
+    expect client.post("/estimates/{first}/decline", "").text_at("status") == "declined"
+    second = created(agency.send_estimate(agency.dairy))
+    expect agency.producer.post("/estimates/{second}/withdraw", "").text_at("status") == "withdrawn"
+    expect refusal(client.post("/estimates/{second}/approve", "")) == "409 not_pending"
+    agency.agree_estimate(agency.dairy)
+  })
+}
+
+test "when an approval races a withdrawal, just one of them counts" {
+  with_agency(agency => {
+    path = "/estimates/{created(agency.send_estimate(agency.dairy))}"
+    (approval, withdrawal) = simulate(
+      only: [],
+      () => tasks.all(
+        () => agency.dairy.client.post("{path}/approve", "").status(),
+        () => agency.producer.post("{path}/withdraw", "").status(),
+      ),
+    )
+    status = agency.producer.get(path).text_at("status")
+    expect (approval, withdrawal, status) is (200, 409, "approved") | (409, 200, "withdrawn")
   })
 }

@@ -71,3 +71,8 @@ pub const usual_estimate: Str = `
 pub fn Agency.send_estimate(self, job: Commercial, body: Str = usual_estimate) -> Reply {
   @producer.post("/jobs/{job.id}/estimates", body)
 }
+
+pub fn Agency.agree_estimate(self, job: Commercial, body: Str = usual_estimate) {
+  id = created(@send_estimate(job, body))
+  expect job.client.post("/estimates/{id}/approve", "").status() == 200
+}
