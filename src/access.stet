@@ -159,3 +159,23 @@ pub fn visible_lines(viewer: Viewer) -> Rows<Lines> {
 pub fn answerable_estimates(approver: Approver) -> Writable<Estimates, Everyone> {
   Estimates.rows().where("job_id in (select job.id from {visible_jobs(approver.viewer)})")
 }
+
+// ## Overruns
+
+pub type Overruns {}
+Overruns is tables.Shared { name = "overrun" }
+
+pub Overruns is row_ids.Table {
+  Key = Int
+  fn column() -> row_ids.Column { Overruns.whole().ids_in("id") }
+}
+
+pub fn overruns(_: Staff) -> Writable<Overruns, Everyone> { Overruns.rows() }
+
+pub fn visible_overruns(viewer: Viewer) -> Rows<Overruns> {
+  Overruns.rows().where("job_id in (select job.id from {visible_jobs(viewer)})").read_only()
+}
+
+pub fn answerable_overruns(approver: Approver) -> Writable<Overruns, Everyone> {
+  Overruns.rows().where("job_id in (select job.id from {visible_jobs(approver.viewer)})")
+}

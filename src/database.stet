@@ -74,5 +74,32 @@ pub Migrations is db.Schema {
           where account.id = new.decided_by and job.id = new.job_id)
         """,
     ),
+    db.step(
+      "create_overrun",
+      """
+        create table overrun (
+          id bigserial primary key,
+          job_id bigint not null references job,
+          category text not null,
+          amount numeric(12, 2) not null check (amount > 0),
+          reason text not null,
+          status text not null default 'pending'
+            check (status in ('pending', 'approved', 'declined', 'withdrawn')),
+          decided_by bigint references account,
+          decided_at timestamptz,
+          check ((status = 'pending') = (decided_by is null)));
+        create index overrun_by_job on overrun (job_id, id)
+        """,
+    ),
+    db_rules.on_update("overrun_is_decided_once", "overrun", "old.status = 'pending'"),
+    db_rules.on_update(
+      "only_client_answers_overrun",
+      "overrun",
+      """
+        new.status = 'withdrawn' or exists (
+          select 1 from account join job on job.client_id = account.client_id
+          where account.id = new.decided_by and job.id = new.job_id)
+        """,
+    ),
   ]
 }

@@ -61,6 +61,13 @@ fn show_estimate(viewer: Viewer, edit tx: Tx, id: Id<Estimates>) -> Estimate {
   Estimate { heading: format.Flat(heading), lines }
 }
 
+pub fn approved_for(edit tx: Tx, viewer: Viewer, job_id: Id<Jobs>) -> Id<Estimates>? {
+  estimates = access.visible_estimates(viewer)
+  tx.one<Id<Estimates>>(
+    "select id from {estimates} where job_id = {job_id} and status = 'approved'"
+  )
+}
+
 type Lines = List<Line> where 1 <= it.size <= 500, "must have 1 to 500 lines"
 data NewEstimate is Json { lines: Lines }
 data LineRow is Row { estimate_id: Id<Estimates>, position: Int, line: Line }

@@ -15,12 +15,14 @@ import ./clients
 import ./database
 import ./estimates
 import ./jobs
+import ./overruns
 
 fn add_routes(edit router: http.Router<Text>) {
   accounts.add_routes(edit router)
   clients.add_routes(edit router)
   jobs.add_routes(edit router)
   estimates.add_routes(edit router)
+  overruns.add_routes(edit router)
   router.health("/healthz", () => true)
 }
 

@@ -5,6 +5,7 @@ import server/scenarios { Reply, TestClient, as_user }
 import server/test_db
 import ../database
 import ../main
+import ../money { Egp }
 
 const admin_token: Str = "the-admin's-token-for-tests"
 
@@ -75,4 +76,10 @@ pub fn Agency.send_estimate(self, job: Commercial, body: Str = usual_estimate) -
 pub fn Agency.agree_estimate(self, job: Commercial, body: Str = usual_estimate) {
   id = created(@send_estimate(job, body))
   expect job.client.post("/estimates/{id}/approve", "").status() == 200
+}
+
+pub fn Agency.ask_overrun(self, job: Commercial, category: Str, amount: Egp) -> Reply {
+  body =
+    json.object().put("category", category).put("amount", amount).put("reason", "A second night")
+  @producer.post("/jobs/{job.id}/overruns", body.finish())
 }
