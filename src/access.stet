@@ -179,3 +179,20 @@ pub fn visible_overruns(viewer: Viewer) -> Rows<Overruns> {
 pub fn answerable_overruns(approver: Approver) -> Writable<Overruns, Everyone> {
   Overruns.rows().where("job_id in (select job.id from {visible_jobs(approver.viewer)})")
 }
+
+// ## Shoots and what they cost
+// These name several clients' jobs, so only the agency reaches them.
+
+pub type Shoots {}
+Shoots is tables.Shared { name = "shoot" }
+
+pub Shoots is row_ids.Table {
+  Key = Int
+  fn column() -> row_ids.Column { Shoots.whole().ids_in("id") }
+}
+
+pub type ShootShares {}
+ShootShares is tables.Shared { name = "shoot_share" }
+
+pub fn shoots(_: Staff) -> Writable<Shoots, Everyone> { Shoots.rows() }
+pub fn shoot_shares(_: Staff) -> Writable<ShootShares, Everyone> { ShootShares.rows() }

@@ -101,5 +101,17 @@ pub Migrations is db.Schema {
           where account.id = new.decided_by and job.id = new.job_id)
         """,
     ),
+    db.step(
+      "create_shoot",
+      """
+        create table shoot (id bigserial primary key, name text not null);
+        create table shoot_share (
+          shoot_id bigint not null references shoot,
+          job_id bigint not null references job,
+          weight integer not null check (weight > 0),
+          primary key (shoot_id, job_id));
+        create index shoot_share_by_job on shoot_share (job_id)
+        """,
+    ),
   ]
 }

@@ -16,6 +16,7 @@ import ./database
 import ./estimates
 import ./jobs
 import ./overruns
+import ./shoots
 
 fn add_routes(edit router: http.Router<Text>) {
   accounts.add_routes(edit router)
@@ -23,6 +24,7 @@ fn add_routes(edit router: http.Router<Text>) {
   jobs.add_routes(edit router)
   estimates.add_routes(edit router)
   overruns.add_routes(edit router)
+  shoots.add_routes(edit router)
   router.health("/healthz", () => true)
 }
 

@@ -83,3 +83,11 @@ pub fn Agency.ask_overrun(self, job: Commercial, category: Str, amount: Egp) -> 
     json.object().put("category", category).put("amount", amount).put("reason", "A second night")
   @producer.post("/jobs/{job.id}/overruns", body.finish())
 }
+
+data Share is json.Json { job_id: Int, weight: Int }
+
+// Each share is a job's id and its weight.
+pub fn Agency.add_shoot(self, shares: [(Int, Int)]) -> Reply {
+  listed = shares.map(((job_id, weight)) => Share { job_id, weight })
+  @producer.post("/shoots", json.object().put("name", "Studio Misr").put("shares", listed).finish())
+}
