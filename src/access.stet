@@ -196,3 +196,17 @@ ShootShares is tables.Shared { name = "shoot_share" }
 
 pub fn shoots(_: Staff) -> Writable<Shoots, Everyone> { Shoots.rows() }
 pub fn shoot_shares(_: Staff) -> Writable<ShootShares, Everyone> { ShootShares.rows() }
+
+pub type Costs {}
+Costs is tables.Shared { name = "cost" }
+
+pub Costs is row_ids.Table {
+  Key = Int
+  fn column() -> row_ids.Column { Costs.whole().ids_in("id") }
+}
+
+pub type Portions {}
+Portions is tables.Shared { name = "portion" }
+
+pub fn costs(_: Staff) -> Writable<Costs, Everyone> { Costs.rows() }
+pub fn portions(_: Staff) -> Writable<Portions, Everyone> { Portions.rows() }

@@ -113,5 +113,42 @@ pub Migrations is db.Schema {
         create index shoot_share_by_job on shoot_share (job_id)
         """,
     ),
+    db.step(
+      "create_cost",
+      """
+        create table cost (
+          id bigserial primary key,
+          shoot_id bigint not null references shoot,
+          kind text not null,
+          status text not null,
+          payee text not null,
+          payee_key text not null,
+          reference text not null,
+          reference_key text not null,
+          amount numeric(12, 2) not null check (amount > 0),
+          description text not null,
+          entered_by bigint not null references account,
+          entered_at timestamptz not null default now(),
+          check (
+            kind = 'purchase_order' and status in ('committed', 'invoiced', 'void')
+            or kind in ('invoice', 'crew_bill', 'receipt') and status in ('actual', 'void')));
+        create index cost_by_shoot on cost (shoot_id, id);
+        create unique index entered_once
+          on cost (payee_key, reference_key, (kind = 'purchase_order')) where status <> 'void';
+        create table portion (
+          cost_id bigint not null references cost,
+          job_id bigint not null references job,
+          weight integer not null check (weight > 0),
+          category text not null,
+          amount numeric(12, 2) not null check (amount >= 0),
+          primary key (cost_id, job_id));
+        create index portion_by_job on portion (job_id, cost_id)
+        """,
+    ),
+    db_rules.always(
+      "portions_add_up",
+      "cost",
+      "amount = (select sum(portion.amount) from portion where portion.cost_id = cost.id)",
+    ),
   ]
 }

@@ -12,6 +12,7 @@ import server/http
 import ./access { Role }
 import ./accounts
 import ./clients
+import ./costs
 import ./database
 import ./estimates
 import ./jobs
@@ -25,6 +26,7 @@ fn add_routes(edit router: http.Router<Text>) {
   estimates.add_routes(edit router)
   overruns.add_routes(edit router)
   shoots.add_routes(edit router)
+  costs.add_routes(edit router)
   router.health("/healthz", () => true)
 }
 

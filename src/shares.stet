@@ -16,6 +16,14 @@ fn has_each_job_once(shares: [Share]) -> Bool {
   shares.all(share => shares.count(other => other.job_id == share.job_id) == 1)
 }
 
+// Returns a cost's own shares in order of job, or else its shoot's. It's none if the cost names a
+// job that isn't on the shoot.
+pub fn chosen(of_shoot: Shares, own: Shares?) -> Shares? {
+  given = own else return of_shoot
+  if not given.all(share => of_shoot.any(other => other.job_id == share.job_id)) { return none }
+  Shares.of(given.sorted_by(share => share.job_id)) else panic("sorting keeps the same shares")
+}
+
 // The piastres that don't divide evenly go to the jobs that rounding cost the most. A tie goes to
 // the earlier share, so callers pass them in order of job.
 pub fn divide(bill: Amount, shares: Shares) -> List<Egp> {

@@ -87,7 +87,36 @@ pub fn Agency.ask_overrun(self, job: Commercial, category: Str, amount: Egp) -> 
 data Share is json.Json { job_id: Int, weight: Int }
 
 // Each share is a job's id and its weight.
+fn listed(shares: [(Int, Int)]) -> List<Share> {
+  shares.map(((job_id, weight)) => Share { job_id, weight })
+}
+
 pub fn Agency.add_shoot(self, shares: [(Int, Int)]) -> Reply {
-  listed = shares.map(((job_id, weight)) => Share { job_id, weight })
-  @producer.post("/shoots", json.object().put("name", "Studio Misr").put("shares", listed).finish())
+  @producer.post(
+    "/shoots",
+    json.object().put("name", "Studio Misr").put("shares", listed(shares)).finish(),
+  )
+}
+
+// The body of a purchase order, a crew bill or a receipt.
+pub fn paper(reference: Str, category: Str, amount: Egp, shares: [(Int, Int)] = []) -> Text {
+  body = json.object()
+    .put("payee", "Hassan")
+    .put("reference", reference)
+    .put("category", category)
+    .put("amount", amount)
+  if shares.is_empty() { body.finish() } else { body.put("shares", listed(shares)).finish() }
+}
+
+pub fn Agency.add_bill(self, shoot: Int, body: Str) -> Reply {
+  @producer.post("/shoots/{shoot}/crew-bills", body)
+}
+
+// A cost's portions, as in "1: 60.00, 2: 40.00".
+pub fn portions(cost: Reply) -> Text {
+  parts = List.filled_by(cost.int_at("portions.size"), i => {
+    "{cost.int_at("portions.{i}.job_id")}: {cost.json_at("portions.{i}.amount")}"
+  })
+
+  parts.join(", ")
 }

@@ -1,0 +1,150 @@
+// A cost is one piece of paper, divided into a portion for each job that shares it.
+import error
+import format
+import json { Json }
+import sql { Row }
+import unicode
+import server/db { Tx }
+import server/http { Created }
+import server/row
+import server/row_ids { Id }
+import server/verbs { Verbs }
+import ./access { Accounts, Costs, Jobs, Shoots, Staff }
+import ./category { Category }
+import ./fields { Name, Note }
+import ./money { Egp, PositiveAmount }
+import ./shares { Shares, Weight }
+import ./shoots
+
+pub fn add_routes(edit router: http.Router<Text>) {
+  router.query("GET /costs/:id", show_cost)
+  router.change("POST /shoots/:id/crew-bills", add_crew_bill)
+}
+
+pub type Kind = purchase_order | invoice | crew_bill | receipt
+pub Kind is Json
+pub Kind is Row
+
+// Only an actual cost can be billed. A purchase order is `committed` until it's `invoiced`, and
+// then its invoice is the actual cost.
+pub type CostStatus = committed | invoiced | actual | void
+pub CostStatus is Json
+pub CostStatus is Row
+
+// What a producer enters.
+pub data Entry is Json, Row {
+  shoot_id: Id<Shoots>,
+  kind: Kind,
+  payee: Text,
+  reference: Text,
+  amount: PositiveAmount,
+  description: Text,
+}
+
+pub data Heading is Json, Row {
+  id: Id<Costs>,
+  entry: format.Flat<Entry>,
+  status: CostStatus,
+  entered_by: Id<Accounts>,
+  entered_at: Moment,
+}
+
+pub data Portion is Json, Row { job_id: Id<Jobs>, weight: Weight, category: Category, amount: Egp }
+
+pub data Cost is Json { heading: format.Flat<Heading>, portions: List<Portion> }
+pub Cost is row_ids.Searchable { skip portions }
+
+pub fn show_cost(staff: Staff, edit tx: Tx, id: Id<Costs>) -> Cost {
+  heading = error.found(tx.find<Heading>(access.costs(staff), id))
+  portions =
+    tx.all<Portion>("select * from {access.portions(staff)} where cost_id = {id} order by job_id")
+  Cost { heading: format.Flat(heading), portions }
+}
+
+// With no shares of its own, a cost is divided by its shoot's.
+pub data NewCost is Json {
+  payee: Name,
+  reference: Name,
+  category: Category,
+  amount: PositiveAmount,
+  description: Note = "",
+  shares: Shares?,
+}
+
+fn add_crew_bill(staff: Staff, edit tx: Tx, id: Id<Shoots>, new: NewCost) -> Created<Cost> {
+  Created(divide_and_enter(edit tx, staff, new, new.entry(id, :crew_bill)))
+}
+
+pub fn NewCost.entry(self, shoot_id: Id<Shoots>, kind: Kind) -> Entry {
+  Entry {
+    shoot_id,
+    kind,
+    payee: @payee,
+    reference: @reference,
+    amount: @amount,
+    description: @description,
+  }
+}
+
+pub fn divide_and_enter(edit tx: Tx, staff: Staff, new: NewCost, entry: Entry) -> Cost {
+  split = shares.chosen(shoots.shares_of(edit tx, staff, entry.shoot_id), new.shares)
+    else fail error.bad_request("Each share's job has to be on the shoot.", code: "not_on_shoot")
+  amounts = shares.divide(new.amount, split)
+  portions = List.filled_by(split.size, i => {
+    Portion {
+      job_id: split[i].job_id,
+      weight: split[i].weight,
+      category: new.category,
+      amount: amounts[i],
+    }
+  })
+
+  enter(edit tx, staff, entry, portions)
+}
+
+data PortionRow is Row { cost_id: Id<Costs>, portion: Portion }
+
+pub fn enter(edit tx: Tx, staff: Staff, entry: Entry, portions: [Portion]) -> Cost {
+  costs = access.costs(staff)
+  (payee_key, reference_key) = (paper_key(entry.payee), paper_key(entry.reference))
+  is_order = entry.kind is :purchase_order
+  twin = tx.one<Int>("""
+    select id from {costs} where payee_key = {payee_key} and reference_key = {reference_key}
+      and (kind = 'purchase_order') = {is_order} and status <> 'void'
+    """)
+  if twin is some(id) {
+    fail error.conflict("That's already cost {id}.", code: "duplicate")
+  }
+
+  status: CostStatus = if is_order { :committed } else { :actual }
+  id = row.required(tx.execute_one<Id<Costs>>("""
+    insert into {costs}
+      (shoot_id, kind, status, payee, payee_key, reference, reference_key, amount, description,
+       entered_by)
+    values
+      ({entry.shoot_id}, {entry.kind}, {status}, {entry.payee}, {payee_key}, {entry.reference},
+       {reference_key}, {entry.amount}, {entry.description}, {access.account_id(staff.id)})
+    returning id
+    """))
+  _ = tx.insert_all(
+    access.portions(staff),
+    portions.map(portion => PortionRow { cost_id: id, portion }),
+  )
+  show_cost(staff, edit tx, id)
+}
+
+// Two producers may copy the same paper with other capitals, spaces or digits.
+fn paper_key(typed: Str) -> Text {
+  var key = ""
+  for char in unicode.name_key(typed).chars {
+    if char is '٠'..='٩' {
+      key.add_int(Int(char) - Int('٠'))
+    } else if not char.is_space() {
+      key.push_char(char)
+    }
+  }
+
+  key
+}
+
+expect paper_key(" INV ٢٠٩ ") == "inv209"
