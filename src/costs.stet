@@ -39,6 +39,7 @@ pub data Entry is Json, Row {
   reference: Text,
   amount: PositiveAmount,
   description: Text,
+  order_id: Id<Costs>? = none,  // of an invoice
 }
 
 pub data Heading is Json, Row {
@@ -120,10 +121,11 @@ pub fn enter(edit tx: Tx, staff: Staff, entry: Entry, portions: [Portion]) -> Co
   id = row.required(tx.execute_one<Id<Costs>>("""
     insert into {costs}
       (shoot_id, kind, status, payee, payee_key, reference, reference_key, amount, description,
-       entered_by)
+       order_id, entered_by)
     values
       ({entry.shoot_id}, {entry.kind}, {status}, {entry.payee}, {payee_key}, {entry.reference},
-       {reference_key}, {entry.amount}, {entry.description}, {access.account_id(staff.id)})
+       {reference_key}, {entry.amount}, {entry.description}, {entry.order_id},
+       {access.account_id(staff.id)})
     returning id
     """))
   _ = tx.insert_all(

@@ -150,5 +150,15 @@ pub Migrations is db.Schema {
       "cost",
       "amount = (select sum(portion.amount) from portion where portion.cost_id = cost.id)",
     ),
+    db.step(
+      "add_invoices",
+      """
+        alter table cost
+          add order_id bigint references cost,
+          add check ((kind = 'invoice') = (order_id is not null));
+        create unique index invoiced_once on cost (order_id)
+          where order_id is not null and status <> 'void'
+        """,
+    ),
   ]
 }

@@ -16,6 +16,7 @@ import ./costs
 import ./database
 import ./estimates
 import ./jobs
+import ./orders
 import ./overruns
 import ./shoots
 
@@ -27,6 +28,7 @@ fn add_routes(edit router: http.Router<Text>) {
   overruns.add_routes(edit router)
   shoots.add_routes(edit router)
   costs.add_routes(edit router)
+  orders.add_routes(edit router)
   router.health("/healthz", () => true)
 }
 

@@ -120,3 +120,12 @@ pub fn portions(cost: Reply) -> Text {
 
   parts.join(", ")
 }
+
+pub fn Agency.add_order(self, shoot: Int, body: Str) -> Reply {
+  @producer.post("/shoots/{shoot}/purchase-orders", body)
+}
+
+pub fn Agency.add_invoice(self, order: Int, reference: Str, amount: Egp) -> Reply {
+  body = json.object().put("reference", reference).put("amount", amount).finish()
+  @producer.post("/costs/{order}/invoice", body)
+}
