@@ -48,6 +48,8 @@ pub data Heading is Json, Row {
   status: CostStatus,
   entered_by: Id<Accounts>,
   entered_at: Moment,
+  voided_by: Id<Accounts>?,
+  voided_at: Moment?,
 }
 
 pub data Portion is Json, Row { job_id: Id<Jobs>, weight: Weight, category: Category, amount: Egp }

@@ -160,5 +160,19 @@ pub Migrations is db.Schema {
           where order_id is not null and status <> 'void'
         """,
     ),
+    db.step(
+      "add_voiding",
+      """
+        alter table cost
+          add voided_by bigint references account,
+          add voided_at timestamptz,
+          add check ((status = 'void') = (voided_by is not null))
+        """,
+    ),
+    db_rules.on_update(
+      "amount_is_final",
+      "cost",
+      "old.status <> 'void' and new.amount = old.amount",
+    ),
   ]
 }

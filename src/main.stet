@@ -12,6 +12,7 @@ import server/http
 import ./access { Role }
 import ./accounts
 import ./clients
+import ./corrections
 import ./costs
 import ./database
 import ./estimates
@@ -29,6 +30,7 @@ fn add_routes(edit router: http.Router<Text>) {
   shoots.add_routes(edit router)
   costs.add_routes(edit router)
   orders.add_routes(edit router)
+  corrections.add_routes(edit router)
   router.health("/healthz", () => true)
 }
 

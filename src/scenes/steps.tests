@@ -129,3 +129,10 @@ pub fn Agency.add_invoice(self, order: Int, reference: Str, amount: Egp) -> Repl
   body = json.object().put("reference", reference).put("amount", amount).finish()
   @producer.post("/costs/{order}/invoice", body)
 }
+
+pub fn Agency.void(self, cost: Int) -> Reply { @producer.post("/costs/{cost}/void", "") }
+
+pub fn Agency.rematch(self, cost: Int, job: Commercial, category: Str) -> Reply {
+  body = json.object().put("job_id", job.id).put("category", category).finish()
+  @producer.post("/costs/{cost}/match", body)
+}

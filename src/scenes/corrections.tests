@@ -1,0 +1,42 @@
+import server/scenarios
+import ./steps { created, paper, portions, refusal, with_agency }
+
+with scenarios
+
+test "a void bill stays on record, and can be entered again" {
+  with_agency(agency => {
+    shoot = created(agency.add_shoot([(1, 1)]))
+    wrong = created(agency.add_bill(shoot, paper("7", "crew", 9000)))
+    voided = agency.void(wrong)
+    expect voided.text_at("status") == "void" and voided.int_at("voided_by") == 2
+    expect refusal(agency.void(wrong)) == "409 void"
+    expect refusal(agency.rematch(wrong, agency.dairy, "cast")) == "409 void"
+    expect portions(agency.add_bill(shoot, paper("7", "crew", 900))) == "1: 900.00"
+  })
+}
+
+test "voiding an invoice opens its order again" {
+  with_agency(agency => {
+    shoot = created(agency.add_shoot([(1, 1)]))
+    order = created(agency.add_order(shoot, paper("PO-1", "camera", 900)))
+    invoice = created(agency.add_invoice(order, "1", 9000))
+    expect refusal(agency.void(order)) == "409 invoiced"
+    expect agency.void(invoice).status() == 200
+    expect agency.void(created(agency.add_invoice(order, "1", 900))).status() == 200
+    expect agency.void(order).status() == 200
+    expect refusal(agency.add_invoice(order, "1", 900)) == "409 not_open_order"
+  })
+}
+
+test "one job's portion is matched to another line, and an invoice follows its order" {
+  with_agency(agency => {
+    shoot = created(agency.add_shoot([(1, 1), (2, 1)]))
+    order = created(agency.add_order(shoot, paper("PO-1", "camera", 900)))
+    expect agency.rematch(order, agency.bank, "Equipment").status() == 200
+    expect agency.rematch(order, agency.phone, "equipment").status() == 404
+
+    invoice = agency.add_invoice(order, "1", 800)
+    expect invoice.text_at("portions.0.category") == "camera"
+    expect invoice.text_at("portions.1.category") == "equipment"
+  })
+}
