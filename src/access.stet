@@ -23,8 +23,17 @@ pub Role is Row
 // Anyone who works for the agency, as a producer or in finance.
 pub type Staff = http.Staff<Text>
 
-pub type Finance = verbs.HasRole<Text, 2>
-expect Int(Role.finance) == 2
+// Someone in finance, who may also do all that a producer may.
+pub check Finance { pub staff: Staff, pub account_id: Id<Accounts> }
+
+pub Finance is verbs.Caller<Text> {
+  checks = ["finance"]
+  role = Int(Role.finance)
+
+  fn admit(take by: Staff, _given: (), edit _tx: verbs.NoDatabase) -> Finance {
+    Finance { account_id: account_id(by.id), staff: by }
+  }
+}
 
 type Side = agency | client(Id<Clients>)
 
@@ -210,3 +219,27 @@ Portions is tables.Shared { name = "portion" }
 
 pub fn costs(_: Staff) -> Writable<Costs, Everyone> { Costs.rows() }
 pub fn portions(_: Staff) -> Writable<Portions, Everyone> { Portions.rows() }
+
+// ## Cash advances
+// Producers enter the receipts, but only finance records that cash changed hands.
+
+pub type Advances {}
+Advances is tables.Shared { name = "advance" }
+
+pub Advances is row_ids.Table {
+  Key = Int
+  fn column() -> row_ids.Column { Advances.whole().ids_in("id") }
+}
+
+pub type CashMoves {}
+CashMoves is tables.Shared { name = "cash_move" }
+
+pub CashMoves is row_ids.Table {
+  Key = Int
+  fn column() -> row_ids.Column { CashMoves.whole().ids_in("id") }
+}
+
+pub fn advances(_: Staff) -> Rows<Advances> { Advances.rows().read_only() }
+pub fn cash_moves(_: Staff) -> Rows<CashMoves> { CashMoves.rows().read_only() }
+pub fn editable_advances(_: Finance) -> Writable<Advances, Everyone> { Advances.rows() }
+pub fn editable_cash_moves(_: Finance) -> Writable<CashMoves, Everyone> { CashMoves.rows() }

@@ -9,7 +9,7 @@ import server/http { Created }
 import server/row
 import server/row_ids { Id }
 import server/verbs { Verbs }
-import ./access { Accounts, Costs, Jobs, Shoots, Staff }
+import ./access { Accounts, Advances, Costs, Jobs, Shoots, Staff }
 import ./category { Category }
 import ./fields { Name, Note }
 import ./money { Egp, PositiveAmount }
@@ -39,7 +39,8 @@ pub data Entry is Json, Row {
   reference: Text,
   amount: PositiveAmount,
   description: Text,
-  order_id: Id<Costs>? = none,  // of an invoice
+  order_id: Id<Costs>? = none,       // of an invoice
+  advance_id: Id<Advances>? = none,  // of a receipt
 }
 
 pub data Heading is Json, Row {
@@ -123,11 +124,11 @@ pub fn enter(edit tx: Tx, staff: Staff, entry: Entry, portions: [Portion]) -> Co
   id = row.required(tx.execute_one<Id<Costs>>("""
     insert into {costs}
       (shoot_id, kind, status, payee, payee_key, reference, reference_key, amount, description,
-       order_id, entered_by)
+       order_id, advance_id, entered_by)
     values
       ({entry.shoot_id}, {entry.kind}, {status}, {entry.payee}, {payee_key}, {entry.reference},
        {reference_key}, {entry.amount}, {entry.description}, {entry.order_id},
-       {access.account_id(staff.id)})
+       {entry.advance_id}, {access.account_id(staff.id)})
     returning id
     """))
   _ = tx.insert_all(

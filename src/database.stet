@@ -174,5 +174,31 @@ pub Migrations is db.Schema {
       "cost",
       "old.status <> 'void' and new.amount = old.amount",
     ),
+    db.step(
+      "create_advance",
+      """
+        create table advance (
+          id bigserial primary key,
+          shoot_id bigint not null references shoot,
+          holder text not null,
+          amount numeric(12, 2) not null check (amount > 0),
+          issued_by bigint not null references account,
+          issued_at timestamptz not null default now());
+        create index advance_by_shoot on advance (shoot_id, id);
+        create table cash_move (
+          id bigserial primary key,
+          advance_id bigint not null references advance,
+          kind text not null check (kind in ('cash_return', 'top_up')),
+          amount numeric(12, 2) not null check (amount > 0),
+          note text not null,
+          recorded_by bigint not null references account,
+          recorded_at timestamptz not null default now());
+        create index cash_move_by_advance on cash_move (advance_id, id);
+        alter table cost
+          add advance_id bigint references advance,
+          add check ((kind = 'receipt') = (advance_id is not null));
+        create index cost_by_advance on cost (advance_id, id) where advance_id is not null
+        """,
+    ),
   ]
 }

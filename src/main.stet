@@ -11,6 +11,7 @@ import server/db { Db, Tx }
 import server/http
 import ./access { Role }
 import ./accounts
+import ./advances
 import ./clients
 import ./corrections
 import ./costs
@@ -31,6 +32,7 @@ fn add_routes(edit router: http.Router<Text>) {
   costs.add_routes(edit router)
   orders.add_routes(edit router)
   corrections.add_routes(edit router)
+  advances.add_routes(edit router)
   router.health("/healthz", () => true)
 }
 

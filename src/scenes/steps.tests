@@ -136,3 +136,17 @@ pub fn Agency.rematch(self, cost: Int, job: Commercial, category: Str) -> Reply 
   body = json.object().put("job_id", job.id).put("category", category).finish()
   @producer.post("/costs/{cost}/match", body)
 }
+
+pub fn advance_cash(shoot: Int, amount: Egp) -> Reply {
+  body = json.object().put("holder", "Karim").put("amount", amount).finish()
+  finance().post("/shoots/{shoot}/advances", body)
+}
+
+// `way` is "returns" or "top-ups".
+pub fn move_cash(advance: Int, way: Str, amount: Egp) -> Reply {
+  finance().post("/advances/{advance}/{way}", json.object().put("amount", amount).finish())
+}
+
+pub fn Agency.add_receipt(self, advance: Int, body: Str) -> Reply {
+  @producer.post("/advances/{advance}/receipts", body)
+}
