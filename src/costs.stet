@@ -4,19 +4,20 @@ import format
 import json { Json }
 import sql { Row }
 import unicode
-import server/db { Tx }
+import server/db { Page, Tx }
 import server/http { Created }
 import server/row
 import server/row_ids { Id }
 import server/verbs { Verbs }
 import ./access { Accounts, Advances, Costs, Jobs, Shoots, Staff }
 import ./category { Category }
-import ./fields { Name, Note }
+import ./fields { Name, Note, Paging }
 import ./money { Egp, PositiveAmount }
 import ./shares { Shares, Weight }
 import ./shoots
 
 pub fn add_routes(edit router: http.Router<Text>) {
+  router.query("GET /costs", list_costs)
   router.query("GET /costs/:id", show_cost)
   router.change("POST /shoots/:id/crew-bills", add_crew_bill)
 }
@@ -57,6 +58,27 @@ pub data Portion is Json, Row { job_id: Id<Jobs>, weight: Weight, category: Cate
 
 pub data Cost is Json { heading: format.Flat<Heading>, portions: List<Portion> }
 pub Cost is row_ids.Searchable { skip portions }
+
+data Filter is http.Query {
+  shoot_id: Id<Shoots>?,
+  job_id: Id<Jobs>?,
+  advance_id: Id<Advances>?,
+  status: CostStatus?,
+}
+
+fn list_costs(staff: Staff, edit tx: Tx, filter: Filter, paging: Paging) -> Page<Heading> {
+  var rows = access.costs(staff).read_only()
+  if filter.shoot_id is some(id) { rows = rows.where("shoot_id = {id}") }
+  if filter.advance_id is some(id) { rows = rows.where("advance_id = {id}") }
+  if filter.status is some(status) { rows = rows.where("status = {status}") }
+  if filter.job_id is some(id) {
+    rows = rows.where(
+      "id in (select portion.cost_id from {access.portions(staff)} where portion.job_id = {id})"
+    )
+  }
+
+  tx.page<Heading>(rows, "id", paging.page())
+}
 
 pub fn show_cost(staff: Staff, edit tx: Tx, id: Id<Costs>) -> Cost {
   heading = error.found(tx.find<Heading>(access.costs(staff), id))

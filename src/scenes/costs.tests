@@ -1,7 +1,7 @@
 import tasks
 import server/scenarios
 import server/test_db
-import ./steps { created, paper, portions, refusal, with_agency }
+import ./steps { advance_cash, created, paper, portions, refusal, with_agency }
 
 with scenarios
 
@@ -48,5 +48,27 @@ test "a retry after a lost reply gets the bill that was saved" {
     _ = simulate(only: [:lost_reply], () => producer.post(path, paper("7", "crew", 500)))
     expect portions(producer.post(path, paper("7", "crew", 500))) == "1: 250.00, 2: 250.00"
     expect test_db.rows("select id from cost").size == 1
+  })
+}
+
+test "costs are listed by shoot, job, advance and status" {
+  with_agency(agency => {
+    (both, alone) =
+      (created(agency.add_shoot([(1, 1), (2, 1)])), created(agency.add_shoot([(2, 1)])))
+    _ = created(agency.add_bill(both, paper("1", "crew", 10)))
+    _ = created(agency.add_order(both, paper("2", "camera", 10, [(2, 1)])))
+    _ = created(agency.add_receipt(created(advance_cash(alone, 50)), paper("3", "catering", 10)))
+
+    for (query, expected) in [
+      ("", "1 2 3"),
+      ("shoot_id={both}", "1 2"),
+      ("job_id=1", "1"),
+      ("advance_id=1", "3"),
+      ("job_id=2&status=actual", "1 3"),
+    ] {
+      page = agency.producer.get("/costs?{query}")
+      ids = List.filled_by(page.int_at("items.size"), i => page.json_at("items.{i}.id"))
+      expect ids.join(" ") == expected
+    }
   })
 }
