@@ -6,3 +6,6 @@ pub type Egp = Decimal(2)
 // overflowing.
 pub type Amount = Egp where 0 <= it <= 1_000_000_000
 pub type PositiveAmount = Egp where 0 < it <= 1_000_000_000
+
+// A sum of entries.
+pub type Total = Egp where it >= 0

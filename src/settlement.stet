@@ -1,0 +1,201 @@
+// Matches a job's costs to its estimate, and works out who pays for them.
+import json { Json }
+import sql { Row }
+import ./approvals { Approval }
+import ./category { Category }
+import ./costs { CostStatus }
+import ./estimates { Line }
+import ./money { Egp, Total }
+
+pub data Request is Row { category: Category, status: Approval, amount: Total }
+pub data Charge is Row { category: Category, status: CostStatus, amount: Total }
+
+// All that a job's settlement depends on. Until an estimate is approved, there are no lines.
+pub data Books { lines: List<Line>, overruns: List<Request>, charges: List<Charge> }
+
+// A category is unmatched if the client has approved nothing for it.
+pub type Treatment = fixed | reimbursable | unmatched
+pub Treatment is Json
+
+pub data Figures is Json {
+  estimate: Total,
+  overruns: Total,   // that the client approved
+  committed: Total,  // in purchase orders that await their invoices
+  actual: Total,
+  billable: Total,
+  billable_overrun: Total,  // the part of `billable` that's above the estimate
+  absorbed: Total,          // cost that the client doesn't pay for
+  saved: Total,             // what the agency keeps of a fixed price
+}
+
+pub data Settled { category: Category, treatment: Treatment, figures: Figures }
+
+// ## The terms that the claims use
+
+spec fn is_fixed(lines: [Line], category: Category) -> Bool {
+  lines.any(line => line.category == category and line.pricing is :fixed)
+}
+
+spec fn estimated(lines: [Line], category: Category) -> Egp {
+  lines.sum(line => if line.category == category { line.amount } else { 0 })
+}
+
+spec fn authorized(overruns: [Request], category: Category) -> Egp {
+  overruns.sum(overrun => if overrun.category == category and overrun.status is :approved {
+    overrun.amount
+  } else {
+    0
+  })
+}
+
+spec fn spent(charges: [Charge], category: Category) -> Egp {
+  charges.sum(charge => if charge.category == category and charge.status is :actual {
+    charge.amount
+  } else {
+    0
+  })
+}
+
+spec fn approved(books: Books, category: Category) -> Egp {
+  estimated(books.lines, category) + authorized(books.overruns, category)
+}
+
+spec fn all_approved(lines: [Line], overruns: [Request]) -> Egp {
+  lines.sum(line => line.amount)
+    + overruns.sum(overrun => if overrun.status is :approved { overrun.amount } else { 0 })
+}
+
+spec fn all_spent(charges: [Charge]) -> Egp {
+  charges.sum(charge => if charge.status is :actual { charge.amount } else { 0 })
+}
+
+// ## Settling
+
+// Returns the estimate's lines in their order, and then any other category that has money in it.
+pub fn settle(books: Books) -> List<Settled> {
+  // A fixed price is what the client approved, whatever was spent.
+  claim every line in result {
+    if is_fixed(books.lines, line.category) {
+      line.figures.billable == approved(books, line.category)
+    }
+  }
+
+  // Anything else is repaid at cost, up to what the client approved.
+  claim every line in result {
+    is_fixed(books.lines, line.category)
+      or line.figures.billable
+        == min(spent(books.charges, line.category), approved(books, line.category))
+  }
+
+  // An unmatched cost is never billed, so a client's bill can leave it out.
+  claim every line in result {
+    line.treatment is not :unmatched or line.figures.billable == 0
+  }
+
+  // In all, the client is never billed for more than it approved.
+  claim result.sum(line => line.figures.billable) <= all_approved(books.lines, books.overruns)
+
+  // No cost is lost or counted twice: the client pays it, or the agency absorbs it.
+  claim result.sum(line => line.figures.billable - line.figures.saved + line.figures.absorbed)
+    == all_spent(books.charges)
+
+  // No line of the estimate is left off.
+  claim every line in books.lines { result.any(settled => settled.category == line.category) }
+
+  match_up(books).map((category, tally) => Settled {
+    category,
+    treatment: tally.treatment,
+    figures: tally.figures(),
+  })
+}
+
+data Tally {
+  treatment: Treatment = :unmatched,
+  estimate: Total = 0,
+  overruns: Total = 0,
+  committed: Total = 0,
+  actual: Total = 0,
+}
+
+spec fn tally_of(tallies: Map<Category, Tally>, category: Category) -> Tally {
+  tallies.get(category) else Tally {}
+}
+
+// Says that each category's tally has all of these rows that are in that category, and no others.
+spec fn has_counted(
+  tallies: Map<Category, Tally>,
+  lines: [Line],
+  overruns: [Request],
+  charges: [Charge],
+) -> Bool {
+  every category: Category {
+    tally = tally_of(tallies, category)
+    (tally.treatment is :fixed) == is_fixed(lines, category)
+      and tally.estimate == estimated(lines, category)
+      and tally.overruns == authorized(overruns, category)
+      and tally.actual == spent(charges, category)
+      and (tally.treatment is not :unmatched or tally.estimate + tally.overruns == 0)
+  }
+    and tallies.values().sum(tally => tally.estimate + tally.overruns)
+      == all_approved(lines, overruns)
+    and tallies.values().sum(tally => tally.actual) == all_spent(charges)
+    and every line in lines { tallies.has(line.category) }
+}
+
+fn match_up(books: Books) -> Map<Category, Tally> {
+  claim has_counted(result, books.lines, books.overruns, books.charges)
+
+  var tallies = Map<Category, Tally>()
+  for at, line in books.lines {
+    invariant has_counted(tallies, books.lines[..at], [], [])
+
+    edit tally = tallies.get_or_insert(line.category, Tally {})
+    tally.estimate += line.amount
+    if tally.treatment is not :fixed {
+      tally.treatment = match line.pricing {
+        :fixed => :fixed
+        :reimbursable => :reimbursable
+      }
+    }
+  }
+
+  for at, overrun in books.overruns {
+    invariant has_counted(tallies, books.lines, books.overruns[..at], [])
+
+    if overrun.status is not :approved { continue }
+    edit tally = tallies.get_or_insert(overrun.category, Tally {})
+    tally.overruns += overrun.amount
+    if tally.treatment is :unmatched { tally.treatment = :reimbursable }
+  }
+
+  for at, charge in books.charges {
+    invariant has_counted(tallies, books.lines, books.overruns, books.charges[..at])
+
+    match charge.status {
+      :actual => tallies.get_or_insert(charge.category, Tally {}).actual += charge.amount
+      :committed => tallies.get_or_insert(charge.category, Tally {}).committed += charge.amount
+      :invoiced | :void => {}
+    }
+  }
+
+  tallies
+}
+
+fn Tally.figures(self) -> Figures {
+  // The agency absorbs only what's spent beyond the limit, and keeps nothing of a line at cost.
+  claim result.absorbed == max(@actual - @estimate - @overruns, 0)
+  claim @treatment is :fixed or result.saved == 0
+
+  limit = @estimate + @overruns
+  billable = if @treatment is :fixed { limit } else { min(@actual, limit) }
+  Figures {
+    estimate: @estimate,
+    overruns: @overruns,
+    committed: @committed,
+    actual: @actual,
+    billable,
+    billable_overrun: max(billable - @estimate, 0),
+    absorbed: max(@actual - billable, 0),
+    saved: max(billable - @actual, 0),
+  }
+}
