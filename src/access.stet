@@ -12,6 +12,7 @@ import server/row
 import server/row_ids { Id }
 import server/tables
 import server/verbs
+import ./settlement { Charge }
 
 // ## Callers
 
@@ -219,6 +220,17 @@ Portions is tables.Shared { name = "portion" }
 
 pub fn costs(_: Staff) -> Writable<Costs, Everyone> { Costs.rows() }
 pub fn portions(_: Staff) -> Writable<Portions, Everyone> { Portions.rows() }
+
+// The one exception: a client's bill is worked out from its own job's totals. The client mustn't be
+// shown them, since they say what a fixed-price line cost.
+pub fn charges_to_settle(viewer: Viewer, job_id: Id<Jobs>) -> sql.Statement<Charge> {
+  """
+    select portion.category, cost.status, sum(portion.amount) as amount
+    from {Portions.rows()} join {Costs.rows()} on cost.id = portion.cost_id
+    where portion.job_id = {job_id} and portion.job_id in (select job.id from {visible_jobs(viewer)})
+    group by portion.category, cost.status order by portion.category
+    """
+}
 
 // ## Cash advances
 // Producers enter the receipts, but only finance records that cash changed hands.

@@ -55,10 +55,13 @@ fn list_estimates(viewer: Viewer, edit tx: Tx, id: Id<Jobs>, paging: Paging) -> 
 
 fn show_estimate(viewer: Viewer, edit tx: Tx, id: Id<Estimates>) -> Estimate {
   heading = error.found(tx.find<Heading>(access.visible_estimates(viewer), id))
-  lines = tx.all<Line>(
+  Estimate { heading: format.Flat(heading), lines: lines_of(edit tx, viewer, id) }
+}
+
+pub fn lines_of(edit tx: Tx, viewer: Viewer, id: Id<Estimates>) -> List<Line> {
+  tx.all<Line>(
     "select * from {access.visible_lines(viewer)} where estimate_id = {id} order by position"
   )
-  Estimate { heading: format.Flat(heading), lines }
 }
 
 pub fn approved_for(edit tx: Tx, viewer: Viewer, job_id: Id<Jobs>) -> Id<Estimates>? {

@@ -20,6 +20,7 @@ import ./estimates
 import ./jobs
 import ./orders
 import ./overruns
+import ./reports
 import ./shoots
 
 fn add_routes(edit router: http.Router<Text>) {
@@ -33,6 +34,7 @@ fn add_routes(edit router: http.Router<Text>) {
   orders.add_routes(edit router)
   corrections.add_routes(edit router)
   advances.add_routes(edit router)
+  reports.add_routes(edit router)
   router.health("/healthz", () => true)
 }
 
