@@ -200,5 +200,20 @@ pub Migrations is db.Schema {
         create index cost_by_advance on cost (advance_id, id) where advance_id is not null
         """,
     ),
+    db_rules.always(
+      "closed_job_has_its_cash",
+      "job",
+      """
+        status = 'open' or not exists (
+          select 1 from shoot_share join advance on advance.shoot_id = shoot_share.shoot_id
+          where shoot_share.job_id = job.id and advance.amount <>
+            (select coalesce(sum(cost.amount), 0) from cost
+              where cost.advance_id = advance.id and cost.status = 'actual')
+            + (select coalesce(sum(case cash_move.kind
+                when 'top_up' then -cash_move.amount else cash_move.amount end), 0)
+              from cash_move where cash_move.advance_id = advance.id))
+        """,
+      message: "A job on that shoot is closed, so its cash advances can't change.",
+    ),
   ]
 }

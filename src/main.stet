@@ -13,6 +13,7 @@ import ./access { Role }
 import ./accounts
 import ./advances
 import ./clients
+import ./closing
 import ./corrections
 import ./costs
 import ./database
@@ -35,6 +36,7 @@ fn add_routes(edit router: http.Router<Text>) {
   corrections.add_routes(edit router)
   advances.add_routes(edit router)
   reports.add_routes(edit router)
+  closing.add_routes(edit router)
   router.health("/healthz", () => true)
 }
 

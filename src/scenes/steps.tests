@@ -150,3 +150,6 @@ pub fn move_cash(advance: Int, way: Str, amount: Egp) -> Reply {
 pub fn Agency.add_receipt(self, advance: Int, body: Str) -> Reply {
   @producer.post("/advances/{advance}/receipts", body)
 }
+
+pub fn close(job: Commercial) -> Reply { finance().post("/jobs/{job.id}/close", "") }
+pub fn reopen(job: Commercial) -> Reply { finance().post("/jobs/{job.id}/reopen", "") }

@@ -1,0 +1,89 @@
+import tasks
+import server/scenarios
+import ./steps { advance_cash, close, created, move_cash, paper, refusal, reopen, with_agency }
+
+with scenarios
+
+test "an advance holds up each job on its shoot, to the last piastre, and no other job" {
+  with_agency(agency => {
+    advance = created(advance_cash(created(agency.add_shoot([(1, 1), (2, 1)])), 500))
+    _ = created(agency.add_receipt(advance, paper("1", "catering", 499.99, [(1, 1)])))
+    paperwork = agency.producer.get("/jobs/2/paperwork")
+    expect paperwork.json_at("unaccounted_advances.0.balance") == "0.01"
+    expect paperwork.json_at("is_complete") == "false"
+    expect refusal(close(agency.dairy)) == "409 unaccounted_advance"
+    expect refusal(close(agency.bank)) == "409 unaccounted_advance"
+    expect close(agency.phone).status() == 200
+
+    _ = created(move_cash(advance, "returns", 0.01))
+    expect agency.producer.get("/jobs/2/paperwork").body
+      == `{"is_complete":true,"unaccounted_advances":[],"uninvoiced_orders":[],`
+        + `"pending_estimate_id":null,"pending_overruns":[]}`
+    expect agency.producer.post("/jobs/2/close", "").status() == 403
+    expect close(agency.bank).text_at("status") == "closed"
+    expect close(agency.bank).status() == 200
+    expect agency.bank.client.get("/jobs/2").text_at("status") == "closed"
+  })
+}
+
+test "one advance's overspend doesn't account for another's shortfall" {
+  with_agency(agency => {
+    shoot = created(agency.add_shoot([(1, 1)]))
+    (over, short) = (created(advance_cash(shoot, 100)), created(advance_cash(shoot, 100)))
+    _ = created(agency.add_receipt(over, paper("1", "catering", 200)))
+    expect refusal(close(agency.dairy)) == "409 unaccounted_advance"
+    _ = created(move_cash(short, "returns", 100))
+    expect refusal(close(agency.dairy)) == "409 unaccounted_advance"
+    _ = created(move_cash(over, "top-ups", 100))
+    expect close(agency.dairy).status() == 200
+  })
+}
+
+test "a job also waits for its invoices, and for its client's answers" {
+  with_agency(agency => {
+    dairy = agency.dairy
+    estimate = created(agency.send_estimate(dairy))
+    expect agency.producer.get("/jobs/1/paperwork").int_at("pending_estimate_id") == estimate
+    expect refusal(close(dairy)) == "409 pending_estimate"
+    expect dairy.client.post("/estimates/{estimate}/approve", "").status() == 200
+
+    overrun = created(agency.ask_overrun(dairy, "crew", 5))
+    order = created(agency.add_order(created(agency.add_shoot([(1, 1)])), paper("1", "crew", 9)))
+    paperwork = agency.producer.get("/jobs/1/paperwork")
+    expect paperwork.int_at("pending_overruns.0.id") == overrun
+    expect paperwork.int_at("uninvoiced_orders.0.id") == order
+    expect refusal(close(dairy)) == "409 uninvoiced_order"
+    _ = created(agency.add_invoice(order, "1", 9))
+    expect refusal(close(dairy)) == "409 pending_overrun"
+    expect dairy.client.post("/overruns/{overrun}/decline", "").status() == 200
+    expect close(dairy).status() == 200
+  })
+}
+
+test "a closed job's advance stays accounted for, even where only another job paid from it" {
+  with_agency(agency => {
+    shoot = created(agency.add_shoot([(1, 1), (2, 1)]))
+    advance = created(advance_cash(shoot, 500))
+    receipt = created(agency.add_receipt(advance, paper("1", "catering", 500, [(2, 1)])))
+    expect close(agency.dairy).status() == 200
+
+    expect agency.void(receipt).status() == 409
+    expect agency.add_receipt(advance, paper("2", "catering", 5, [(2, 1)])).status() == 409
+    expect move_cash(advance, "top-ups", 5).status() == 409
+    expect advance_cash(shoot, 5).status() == 409
+
+    expect reopen(agency.dairy).text_at("status") == "open"
+    expect agency.void(receipt).status() == 200
+  })
+}
+
+test "when closing races a new advance, just one of them happens" {
+  with_agency(agency => {
+    shoot = created(agency.add_shoot([(1, 1), (2, 1)]))
+    statuses = simulate(only: [], () => {
+      tasks.all(() => close(agency.dairy).status(), () => advance_cash(shoot, 500).status())
+    })
+
+    expect statuses is (200, 409) | (409, 201)
+  })
+}
