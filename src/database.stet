@@ -3,6 +3,12 @@ import server/db
 import server/db_rules
 import server/idempotency_sql
 
+// These are part of the steps that use them, so they can't be edited either.
+const job_is_open: Literal =
+  "exists (select 1 from job where job.id = new.job_id and job.status = 'open')"
+
+const job_is_closed: Literal = "That would change a closed job. Finance can reopen it."
+
 pub type Migrations {}
 
 // At startup the server runs any of these that it hasn't run before. To change a table, add a step
@@ -214,6 +220,23 @@ pub Migrations is db.Schema {
               from cash_move where cash_move.advance_id = advance.id))
         """,
       message: "A job on that shoot is closed, so its cash advances can't change.",
+    ),
+
+    // A closed job's figures don't move, whichever route tries.
+    db_rules.on_insert("estimate_needs_open_job", "estimate", job_is_open, message: job_is_closed),
+    db_rules.on_insert("overrun_needs_open_job", "overrun", job_is_open, message: job_is_closed),
+    db_rules.on_insert("shoot_needs_open_jobs", "shoot_share", job_is_open, message: job_is_closed),
+    db_rules.on_insert("portion_needs_open_job", "portion", job_is_open, message: job_is_closed),
+    db_rules.on_update("match_needs_open_job", "portion", job_is_open, message: job_is_closed),
+    db_rules.on_update(
+      "cost_change_needs_open_jobs",
+      "cost",
+      """
+        not exists (
+          select 1 from portion join job on job.id = portion.job_id
+          where portion.cost_id = new.id and job.status = 'closed')
+        """,
+      message: job_is_closed,
     ),
   ]
 }

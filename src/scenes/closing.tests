@@ -87,3 +87,49 @@ test "when closing races a new advance, just one of them happens" {
     expect statuses is (200, 409) | (409, 201)
   })
 }
+
+test "nothing moves a closed job's figures until it's reopened" {
+  with_agency(agency => {
+    (dairy, bank) = (agency.dairy, agency.bank)
+    agency.agree_estimate(dairy)
+    shoot = created(agency.add_shoot([(1, 1), (2, 1)]))
+    bill = created(agency.add_bill(shoot, paper("1", "catering", 900)))
+    expect close(dairy).status() == 200 and close(agency.phone).status() == 200
+    final = agency.producer.get("/jobs/1/actuals").body
+
+    for reply in [
+      agency.add_bill(shoot, paper("2", "catering", 10)),
+      agency.add_order(shoot, paper("2", "catering", 10)),
+      agency.void(bill),
+      agency.rematch(bill, dairy, "crew"),
+      agency.ask_overrun(dairy, "crew", 10),
+      agency.send_estimate(agency.phone),
+      agency.add_shoot([(1, 1)]),
+    ] {
+      expect reply.status() == 409 and reply.contains("closed job")
+    }
+
+    // The shoot's other job goes on.
+    expect agency.rematch(bill, bank, "iftar").status() == 200
+    _ = created(agency.add_bill(shoot, paper("3", "catering", 10, [(2, 1)])))
+    expect agency.producer.get("/jobs/1/actuals").body == final
+
+    expect reopen(dairy).status() == 200
+    _ = created(agency.add_bill(shoot, paper("2", "catering", 10)))
+    expect dairy.client.get("/jobs/1/bill").json_at("total") == "50455.00"
+  })
+}
+
+test "when closing races a purchase order, just one of them happens" {
+  with_agency(agency => {
+    shoot = created(agency.add_shoot([(1, 1), (2, 1)]))
+    statuses = simulate(
+      only: [],
+      () => tasks.all(
+        () => close(agency.dairy).status(),
+        () => agency.add_order(shoot, paper("1", "camera", 500)).status(),
+      ),
+    )
+    expect statuses is (200, 409) | (409, 201)
+  })
+}
