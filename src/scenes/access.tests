@@ -1,0 +1,116 @@
+// These find each route by themselves, including any that's added later.
+import json
+import server/access_test { Customer }
+import server/request_search
+import server/scenarios { TestClient }
+import server/test_db
+import ./steps {
+  add_account, add_client, advance_cash, created, finance, move_cash, paper, with_server,
+}
+
+with scenarios
+
+fn add_job(client_id: Int, name: Str) -> (Int, Int) {
+  job = created(
+    finance().post("/jobs", json.object().put("client_id", client_id).put("name", name).finish())
+  )
+  (job, send_estimate(job, name))
+}
+
+fn send_estimate(job: Int, name: Str) -> Int {
+  line = json.object()
+    .put("category", "{name} crew")
+    .put("pricing", "reimbursable")
+    .put("amount", 20)
+    .finish()
+  created(finance().post("/jobs/{job}/estimates", "\{\"lines\":[{line}]}"))
+}
+
+// Leaves the client with something at each stage, and returns one of its people and a producer.
+fn set_up(name: Str) -> (TestClient, TestClient) {
+  client_id = add_client(name)
+  (client, producer) = (add_account(name, "client", client_id), add_account("producer", "producer"))
+  (job, estimate) = add_job(client_id, name)
+  expect client.post("/estimates/{estimate}/approve", "").status() == 200
+  (other_job, withdrawn) = add_job(client_id, "{name} pending")
+  expect producer.post("/estimates/{withdrawn}/withdraw", "").status() == 200
+  expect client.post("/estimates/{send_estimate(other_job, name)}/decline", "").status() == 200
+  _ = send_estimate(other_job, name)
+
+  overrun =
+    json.object().put("category", "{name} crew").put("amount", 5).put("reason", name).finish()
+  for _ in 0..4 { _ = created(producer.post("/jobs/{job}/overruns", overrun)) }
+  shoot = created(
+    producer.post(
+      "/shoots",
+      "\{\"name\":\"Studio Misr\",\"shares\":[\{\"job_id\":{job},\"weight\":1}]}",
+    )
+  )
+  _ = created(
+    producer.post("/shoots/{shoot}/crew-bills", paper("bill no. {job}", "{name} crew", 9))
+  )
+  order = created(
+    producer.post(
+      "/shoots/{shoot}/purchase-orders",
+      paper("order no. {job}", "unapproved drone", 9),
+    )
+  )
+  _ = created(
+    producer.post("/costs/{order}/invoice", "\{\"reference\":\"invoice no. {job}\",\"amount\":8}")
+  )
+  advance = created(advance_cash(shoot, 3))
+  _ = created(
+    producer.post("/advances/{advance}/receipts", paper("receipt no. {job}", "{name} crew", 2))
+  )
+  _ = created(move_cash(advance, "returns", 1))
+
+  open_order = created(
+    producer.post("/shoots/{shoot}/purchase-orders", paper("open order no. {job}", "set", 9))
+  )
+  rematch = json.object().put("job_id", job).put("category", "{name} crew").finish()
+  expect producer.post("/costs/{open_order}/match", rematch).status() == 200
+  for list in ["/jobs", "/jobs/{other_job}/estimates", "/jobs/{job}/overruns"] {
+    expect client.get("{list}?after={client.get("{list}?limit=1").text_at("next")}").status() == 200
+  }
+
+  (client, producer)
+}
+
+fn set_up_client(name: Str) -> Customer {
+  (client, producer) = set_up(name)
+  Customer {
+    people: [client],
+    staff: [finance(), producer],
+    staff_only: [
+      "/accounts/*", "/clients/*", "/shoots/*", "/costs/*", "/advances/*",
+      "POST /jobs/*", "/jobs/:id/actuals", "/jobs/:id/paperwork",
+      "/estimates/:id/withdraw", "/overruns/:id/withdraw",
+    ],
+    never_sees: [
+      ([client], "select reference from cost"),
+      ([client], "select name from shoot"),
+      ([client], "select category from portion where category = 'unapproved drone'"),
+    ],
+    refused: [
+      (producer, "/accounts/*"),
+      (producer, "/jobs/:id/close"),
+      (producer, "/jobs/:id/reopen"),
+    ],
+  }
+}
+
+test "each route keeps clients apart, and out of the agency's books" {
+  set_time_limit(5m)
+  access_test.run(with_server, set_up_client, read_rows: test_db.rows)
+}
+
+fn set_up_everyone(name: Str) -> Customer {
+  (client, producer) = set_up(name)
+  Customer { people: [finance(), producer, client] }
+}
+
+// A search takes about half a minute, so this keeps to a few seeds.
+test "no request panics, or breaks one of the database's rules" {
+  set_time_limit(5m)
+  request_search.run(with_server, each(0, 1, 2), set_up_everyone)
+}
