@@ -1,0 +1,115 @@
+#!/usr/bin/env python3
+"""Runs two copies of the built server on one database, with the largest inputs and a rush of bills."""
+import json
+import os
+import subprocess
+import time
+import urllib.error
+import urllib.request
+from concurrent.futures import ThreadPoolExecutor
+from decimal import Decimal
+
+ADMIN = "a-long-token-for-this-script"
+PORTS = [int(os.environ["PORT"]), int(os.environ["PORT"]) + 1]
+MOST = 1_000_000_000
+
+
+def call(path, body=None, token=ADMIN, copy=0):
+    data = None if body is None else json.dumps(body, ensure_ascii=False).encode()
+    headers = {"authorization": f"Bearer {token}", "content-type": "application/json"}
+    request = urllib.request.Request(f"http://127.0.0.1:{PORTS[copy]}{path}", data, headers)
+    try:
+        with urllib.request.urlopen(request, timeout=60) as reply:
+            return json.loads(reply.read(), parse_float=Decimal)
+    except urllib.error.HTTPError as error:
+        raise AssertionError(f"{path}: {error.code} {error.read().decode()}") from None
+
+
+def wait_until_up(port):
+    for _ in range(300):
+        try:
+            return urllib.request.urlopen(f"http://127.0.0.1:{port}/healthz", timeout=5).close()
+        except OSError:
+            time.sleep(0.1)
+    raise AssertionError("the server didn't start")
+
+
+def category(number):
+    return f"{number:03}".ljust(100, "د")
+
+
+def add_jobs(count):
+    client = call("/clients", {"name": "Nile Dairy"})["id"]
+    account = call("/accounts", {"name": "Salma", "role": "client", "client_id": client})["id"]
+    jobs = [call("/jobs", {"client_id": client, "name": "Ramadan"})["id"] for _ in range(count)]
+    return jobs, call(f"/accounts/{account}/token", {})["token"]
+
+
+def total(jobs, figure):
+    return sum(call(f"/jobs/{job}/actuals")["totals"][figure] for job in jobs)
+
+
+def largest_inputs():
+    jobs, token = add_jobs(100)
+    lines = [
+        {"category": category(n), "pricing": "fixed", "amount": MOST, "description": "د" * 500}
+        for n in range(500)
+    ]
+    estimate = call(f"/jobs/{jobs[0]}/estimates", {"lines": lines})["id"]
+    assert len(call(f"/estimates/{estimate}/approve", {}, token)["lines"]) == 500
+
+    shares = [{"job_id": job, "weight": 1_000_000 - job} for job in jobs]
+    shoot = call("/shoots", {"name": "د" * 200, "shares": shares})["id"]
+    advance = call(f"/shoots/{shoot}/advances", {"holder": "Karim", "amount": MOST})["id"]
+    paper = {"payee": "𐐀" * 200, "category": category(0), "amount": MOST, "description": "د" * 500}
+    order = call(f"/shoots/{shoot}/purchase-orders", {**paper, "reference": "1" * 200})["id"]
+    for cost in [
+        call(f"/costs/{order}/invoice", {"reference": "2" * 200, "amount": MOST}),
+        call(f"/shoots/{shoot}/crew-bills", {**paper, "reference": "3" * 200}),
+        call(f"/advances/{advance}/receipts", {**paper, "reference": "4" * 200}),
+    ]:
+        assert sum(portion["amount"] for portion in cost["portions"]) == MOST
+
+    assert total(jobs, "actual") == 3 * MOST
+    assert call(f"/jobs/{jobs[0]}/bill", token=token)["total"] == 500 * MOST
+    assert call(f"/jobs/{jobs[0]}/close", {})["status"] == "closed"
+
+
+def rush(count):
+    """Eight producers enter papers for one shoot at once, half of them against one advance."""
+    jobs, _ = add_jobs(6)
+    shares = [{"job_id": job, "weight": n + 1} for n, job in enumerate(jobs)]
+    shoot = call("/shoots", {"name": "The last night", "shares": shares})["id"]
+    advance = call(f"/shoots/{shoot}/advances", {"holder": "Karim", "amount": count // 2 * 101})["id"]
+
+    def enter(n):
+        path = f"/advances/{advance}/receipts" if n % 2 else f"/shoots/{shoot}/crew-bills"
+        paper = {"payee": "Hassan", "reference": str(n), "category": category(n), "amount": 101}
+        call(path, paper, copy=n // 2 % 2)
+
+    with ThreadPoolExecutor(8) as producers:
+        list(producers.map(enter, range(count)))
+
+    assert total(jobs, "actual") == count * 101
+    for job in jobs:
+        assert call(f"/jobs/{job}/close", {})["status"] == "closed"
+
+
+with open("server.log", "w") as log:
+    servers = [
+        subprocess.Popen(
+            [os.environ["PROGRAM"]],
+            env={**os.environ, "PORT": str(port), "ADMIN_TOKEN": ADMIN},
+            stderr=log,
+        )
+        for port in PORTS
+    ]
+    try:
+        for port in PORTS:
+            wait_until_up(port)
+        largest_inputs()
+        rush(int(os.environ.get("PAPERS", 1000)))
+    finally:
+        for server in servers:
+            server.terminate()
+            server.wait()
