@@ -78,7 +78,7 @@ fn client_of(edit tx: Tx, caller: SignedIn<Text>) -> Id<Clients> {
 }
 
 // The first migration adds this account, which is in finance.
-const admin_id: Str = "1"
+pub const admin_id: Str = "1"
 
 data TokenOwner is Row { id: Int, role: Role }
 

@@ -47,11 +47,20 @@ fn add_account(finance: Finance, edit tx: Tx, new: NewAccount) -> Created<Accoun
 
 // The account's last token stops working.
 fn replace_token(finance: Finance, edit tx: Tx, id: Id<Accounts>) -> http.Response {
+  refuse_admin(id)
   token = auth.new_token()
   tx.must_change("update {access.accounts(finance)} set token_hash = {token.hash} where id = {id}")
   http.json_with_token(201, "token", token)
 }
 
 fn revoke_token(finance: Finance, edit tx: Tx, id: Id<Accounts>) {
+  refuse_admin(id)
   tx.must_change("update {access.accounts(finance)} set token_hash = null where id = {id}")
+}
+
+// Otherwise the admin's token would seem to have ended, and would still work.
+fn refuse_admin(id: Id<Accounts>) {
+  if id == access.account_id(access.admin_id) {
+    fail error.conflict("That account's token is the setting ADMIN_TOKEN.", code: "admin_token")
+  }
 }

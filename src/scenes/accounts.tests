@@ -40,3 +40,10 @@ test "someone who has left is shut out, and stays in the list" {
       == `{"id":2,"name":"mona","role":"producer"}`
   })
 }
+
+test "the admin's token is a setting, so no route pretends to end it" {
+  with_server(() => {
+    expect finance().delete("/accounts/1/token").status() == 409
+    expect finance().post("/accounts/1/token", "").status() == 409
+  })
+}
