@@ -5,12 +5,30 @@
 - **Is there VAT, withholding tax, an agency markup or a second currency?** The spec names none, so there's none. Every amount is in Egyptian pounds, and is billed as it's entered.
 - **May lost cash be written off?** Here it can't be, since that would be a way round rule 4. Someone has to bring the cash or a receipt.
 - **May a supplier invoice one purchase order in parts?** Here an order has one invoice, so a deposit and its balance are two orders.
+- **Should billing be recorded?** The service shows what can be billed so far. It issues no invoices to clients, and doesn't know what they've paid.
+- **Who vouches for a client's approval?** Only an account of that client can approve. But finance hands out those accounts' tokens, so it has to be trusted not to use one.
 
 ## Rules that must always hold
 1. A shared cost's portions add up exactly to the original bill.
 2. Savings on a fixed-price line never change the client's price.
 3. A reimbursable line never bills more than was spent, or beyond its approved limit.
-4. A job can't close while a cash advance is unaccounted for, and a closed job's figures don't move.
+4. A job can't close while a cash advance is unaccounted for, and its figures don't move while it's closed.
 5. A client is billed only for what that client approved.
 6. No bill is counted twice.
-7. A client never sees another client's work, or the agency's own costs and margins.
+7. A client never sees another client's work, what a fixed-price line cost, or what the agency absorbs.
+
+## Other rules
+- The piastres that don't divide evenly go to the jobs that rounding cost the most, and in a tie to the job with the lowest id.
+- Categories are the same if they differ only in capitals, or in spaces at their ends. An estimate has one line for each.
+- Room on one line never pays for another.
+- Costs may be entered before the estimate is approved. Until it is, nothing is billable, and all of them show as absorbed.
+- An overrun needs an approved estimate, and covers its category's costs whenever they were entered. One for a category that the estimate lacks is repaid at cost, up to its amount.
+- A job has at most one estimate that's pending or approved. An answer or a withdrawal is final, so an approved estimate grows only by overruns.
+- Two papers are the same bill if they have the same payee and reference, ignoring capitals, spaces, and whether the digits are Arabic or Western. The second is refused unless the first is void. Purchase orders are compared only with each other.
+- An invoice may be for more or less than its order, and takes the order's payee, weights and categories. Voiding it opens the order again.
+- A shoot never changes. A cost's own shares may only name jobs on its shoot.
+- An advance holds up every job on its shoot, even one that none of its receipts is charged to. While any of those jobs is closed, the shoot's advances can't change, and it can't have another.
+- Receipts may exceed an advance. The holder is then owed a top-up, and the advance is unaccounted for until that's paid. No more cash can be returned than the balance.
+- A job can close with no approved estimate, and the agency then absorbs all of its costs.
+- Any write that touches a closed job is refused whole, so a late shared bill is never shifted onto the other clients. Finance reopens the job to let it in.
+- An amount is at most 1,000,000,000 pounds and a weight 1,000,000. An estimate has at most 500 lines, and a shoot 100 jobs. A category has at most 100 characters, a name or a reference 200, and a note 500.
