@@ -238,5 +238,43 @@ pub Migrations is db.Schema {
         """,
       message: job_is_closed,
     ),
+
+    // A client is billed only for what it was sent, and then approved. A step is `ignorable` if an
+    // older build's routes already keep its rule.
+    db_rules.on_insert("estimate_starts_pending", "estimate", "new.status = 'pending'").ignorable(),
+    db_rules.on_insert("overrun_starts_pending", "overrun", "new.status = 'pending'").ignorable(),
+    db.step(
+      "add_sent_at",
+      "alter table estimate add sent_at timestamptz; alter table estimate alter sent_at set default now()",
+    ).ignorable(),
+
+    // now() is when the transaction began, so only the one that sent an estimate can add lines.
+    db_rules.on_insert(
+      "line_comes_with_its_estimate",
+      "estimate_line",
+      """
+        exists (
+          select 1 from estimate where estimate.id = new.estimate_id and estimate.sent_at = now())
+        """,
+    ).ignorable(),
+    db_rules.on_update(
+      "estimate_is_answered_as_sent",
+      "estimate",
+      "(new.job_id, new.sent_at) is not distinct from (old.job_id, old.sent_at)",
+    ).ignorable(),
+    db_rules.on_update(
+      "overrun_is_answered_as_sent",
+      "overrun",
+      """
+        (new.job_id, new.category, new.amount, new.reason)
+          = (old.job_id, old.category, old.amount, old.reason)
+        """,
+    ).ignorable(),
+    db_rules.on_update("job_keeps_its_client", "job", "new.client_id = old.client_id").ignorable(),
+    db_rules.on_update(
+      "account_keeps_its_client",
+      "account",
+      "new.client_id is not distinct from old.client_id",
+    ).ignorable(),
   ]
 }

@@ -3,7 +3,7 @@ import sql
 import server/db { Db }
 import server/scenarios
 import server/test_db
-import ./steps { advance_cash, created, paper, with_agency }
+import ./steps { advance_cash, close, created, paper, with_agency }
 
 with scenarios
 
@@ -62,5 +62,74 @@ test "the database takes an answer only from the job's client, and only once" {
     expect objection("update estimate set status = 'withdrawn' where id = 1")
       == "estimate_is_decided_once"
     expect objection("update estimate_line set amount = 1") == "line_is_final"
+  })
+}
+
+test "the database takes no estimate or overrun that's already answered" {
+  with_agency(agency => {
+    agency.agree_estimate(agency.dairy)
+
+    // Account 1 is in finance, 3 is the dairy's, and 4 is the bank's.
+    for account in [1, 3, 4] {
+      expect objection("""
+        insert into overrun (job_id, category, amount, reason, status, decided_by)
+        values (1, 'crew', 50, '', 'approved', {account})
+        """)
+        == "overrun_starts_pending"
+      expect objection(
+        "insert into estimate (job_id, status, decided_by) values (2, 'approved', {account})"
+      ) == "estimate_starts_pending"
+    }
+
+    expect objection(
+      "insert into overrun (job_id, category, amount, reason) values (1, 'crew', 50, '')"
+    ) == ""
+    expect agency.dairy.client.get("/jobs/1/bill").json_at("total") == "50000.00"
+  })
+}
+
+test "the database adds no line to an estimate that has been sent" {
+  with_agency(agency => {
+    agency.agree_estimate(agency.dairy)
+    expect close(agency.dairy).status() == 200
+    agency.agree_estimate(agency.bank)
+    _ = created(agency.send_estimate(agency.phone))
+
+    for estimate in [1, 2, 3] {
+      expect objection(
+        "insert into estimate_line values ({estimate}, 2, 'drone', 'fixed', 7000, '')"
+      ) == "line_comes_with_its_estimate"
+    }
+  })
+}
+
+test "the database lets an answer change nothing else, and keeps it with the client who gave it" {
+  with_agency(agency => {
+    agency.agree_estimate(agency.dairy)
+    _ = created(agency.send_estimate(agency.bank))
+    _ = created(agency.ask_overrun(agency.dairy, "crew", 10))
+
+    // Account 3 is the dairy's, 4 is the bank's, and 5 is the phone company's.
+    changes: List<Sql> = [
+      "decided_by = 3, amount = 99",
+      "decided_by = 3, category = 'drone'",
+      "decided_by = 3, reason = 'Rain'",
+      "decided_by = 4, job_id = 2",
+    ]
+    for change in changes {
+      expect objection("update overrun set status = 'approved', {change}")
+        == "overrun_is_answered_as_sent"
+    }
+
+    expect objection(
+      "update estimate set status = 'approved', decided_by = 5, job_id = 3 where id = 2"
+    ) == "estimate_is_answered_as_sent"
+    expect objection(
+      "update estimate set status = 'approved', decided_by = 4, sent_at = now() where id = 2"
+    ) == "estimate_is_answered_as_sent"
+    expect objection("update job set client_id = 2 where id = 1") == "job_keeps_its_client"
+    expect objection("update account set client_id = 1 where id = 4") == "account_keeps_its_client"
+    expect objection("update account set role = 'client', client_id = 1 where id = 2")
+      == "account_keeps_its_client"
   })
 }
