@@ -276,5 +276,31 @@ pub Migrations is db.Schema {
       "account",
       "new.client_id is not distinct from old.client_id",
     ).ignorable(),
+
+    // Each portion is for a job on the cost's shoot, and is within a piastre of its exact share.
+    // That's one rule and not two, since each that reads the portions slows down entering a cost.
+    db_rules.always(
+      "portions_follow_shares",
+      "cost",
+      """
+        not exists (
+          select 1 from portion where portion.cost_id = cost.id and (
+            not exists (
+              select 1 from shoot_share
+              where shoot_share.shoot_id = cost.shoot_id and shoot_share.job_id = portion.job_id)
+            or (
+              select abs(portion.amount * sum(part.weight) - cost.amount * portion.weight)
+                >= 0.01 * sum(part.weight)
+              from portion part where part.cost_id = cost.id)))
+        """,
+    ).ignorable(),
+    db_rules.on_update(
+      "portion_changes_only_category",
+      "portion",
+      """
+        (new.cost_id, new.job_id, new.weight, new.amount)
+          = (old.cost_id, old.job_id, old.weight, old.amount)
+        """,
+    ).ignorable(),
   ]
 }

@@ -3,7 +3,8 @@ import sql
 import server/db { Db }
 import server/scenarios
 import server/test_db
-import ./steps { advance_cash, close, created, paper, with_agency }
+import ../money { Egp }
+import ./steps { advance_cash, close, created, paper, reopen, with_agency }
 
 with scenarios
 
@@ -131,5 +132,60 @@ test "the database lets an answer change nothing else, and keeps it with the cli
     expect objection("update account set client_id = 1 where id = 4") == "account_keeps_its_client"
     expect objection("update account set role = 'client', client_id = 1 where id = 2")
       == "account_keeps_its_client"
+  })
+}
+
+// Enters a bill of 1,000 on shoot 1. Each portion is a job's id, its weight and its amount.
+fn bill_with(reference: Str, portions: [(Int, Int, Egp)]) -> Sql {
+  rows: List<Sql> = portions.map(((job, weight, amount)) => {
+    "({job}::bigint, {weight}::bigint, {amount}::numeric)"
+  })
+
+  """
+    with bill as (
+      insert into cost (shoot_id, kind, status, payee, payee_key, reference, reference_key, amount,
+        description, entered_by)
+      values (1, 'crew_bill', 'actual', 'Hassan', 'hassan', {reference}, {reference}, 1000, '', 2)
+      returning id)
+    insert into portion select bill.id, job_id, weight, 'crew', amount
+    from bill, (values {Sql.join(rows, ",")}) part (job_id, weight, amount)
+    """
+}
+
+test "the database takes a bill only if it's divided by its weights, among its shoot's jobs" {
+  with_agency(agency => {
+    _ = created(agency.add_shoot([(1, 1), (2, 1)]))
+    expect objection(bill_with("1", [(1, 1, 500), (2, 1, 500)])) == ""
+    expect objection(bill_with("2", [(1, 2, 666.67), (2, 1, 333.33)])) == ""
+    expect objection(bill_with("3", [(1, 1, 900), (2, 1, 100)])) == "portions_follow_shares"
+    expect objection(bill_with("3", [(1, 1, 500.01), (2, 1, 499.99)])) == "portions_follow_shares"
+    expect objection(bill_with("3", [(1, 2, 666.67), (2, 1, 333.34)])) == "portions_add_up"
+    expect objection(bill_with("3", [(1, 2, 666.66), (2, 1, 333.33)])) == "portions_add_up"
+    expect objection(bill_with("3", [(1, 1, 500), (3, 1, 500)])) == "portions_follow_shares"
+  })
+}
+
+test "the database lets no money move between a bill's jobs" {
+  with_agency(agency => {
+    shoot = created(agency.add_shoot([(1, 1), (2, 1), (3, 1)]))
+    _ = created(agency.add_bill(shoot, paper("1", "crew", 1000, [(1, 500), (2, 500)])))
+    expect close(agency.dairy).status() == 200
+    expect objection("update portion set job_id = 3 where job_id = 1")
+      == "portion_changes_only_category"
+
+    expect reopen(agency.dairy).status() == 200
+    expect objection("update portion set amount = case job_id when 1 then 900 else 100 end")
+      == "portions_follow_shares"
+    expect objection("""
+      update portion set
+        amount = case job_id when 1 then 900 else 100 end, weight = case job_id when 1 then 9 else 1 end
+      """)
+      == "portion_changes_only_category"
+    expect objection("update portion set weight = 1000000") == "portion_changes_only_category"
+
+    // A portion of nothing would still give its job a part of an order's invoice.
+    order = created(agency.add_order(shoot, paper("2", "crew", 100, [(1, 1)])))
+    expect objection("insert into portion values ({order}, 2, 1, 'crew', 0)")
+      == "portions_follow_shares"
   })
 }
