@@ -302,5 +302,29 @@ pub Migrations is db.Schema {
           = (old.cost_id, old.job_id, old.weight, old.amount)
         """,
     ).ignorable(),
+
+    // The books only grow. A wrong entry is voided, withdrawn or offset, and stays on record.
+    db_rules.on_delete("estimate_is_kept", "estimate", "false").ignorable(),
+    db_rules.on_delete("line_is_kept", "estimate_line", "false").ignorable(),
+    db_rules.on_delete("overrun_is_kept", "overrun", "false").ignorable(),
+    db_rules.on_delete("share_is_kept", "shoot_share", "false").ignorable(),
+    db_rules.on_delete("cost_is_kept", "cost", "false").ignorable(),
+    db_rules.on_delete("portion_is_kept", "portion", "false").ignorable(),
+    db_rules.on_delete("advance_is_kept", "advance", "false").ignorable(),
+    db_rules.on_delete("cash_move_is_kept", "cash_move", "false").ignorable(),
+    db_rules.on_update("share_is_final", "shoot_share", "false").ignorable(),
+    db_rules.on_update("advance_is_final", "advance", "false").ignorable(),
+    db_rules.on_update("cash_move_is_final", "cash_move", "false").ignorable(),
+    db_rules.on_update(
+      "cost_changes_only_status",
+      "cost",
+      """
+        (new.shoot_id, new.kind, new.payee, new.payee_key, new.reference, new.reference_key,
+          new.description, new.entered_by, new.entered_at, new.order_id, new.advance_id)
+        is not distinct from
+        (old.shoot_id, old.kind, old.payee, old.payee_key, old.reference, old.reference_key,
+          old.description, old.entered_by, old.entered_at, old.order_id, old.advance_id)
+        """,
+    ).ignorable(),
   ]
 }

@@ -4,7 +4,7 @@ import server/db { Db }
 import server/scenarios
 import server/test_db
 import ../money { Egp }
-import ./steps { advance_cash, close, created, paper, reopen, with_agency }
+import ./steps { advance_cash, close, created, move_cash, paper, reopen, with_agency }
 
 with scenarios
 
@@ -187,5 +187,84 @@ test "the database lets no money move between a bill's jobs" {
     order = created(agency.add_order(shoot, paper("2", "crew", 100, [(1, 1)])))
     expect objection("insert into portion values ({order}, 2, 1, 'crew', 0)")
       == "portions_follow_shares"
+  })
+}
+
+test "the database deletes nothing from the books, whether the job is open or closed" {
+  with_agency(agency => {
+    dairy = agency.dairy
+    agency.agree_estimate(dairy)
+    overrun = created(agency.ask_overrun(dairy, "crew", 10))
+    expect dairy.client.post("/overruns/{overrun}/approve", "").status() == 200
+    _ = created(agency.add_bill(created(agency.add_shoot([(1, 1)])), paper("1", "catering", 150)))
+
+    for is_closed in [false, true] {
+      if is_closed { expect close(dairy).status() == 200 }
+      expect objection("with gone as (delete from portion) delete from cost") == "cost_is_kept"
+      expect objection("""
+        with gone as (delete from portion returning *)
+        insert into portion select cost_id, job_id, weight, 'crew', amount from gone
+        """)
+        == if is_closed { "portion_needs_open_job" } else { "portion_is_kept" }
+      expect objection("with gone as (delete from estimate_line) delete from estimate")
+        == "estimate_is_kept"
+      expect objection("delete from estimate_line where category = 'crew'") == "line_is_kept"
+      expect objection("delete from overrun") == "overrun_is_kept"
+    }
+
+    expect dairy.client.get("/jobs/1/bill").json_at("total") == "50160.00"
+  })
+}
+
+test "the database won't let missing cash be written off" {
+  with_agency(agency => {
+    shoot = created(agency.add_shoot([(1, 1)]))
+    _ = created(agency.add_shoot([(2, 1)]))
+    advance = created(advance_cash(shoot, 100))
+    _ = created(move_cash(advance, "returns", 60))
+
+    expect objection("update advance set amount = 60") == "advance_is_final"
+    expect objection("update advance set shoot_id = 2") == "advance_is_final"
+    expect objection("update cash_move set amount = 100") == "cash_move_is_final"
+    expect objection("update shoot_share set job_id = 3 where job_id = 1") == "share_is_final"
+    expect objection("delete from shoot_share") == "share_is_kept"
+    expect objection("delete from cash_move") == "cash_move_is_kept"
+    expect objection("with gone as (delete from cash_move) delete from advance")
+      == "advance_is_kept"
+  })
+}
+
+test "the database lets nothing of a cost change but its status" {
+  with_agency(agency => {
+    shoot = created(agency.add_shoot([(1, 1)]))
+    _ = created(agency.add_shoot([(1, 1)]))
+    for _ in 0..2 { _ = created(advance_cash(shoot, 100)) }
+    _ = created(agency.add_receipt(1, paper("1", "catering", 100)))
+    for reference in ["2", "3"] {
+      _ = created(agency.add_order(shoot, paper(reference, "crew", 9)))
+    }
+
+    _ = created(agency.add_invoice(2, "4", 9))
+
+    changes: List<Sql> = [
+      "shoot_id = 2 where id = 1",
+      "advance_id = 2 where id = 1",
+      "payee = 'Omar' where id = 1",
+      "payee_key = 'omar' where id = 1",
+      "reference = '9' where id = 1",
+      "reference_key = '9' where id = 1",
+      "description = 'Tea' where id = 1",
+      "entered_by = 1 where id = 1",
+      "entered_at = entered_at - interval '1 day' where id = 1",
+      "kind = 'crew_bill', status = 'actual' where id = 3",
+      "order_id = 3 where id = 4",
+    ]
+    for change in changes {
+      expect objection("update cost set {change}") == "cost_changes_only_status"
+    }
+
+    expect objection("update cost set status = 'void', voided_by = 2 where id = 1") == ""
+    expect objection("update cost set status = 'actual', voided_by = null where id = 1")
+      == "amount_is_final"
   })
 }
