@@ -131,7 +131,8 @@ pub Jobs is row_ids.Table {
   fn column() -> row_ids.Column { Jobs.whole().ids_in("id") }
 }
 
-pub fn jobs(_: Staff) -> Writable<Jobs, Everyone> { Jobs.rows() }
+pub fn jobs(_: Staff) -> Rows<Jobs> { Jobs.rows().read_only() }
+pub fn editable_jobs(_: Staff) -> Writable<Jobs, Everyone> { Jobs.rows() }
 
 pub fn visible_jobs(viewer: Viewer) -> Rows<Jobs> {
   match viewer.side {

@@ -17,7 +17,7 @@ pub fn add_routes(edit router: http.Router<Text>) {
   router.change("POST /jobs/:id/reopen", reopen)
 }
 
-data Papers {
+pub data Papers {
   advances: List<Advance>,  // for each of the job's shoots, whether or not they're accounted for
   uninvoiced_orders: List<costs.Heading>,
   pending_estimate_id: Id<Estimates>?,
@@ -31,13 +31,16 @@ table Obstacle        | message: Literal {
   pending_overrun     | "The client hasn't answered an overrun."
 }
 
+// Each advance has to come out even by itself, so one's shortfall can't hide behind another's.
+pub spec fn are_in_order(papers: Papers) -> Bool {
+  papers.advances.all(cash => cash.spent + cash.returned == cash.amount + cash.topped_up)
+    and papers.uninvoiced_orders.is_empty()
+    and papers.pending_estimate_id is none
+    and papers.pending_overruns.is_empty()
+}
+
 fn Papers.obstacle(self) -> Obstacle? {
-  // Each advance has to come out even by itself, so one's shortfall can't hide behind another's.
-  claim (result is none)
-    == (@advances.all(cash => cash.spent + cash.returned == cash.amount + cash.topped_up)
-      and @uninvoiced_orders.is_empty()
-      and @pending_estimate_id is none
-      and @pending_overruns.is_empty())
+  claim (result is none) == are_in_order(self)
 
   if @advances.any(is_unaccounted) { return :unaccounted_advance }
   if not @uninvoiced_orders.is_empty() { return :uninvoiced_order }
@@ -91,8 +94,16 @@ fn show_paperwork(staff: Staff, edit tx: Tx, id: Id<Jobs>) -> Paperwork {
 }
 
 fn close(finance: Finance, edit tx: Tx, id: Id<Jobs>) -> Job {
-  claim if succeeds {
-    any papers_of(_, _, _) returned papers { papers.obstacle() is none }
+  // It closes the job that was asked for. main.stet claims that its papers were in order.
+  claim before set_status(_, _, job, status) {
+    status is :closed and last jobs.find(_, _, id) returned found and found == job
+  }
+
+  claim if succeeds { set_status returned _ }
+
+  // Papers that are in order never hold it up.
+  claim after papers_of(_, _, _) returned papers {
+    if are_in_order(papers) { set_status called }
   }
 
   job = jobs.find(edit tx, finance.staff, id)
@@ -110,6 +121,6 @@ fn reopen(finance: Finance, edit tx: Tx, id: Id<Jobs>) -> Job {
 
 fn set_status(edit tx: Tx, finance: Finance, job: Job, status: jobs.JobStatus) -> Job {
   changed = Job { ..job, status }
-  tx.save(access.jobs(finance.staff), job, changed)
+  tx.save(access.editable_jobs(finance.staff), job, changed)
   changed
 }

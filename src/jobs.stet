@@ -40,7 +40,7 @@ data NewJob is Json { client_id: Id<Clients>, name: Name }
 fn add_job(staff: Staff, edit tx: Tx, new: NewJob) -> Created<Job> {
   _ = error.found(tx.one<Int>("select id from {access.clients(staff)} where id = {new.client_id}"))
   Created(row.required(tx.execute_one<Job>("""
-    insert into {access.jobs(staff)} (client_id, name) values ({new.client_id}, {new.name})
+    insert into {access.editable_jobs(staff)} (client_id, name) values ({new.client_id}, {new.name})
     returning *
     """)))
 }

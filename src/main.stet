@@ -24,6 +24,15 @@ import ./overruns
 import ./reports
 import ./shoots
 
+// Whichever route closes a job, it has just found that job's papers in order, in the same
+// transaction.
+claim before closing.set_status(_, _, job, status) inside db.change {
+  status is :open
+    or last closing.papers_of(_, _, job) returned papers and closing.are_in_order(papers)
+}
+
+claim never uses access.editable_jobs except [jobs.add_job, closing.set_status]
+
 fn add_routes(edit router: http.Router<Text>) {
   accounts.add_routes(edit router)
   clients.add_routes(edit router)

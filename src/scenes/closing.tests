@@ -39,6 +39,40 @@ test "one advance's overspend doesn't account for another's shortfall" {
   })
 }
 
+test "a job with advances on two shoots waits for both, whichever is settled first" {
+  (first, second) = each((1, 2), (2, 1))
+  with_agency(agency => {
+    // The bank is on both shoots. Advance 1 is for shoot 2, and advance 2 for shoot 1.
+    for shares in [[(1, 1), (2, 1)], [(2, 1), (3, 1)]] { _ = created(agency.add_shoot(shares)) }
+    for shoot in [2, 1] { _ = created(advance_cash(shoot, 100)) }
+    only_on = [agency.phone, agency.dairy]  // the other job that each advance holds up
+    expect agency.producer.get("/jobs/2/paperwork").int_at("unaccounted_advances.size") == 2
+
+    _ = created(move_cash(first, "returns", 100))
+    paperwork = agency.producer.get("/jobs/2/paperwork")
+    expect paperwork.int_at("unaccounted_advances.size") == 1
+    expect paperwork.int_at("unaccounted_advances.0.id") == second
+    expect refusal(close(agency.bank)) == "409 unaccounted_advance"
+    expect refusal(close(only_on[second - 1])) == "409 unaccounted_advance"
+    expect close(only_on[first - 1]).status() == 200
+
+    _ = created(agency.add_receipt(second, paper("1", "catering", 100)))
+    expect close(agency.bank).status() == 200
+    for shoot in [1, 2] { expect advance_cash(shoot, 5).status() == 409 }
+  })
+}
+
+test "an overspend on one shoot doesn't account for a shortfall on another" {
+  with_agency(agency => {
+    for _ in 0..2 {
+      _ = created(advance_cash(created(agency.add_shoot([(1, 1)])), 100))
+    }
+
+    _ = created(agency.add_receipt(1, paper("1", "catering", 200)))
+    expect refusal(close(agency.dairy)) == "409 unaccounted_advance"
+  })
+}
+
 test "a job also waits for its invoices, and for its client's answers" {
   with_agency(agency => {
     dairy = agency.dairy
