@@ -326,5 +326,19 @@ pub Migrations is db.Schema {
           old.description, old.entered_by, old.entered_at, old.order_id, old.advance_id)
         """,
     ).ignorable(),
+
+    // `close` waits for the client's answers, but another writer might not.
+    db_rules.on_update("estimate_answer_needs_open_job", "estimate", job_is_open).ignorable(),
+    db_rules.on_update("overrun_answer_needs_open_job", "overrun", job_is_open).ignorable(),
+
+    // So an advance holds up each job that its receipts are charged to.
+    db.step("key_advance_by_shoot", "alter table advance add unique (id, shoot_id)").ignorable(),
+    db.step(
+      "receipt_is_on_its_shoot",
+      """
+        alter table cost add constraint receipt_is_on_its_shoot
+          foreign key (advance_id, shoot_id) references advance (id, shoot_id)
+        """,
+    ).ignorable(),
   ]
 }

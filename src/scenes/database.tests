@@ -12,6 +12,7 @@ with scenarios
 fn objection(statement: Sql) -> Text {
   with db.Pool = db.new_pool(), Db = test_db.of_scene() {
     db.transaction(tx => tx.execute(db.unchecked(statement))) catch e {
+      if e.cause is :duplicate(name) | :foreign_key(name) { return name }
       if e.cause is not :rejected { fail e }
       return "{e.log_tag()}"
     }
@@ -247,7 +248,7 @@ test "the database lets nothing of a cost change but its status" {
     _ = created(agency.add_invoice(2, "4", 9))
 
     changes: List<Sql> = [
-      "shoot_id = 2 where id = 1",
+      "shoot_id = 2 where id = 3",
       "advance_id = 2 where id = 1",
       "payee = 'Omar' where id = 1",
       "payee_key = 'omar' where id = 1",
@@ -266,5 +267,47 @@ test "the database lets nothing of a cost change but its status" {
     expect objection("update cost set status = 'void', voided_by = 2 where id = 1") == ""
     expect objection("update cost set status = 'actual', voided_by = null where id = 1")
       == "amount_is_final"
+  })
+}
+
+test "the database takes no answer for a closed job" {
+  with_agency(agency => {
+    agency.agree_estimate(agency.dairy)
+    _ = created(agency.ask_overrun(agency.dairy, "crew", 10))
+    _ = created(agency.send_estimate(agency.bank))
+    expect objection("update job set status = 'closed'") == ""
+
+    expect objection("update overrun set status = 'approved', decided_by = 3")
+      == "overrun_answer_needs_open_job"
+    expect objection("update estimate set status = 'approved', decided_by = 4 where id = 2")
+      == "estimate_answer_needs_open_job"
+  })
+}
+
+// Enters a cost again with its portions, on this shoot and under this reference.
+fn copy_of(cost: Int, shoot: Int, reference: Str) -> Sql {
+  """
+    with twin as (
+      insert into cost (shoot_id, kind, status, payee, payee_key, reference, reference_key, amount,
+        description, entered_by, order_id, advance_id)
+      select {shoot}, kind, status, payee, payee_key, {reference}, {reference}, amount,
+        description, entered_by, order_id, advance_id
+      from cost where id = {cost} returning id)
+    insert into portion select twin.id, job_id, weight, category, amount
+    from twin, portion where cost_id = {cost}
+    """
+}
+
+test "the database takes each paper once, and a receipt only on its advance's shoot" {
+  with_agency(agency => {
+    for _ in 0..2 { _ = created(agency.add_shoot([(1, 1)])) }
+    receipt = created(agency.add_receipt(created(advance_cash(1, 100)), paper("1", "catering", 9)))
+    invoice =
+      created(agency.add_invoice(created(agency.add_order(1, paper("2", "set", 9))), "2", 9))
+
+    expect objection(copy_of(receipt, 1, "1")) == "entered_once"
+    expect objection(copy_of(invoice, 1, "3")) == "invoiced_once"
+    expect objection(copy_of(receipt, 2, "3")) == "receipt_is_on_its_shoot"
+    expect objection(copy_of(receipt, 1, "3")) == ""
   })
 }
