@@ -56,6 +56,29 @@ spec fn spent(charges: [Charge], category: Category) -> Egp {
   })
 }
 
+spec fn ordered(charges: [Charge], category: Category) -> Egp {
+  charges.sum(charge => if charge.category == category and charge.status is :committed {
+    charge.amount
+  } else {
+    0
+  })
+}
+
+// Says that the client has approved a line or an overrun in this category.
+spec fn is_agreed(lines: [Line], overruns: [Request], category: Category) -> Bool {
+  lines.any(line => line.category == category)
+    or overruns.any(overrun => overrun.category == category and overrun.status is :approved)
+}
+
+spec fn is_charged(charges: [Charge], category: Category) -> Bool {
+  charges.any(charge => charge.category == category and charge.status is :actual | :committed)
+}
+
+spec fn treatment_of(lines: [Line], overruns: [Request], category: Category) -> Treatment {
+  if is_fixed(lines, category) { return :fixed }
+  if is_agreed(lines, overruns, category) { :reimbursable } else { :unmatched }
+}
+
 spec fn approved(books: Books, category: Category) -> Egp {
   estimated(books.lines, category) + authorized(books.overruns, category)
 }
@@ -87,6 +110,29 @@ pub fn settle(books: Books) -> List<Settled> {
         == min(spent(books.charges, line.category), approved(books, line.category))
   }
 
+  // Each line shows what the books have in its category, and nothing from any other.
+  claim every line in result {
+    line.treatment == treatment_of(books.lines, books.overruns, line.category)
+      and line.figures.estimate == estimated(books.lines, line.category)
+      and line.figures.overruns == authorized(books.overruns, line.category)
+      and line.figures.committed == ordered(books.charges, line.category)
+      and line.figures.actual == spent(books.charges, line.category)
+  }
+
+  // The agency absorbs what's spent beyond the approved amount, and keeps only what's left of a
+  // fixed price.
+  claim every line in result {
+    left = approved(books, line.category) - spent(books.charges, line.category)
+    line.figures.absorbed == max(-left, 0)
+      and line.figures.saved == if is_fixed(books.lines, line.category) { max(left, 0) } else { 0 }
+  }
+
+  // What's billed above the estimate is called an overrun, and the client has approved all of it.
+  claim every line in result {
+    Figures { estimate, overruns, billable, billable_overrun, .. } = line.figures
+    billable_overrun == max(billable - estimate, 0) and billable_overrun <= overruns
+  }
+
   // An unmatched cost is never billed, so a client's bill can leave it out.
   claim every line in result {
     line.treatment is not :unmatched or line.figures.billable == 0
@@ -99,8 +145,15 @@ pub fn settle(books: Books) -> List<Settled> {
   claim result.sum(line => line.figures.billable - line.figures.saved + line.figures.absorbed)
     == all_spent(books.charges)
 
-  // No line of the estimate is left off.
-  claim every line in books.lines { result.any(settled => settled.category == line.category) }
+  // There's one line for each category that was approved or charged, and none for any other.
+  claim every i in 0..result.size {
+    every j in 0..i { result[i].category != result[j].category }
+  }
+
+  claim every category: Category {
+    result.any(line => line.category == category)
+      == (is_agreed(books.lines, books.overruns, category) or is_charged(books.charges, category))
+  }
 
   match_up(books).map((category, tally) => Settled {
     category,
@@ -130,16 +183,17 @@ spec fn has_counted(
 ) -> Bool {
   every category: Category {
     tally = tally_of(tallies, category)
-    (tally.treatment is :fixed) == is_fixed(lines, category)
+    tallies.has(category) == (is_agreed(lines, overruns, category) or is_charged(charges, category))
+      and tally.treatment == treatment_of(lines, overruns, category)
       and tally.estimate == estimated(lines, category)
       and tally.overruns == authorized(overruns, category)
+      and tally.committed == ordered(charges, category)
       and tally.actual == spent(charges, category)
       and (tally.treatment is not :unmatched or tally.estimate + tally.overruns == 0)
   }
     and tallies.values().sum(tally => tally.estimate + tally.overruns)
       == all_approved(lines, overruns)
     and tallies.values().sum(tally => tally.actual) == all_spent(charges)
-    and every line in lines { tallies.has(line.category) }
 }
 
 fn match_up(books: Books) -> Map<Category, Tally> {
