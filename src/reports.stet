@@ -6,10 +6,10 @@ import server/http
 import server/row_ids { Id }
 import server/verbs { Verbs }
 import ./access { Estimates, Jobs, Staff, Viewer }
+import ./bills { Bill }
 import ./category { Category }
 import ./estimates { Line }
 import ./jobs { Job }
-import ./money { Egp }
 import ./settlement { Books, Charge, Figures, Request, Settled, Treatment }
 
 pub fn add_routes(edit router: http.Router<Text>) {
@@ -17,7 +17,12 @@ pub fn add_routes(edit router: http.Router<Text>) {
   router.query("GET /jobs/:id/bill", show_bill)
 }
 
-fn settle_job(edit tx: Tx, viewer: Viewer, job: Job) -> List<Settled> {
+fn books_of(edit tx: Tx, viewer: Viewer, job: Job) -> Books {
+  // It has no refusal of its own, which could give away what it read.
+  claim if fails {
+    estimates.approved_for failed _ or estimates.lines_of failed _ or Tx.all failed _
+  }
+
   lines = match estimates.approved_for(edit tx, viewer, job.id) {
     some(estimate_id) => estimates.lines_of(edit tx, viewer, estimate_id)
     none => List<Line>()
@@ -28,7 +33,7 @@ fn settle_job(edit tx: Tx, viewer: Viewer, job: Job) -> List<Settled> {
     where job_id = {job.id} group by category, status order by category
     """)
   charges = tx.all<Charge>(access.charges_to_settle(viewer, job.id))
-  settlement.settle(Books { lines, overruns, charges })
+  Books { lines, overruns, charges }
 }
 
 // ## For the agency
@@ -38,7 +43,7 @@ data Actuals is Json { job: Job, lines: List<ActualsLine>, totals: Figures }
 
 fn show_actuals(staff: Staff, edit tx: Tx, id: Id<Jobs>) -> Actuals {
   job = jobs.find(edit tx, staff, id)
-  settled = settle_job(edit tx, access.as_viewer(staff), job)
+  settled = settlement.settle(books_of(edit tx, access.as_viewer(staff), job))
   lines = settled.map(line => ActualsLine {
     category: line.category,
     treatment: line.treatment,
@@ -62,27 +67,17 @@ fn totals(lines: [Settled]) -> Figures {
 }
 
 // ## For the client
-// A bill has no field for what a line cost, and no line for a cost that the client didn't approve.
-
-data BillLine is Json {
-  category: Category,
-  treatment: Treatment,
-  estimate: Egp,
-  overruns: Egp,
-  billable: Egp,
-}
-
-data Bill is Json { job: Job, lines: List<BillLine>, total: Egp }
 
 fn show_bill(viewer: Viewer, edit tx: Tx, id: Id<Jobs>) -> Bill {
-  job = jobs.show_job(viewer, edit tx, id)
-  lines =
-    settle_job(edit tx, viewer, job).filter(line => line.treatment is not :unmatched).map(bill_line)
-  total = lines.sum(line => line.billable)
-  Bill { job, lines, total }
-}
+  // Once it has read the books, it refuses nothing and replies with just their bill. So the reply
+  // hides all that `bills.bill_hides_other_costs` says.
+  claim fails == (jobs.show_job failed _ or books_of failed _)
+  claim if succeeds {
+    last jobs.show_job(viewer, _, id) returned job
+      and last books_of(viewer: viewer, job: job) returned books
+      and result == bills.bill_for(job, books)
+  }
 
-fn bill_line(line: Settled) -> BillLine {
-  Figures { estimate, overruns, billable, .. } = line.figures
-  BillLine { category: line.category, treatment: line.treatment, estimate, overruns, billable }
+  job = jobs.show_job(viewer, edit tx, id)
+  bills.bill_for(job, books_of(edit tx, viewer, job))
 }

@@ -32,15 +32,15 @@ pub data Settled { category: Category, treatment: Treatment, figures: Figures }
 
 // ## The terms that the claims use
 
-spec fn is_fixed(lines: [Line], category: Category) -> Bool {
+pub spec fn is_fixed(lines: [Line], category: Category) -> Bool {
   lines.any(line => line.category == category and line.pricing is :fixed)
 }
 
-spec fn estimated(lines: [Line], category: Category) -> Egp {
+pub spec fn estimated(lines: [Line], category: Category) -> Egp {
   lines.sum(line => if line.category == category { line.amount } else { 0 })
 }
 
-spec fn authorized(overruns: [Request], category: Category) -> Egp {
+pub spec fn authorized(overruns: [Request], category: Category) -> Egp {
   overruns.sum(overrun => if overrun.category == category and overrun.status is :approved {
     overrun.amount
   } else {
@@ -48,7 +48,7 @@ spec fn authorized(overruns: [Request], category: Category) -> Egp {
   })
 }
 
-spec fn spent(charges: [Charge], category: Category) -> Egp {
+pub spec fn spent(charges: [Charge], category: Category) -> Egp {
   charges.sum(charge => if charge.category == category and charge.status is :actual {
     charge.amount
   } else {
@@ -70,20 +70,42 @@ spec fn is_agreed(lines: [Line], overruns: [Request], category: Category) -> Boo
     or overruns.any(overrun => overrun.category == category and overrun.status is :approved)
 }
 
+spec fn with_category(categories: [Category], category: Category) -> [Category] {
+  if categories.has(category) { categories } else { categories + [category] }
+}
+
+// The estimate's categories in their order, and then those that only an approved overrun names.
+pub spec fn agreed(lines: [Line], overruns: [Request]) -> [Category] {
+  decreases lines.size + overruns.size
+  claim every category: Category { result.has(category) == is_agreed(lines, overruns, category) }
+
+  if overruns.last() is some(overrun) {
+    earlier = agreed(lines, overruns[..overruns.size - 1])
+    return if overrun.status is :approved {
+      with_category(earlier, overrun.category)
+    } else {
+      earlier
+    }
+  }
+
+  line = lines.last() else return []
+  with_category(agreed(lines[..lines.size - 1], overruns), line.category)
+}
+
 spec fn is_charged(charges: [Charge], category: Category) -> Bool {
   charges.any(charge => charge.category == category and charge.status is :actual | :committed)
 }
 
-spec fn treatment_of(lines: [Line], overruns: [Request], category: Category) -> Treatment {
+pub spec fn treatment_of(lines: [Line], overruns: [Request], category: Category) -> Treatment {
   if is_fixed(lines, category) { return :fixed }
   if is_agreed(lines, overruns, category) { :reimbursable } else { :unmatched }
 }
 
-spec fn approved(books: Books, category: Category) -> Egp {
+pub spec fn approved(books: Books, category: Category) -> Egp {
   estimated(books.lines, category) + authorized(books.overruns, category)
 }
 
-spec fn all_approved(lines: [Line], overruns: [Request]) -> Egp {
+pub spec fn all_approved(lines: [Line], overruns: [Request]) -> Egp {
   lines.sum(line => line.amount)
     + overruns.sum(overrun => if overrun.status is :approved { overrun.amount } else { 0 })
 }
@@ -155,6 +177,9 @@ pub fn settle(books: Books) -> List<Settled> {
       == (is_agreed(books.lines, books.overruns, category) or is_charged(books.charges, category))
   }
 
+  // What the client approved comes first, in an order that no cost can change.
+  claim agreed(books.lines, books.overruns).is_prefix_of(result.map(line => line.category))
+
   match_up(books).map((category, tally) => Settled {
     category,
     treatment: tally.treatment,
@@ -198,10 +223,12 @@ spec fn has_counted(
 
 fn match_up(books: Books) -> Map<Category, Tally> {
   claim has_counted(result, books.lines, books.overruns, books.charges)
+  claim agreed(books.lines, books.overruns).is_prefix_of(result.keys())
 
   var tallies = Map<Category, Tally>()
   for at, line in books.lines {
     invariant has_counted(tallies, books.lines[..at], [], [])
+    invariant tallies.keys() == agreed(books.lines[..at], [])
 
     edit tally = tallies.get_or_insert(line.category, Tally {})
     tally.estimate += line.amount
@@ -215,6 +242,7 @@ fn match_up(books: Books) -> Map<Category, Tally> {
 
   for at, overrun in books.overruns {
     invariant has_counted(tallies, books.lines, books.overruns[..at], [])
+    invariant tallies.keys() == agreed(books.lines, books.overruns[..at])
 
     if overrun.status is not :approved { continue }
     edit tally = tallies.get_or_insert(overrun.category, Tally {})
@@ -224,6 +252,7 @@ fn match_up(books: Books) -> Map<Category, Tally> {
 
   for at, charge in books.charges {
     invariant has_counted(tallies, books.lines, books.overruns, books.charges[..at])
+    invariant agreed(books.lines, books.overruns).is_prefix_of(tallies.keys())
 
     match charge.status {
       :actual => tallies.get_or_insert(charge.category, Tally {}).actual += charge.amount

@@ -50,15 +50,15 @@ pub fn add_commercial(producer: TestClient, name: Str) -> Commercial {
 // A producer, and three commercials for three clients, whose jobs are 1, 2 and 3.
 pub data Agency { producer: TestClient, dairy: Commercial, bank: Commercial, phone: Commercial }
 
-pub fn with_agency(scene: fn(Agency)) {
-  with_server(() => {
-    producer = add_account("mona", "producer")
-    dairy = add_commercial(producer, "dairy")
-    bank = add_commercial(producer, "bank")
-    phone = add_commercial(producer, "phone")
-    scene(Agency { producer, dairy, bank, phone })
-  })
+pub fn add_agency() -> Agency {
+  producer = add_account("mona", "producer")
+  dairy = add_commercial(producer, "dairy")
+  bank = add_commercial(producer, "bank")
+  phone = add_commercial(producer, "phone")
+  Agency { producer, dairy, bank, phone }
 }
+
+pub fn with_agency(scene: fn(Agency)) { with_server(() => scene(add_agency())) }
 
 pub fn refusal(reply: Reply) -> Text { "{reply.status()} {reply.text_at("code")}" }
 
