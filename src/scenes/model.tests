@@ -1,82 +1,50 @@
-// Takes random steps on the real server, and on a plain model of the spec that counts in piastres
-// and calls none of the program's code. Jobs 1 and 2 share one shoot, two parts to one.
+// Takes random steps on the real server and on the model in plain.tests, and compares every figure.
+import arrays
+import json
 import server/scenarios { Reply }
 import ../money { Egp }
+import ./plain {
+  Advance, Estimate, Item, Job, Line, Model, Overrun, Paper, PerJob, Piastres, Price, Shoot, Status,
+  shoot_weights,
+}
 import ./steps {
-  Agency, Commercial, advance_cash, close, created, move_cash, paper, reopen, with_agency,
+  Agency, Commercial, advance_cash, close, created, move_cash, paper, portions, reopen, with_agency,
 }
 
 with scenarios
 
-// Each estimate has the crew at a fixed 0.20, catering at cost up to 0.10, and no drone.
-type Item = crew | catering | drone
-type Payers = both | first | second
-type Piastres = Int where 1 <= it <= 30
-type Job = Int where 0 <= it <= 1
+type Weight = Int where 0 <= it <= 4
+type Answer = approve | decline | withdraw
+
+// What's written on a paper. If its weights name no job on the shoot, it takes the shoot's.
+data Sheet { item: Item, amount: Piastres, weights: [Weight; 3]? }
+
+// Counts back from the latest paper, advance, estimate or overrun, and starts again at the end.
 type Pick = Int where 0 <= it < 8
 
 type Step =
-  | bill(Item, Piastres, Payers)
-  | order(Item, Piastres, Payers)
-  | receipt(Item, Piastres, Payers)
+  | estimate(Job, [Price; 3])
+  | answer_estimate(Pick, Answer)
+  | overrun(Job, Item, Piastres, Answer?)
+  | answer_overrun(Pick, Answer)
+  | bill(Shoot, Sheet)
+  | order(Shoot, Sheet)
+  | receipt(Pick, Sheet)
+  | bill_again(Pick, Shoot, Sheet)
   | invoice(Pick, Piastres)
   | void(Pick)
-  | overrun(Job, Item, Piastres, Bool)
-  | settle_cash
+  | rematch(Pick, Job, Item)
+  | advance(Shoot, Piastres)
+  | return_cash(Pick, Piastres)
+  | top_up(Pick, Piastres)
   | close(Job)
+  | finish_and_close(Job)
   | reopen(Job)
 
-type State = ordered | replaced | spent | void
+data Run { agency: Agency, jobs: [Commercial; 3], model: Model = Model {}, references: Int = 0 }
 
-data Paper {
-  id: Int,
-  item: Item,
-  amount: Int,
-  payers: Payers,
-  state: State,
-  is_cash: Bool = false,
-  order_at: Int? = none,
-}
-
-data Model {
-  papers: List<Paper> = [],
-  overruns: List<(Job, Item, Int)> = [],
-  cash_given: Int = 25,
-  is_closed: [Bool; 2] = [false, false],
-}
-
-fn Payers.has(self, job: Int) -> Bool { self is :both or (self is :first) == (job == 0) }
-
-fn Paper.part(self, job: Int) -> Int {
-  if not @payers.has(job) { return 0 }
-  if @payers is not :both { return @amount }
-  nearest_third = (@amount + 1) / 3
-  if job == 1 { nearest_third } else { @amount - nearest_third }
-}
-
-fn Model.is_open(self, payers: Payers) -> Bool {
-  [0, 1].all(job => not (payers.has(job) and @is_closed[job]))
-}
-
-fn Model.cash_held(self) -> Int {
-  @cash_given
-    - @papers.filter(paper => paper.is_cash and paper.state is :spent).sum(paper => paper.amount)
-}
-
-// What the job's client pays, and what the agency absorbs.
-fn Model.outcome(self, job: Int) -> (Int, Int) {
-  var billed = 0, absorbed = 0
-  for (item, estimate) in [(Item.crew, 20), (Item.catering, 10), (Item.drone, 0)] {
-    limit =
-      estimate + @overruns.filter(each => each.0 == job and each.1 == item).sum(each => each.2)
-    cost = @papers
-      .filter(paper => paper.item == item and paper.state is :spent)
-      .sum(paper => paper.part(job))
-    billed += if item is :crew or cost > limit { limit } else { cost }
-    if cost > limit { absorbed += cost - limit }
-  }
-
-  (billed, absorbed)
+fn picked(pick: Pick, size: Int) -> Int? {
+  if size == 0 { none } else { size - 1 - pick % size }
 }
 
 // Checks that the server took a step just if the model allows it, and returns whether it did.
@@ -85,96 +53,320 @@ fn agrees(reply: Reply, is_allowed: Bool) -> Bool {
   is_allowed
 }
 
-fn body(number: Int, item: Item, amount: Int, payers: Payers) -> Text {
-  shares: List<(Int, Int)> = match payers {
-    :both => []
-    :first => [(1, 1)]
-    :second => [(2, 1)]
-  }
-
-  paper("{number}", item.name, Egp.units(amount), shares)
-}
-
-fn Model.play(edit self, agency: Agency, jobs: [Commercial], number: Int, step: Step) {
+fn Run.play(edit self, step: Step) {
+  (estimates, overruns) = (@model.estimates.size, @model.overruns.size)
+  (papers, advances) = (@model.papers.size, @model.advances.size)
   match step {
-    :bill(item, amount, payers) => {
-      reply = agency.add_bill(1, body(number, item, amount, payers))
-      if not agrees(reply, @is_open(payers)) { return }
-      @papers.push(Paper { id: created(reply), item, amount, payers, state: :spent })
+    :estimate(job, prices) => @send_estimate(job, prices)
+    :answer_estimate(pick, answer) => @answer_estimate(picked(pick, estimates) else return, answer)
+    :overrun(job, item, amount, answer) => {
+      if @ask_overrun(job, item, amount) and answer is some(given) {
+        @answer_overrun(overruns, given)
+      }
     }
-    :order(item, amount, payers) => {
-      reply = agency.add_order(1, body(number, item, amount, payers))
-      if not agrees(reply, @is_open(payers)) { return }
-      @papers.push(Paper { id: created(reply), item, amount, payers, state: :ordered })
+    :answer_overrun(pick, answer) => @answer_overrun(picked(pick, overruns) else return, answer)
+    :bill(shoot, sheet) => @enter(shoot, :bill, sheet, @new_reference())
+    :order(shoot, sheet) => @enter(shoot, :order, sheet, @new_reference())
+    :receipt(pick, sheet) => {
+      advance = picked(pick, advances) else return
+      @enter(@model.advances[advance].shoot, :receipt(advance), sheet, @new_reference())
     }
-    :receipt(item, amount, payers) => {
-      reply = agency.add_receipt(1, body(number, item, amount, payers))
-      if not agrees(reply, @is_open(:both)) { return }
-      @papers.push(Paper { id: created(reply), item, amount, payers, state: :spent, is_cash: true })
+    :bill_again(pick, shoot, sheet) => {
+      @enter(shoot, :bill, sheet, @model.papers[picked(pick, papers) else return].reference)
     }
-    :invoice(pick, amount) => {
-      if @papers.is_empty() { return }
-      at = pick % @papers.size
-      reply = agency.add_invoice(@papers[at].id, "{number}", Egp.units(amount))
-      if not agrees(reply, @papers[at].state is :ordered) { return }
-      @papers[at].state = :replaced
-      @papers.push(Paper { ..@papers[at], id: created(reply), amount, state: :spent, order_at: at })
+    :invoice(pick, amount) => @invoice(picked(pick, papers) else return, amount)
+    :void(pick) => @void(picked(pick, papers) else return)
+    :rematch(pick, job, item) => @rematch(picked(pick, papers) else return, job, item)
+    :advance(shoot, amount) => {
+      reply = advance_cash(shoot + 1, Egp.units(amount))
+      if agrees(reply, @model.are_open(shoot_weights[shoot])) {
+        @model.advances.push(Advance { id: created(reply), shoot, given: amount })
+      }
     }
-    :void(pick) => {
-      if @papers.is_empty() { return }
-      at = pick % @papers.size
-      wrong = @papers[at]
-      is_open = @is_open(if wrong.is_cash { :both } else { wrong.payers })
-      if not agrees(agency.void(wrong.id), is_open and wrong.state is :ordered | :spent) { return }
-      if wrong.order_at is some(order_at) { @papers[order_at].state = :ordered }
-      @papers[at].state = :void
-    }
-    :overrun(job, item, amount, is_approved) => {
-      reply = agency.ask_overrun(jobs[job], item.name, Egp.units(amount))
-      if not agrees(reply, not @is_closed[job]) { return }
-      answer = if is_approved { "approve" } else { "decline" }
-      expect jobs[job].client.post("/overruns/{created(reply)}/{answer}", "").status() == 200
-      if is_approved { @overruns.push((job, item, amount)) }
-    }
-    :settle_cash => {
-      held = @cash_held()
-      if held == 0 { return }
-      _ = created(move_cash(1, if held > 0 { "returns" } else { "top-ups" }, Egp.units(held.abs())))
-      @cash_given -= held
-    }
-    :close(job) => {
-      has_order = @papers.any(paper => paper.state is :ordered and paper.payers.has(job))
-      if agrees(close(jobs[job]), @cash_held() == 0 and not has_order) { @is_closed[job] = true }
-    }
+    :return_cash(pick, amount) => @move_cash(picked(pick, advances) else return, -amount)
+    :top_up(pick, amount) => @move_cash(picked(pick, advances) else return, amount)
+    :close(job) => @close(job)
+    :finish_and_close(job) => @finish_and_close(job)
     :reopen(job) => {
-      expect reopen(jobs[job]).status() == 200
-      @is_closed[job] = false
+      expect reopen(@jobs[job]).status() == 200
+      @model.is_closed[job] = false
     }
   }
 }
 
-const small_estimate: Str = `
-  {"lines":[
-  {"category":"crew","pricing":"fixed","amount":0.20},
-  {"category":"catering","pricing":"reimbursable","amount":0.10}]}
-  `
+// ## Estimates and overruns
 
-test "the server settles as a plain model does" (steps: [Step; 40]) {
+data OfferedLine is json.Json { category: Text, pricing: Text, amount: Egp }
+
+fn Run.send_estimate(edit self, job: Job, prices: [Price; 3]) {
+  var lines = List<OfferedLine>()
+  for at, price in prices {
+    if price is :fixed(amount) | :at_cost(amount) {
+      pricing = if price is :fixed(_) { "fixed" } else { "reimbursable" }
+      lines.push(OfferedLine { category: Item.all[at].name, pricing, amount: Egp.units(amount) })
+    }
+  }
+
+  if lines.is_empty() { return }
+  reply = @agency.send_estimate(@jobs[job], json.object().put("lines", lines).finish())
+  has_one = @model.has_estimate(job, :pending) or @model.has_estimate(job, :approved)
+  if agrees(reply, not has_one and not @model.is_closed[job]) {
+    @model.estimates.push(Estimate { id: created(reply), job, prices })
+  }
+}
+
+fn Run.ask_overrun(edit self, job: Job, item: Item, amount: Piastres) -> Bool {
+  reply = @agency.ask_overrun(@jobs[job], item.name, Egp.units(amount))
+  is_asked = agrees(reply, @model.has_estimate(job, :approved) and not @model.is_closed[job])
+  if is_asked {
+    @model.overruns.push(Overrun { id: created(reply), job, item, amount })
+  }
+
+  is_asked
+}
+
+// Returns the status that the estimate or the overrun is left with.
+fn Run.answer(self, path: Str, job: Job, status: Status, answer: Answer) -> Status {
+  caller = if answer is :withdraw { @agency.producer } else { @jobs[job].client }
+  if not agrees(caller.post("{path}/{answer}", ""), status is :pending) { return status }
+  match answer {
+    :approve => :approved
+    :decline => :declined
+    :withdraw => :withdrawn
+  }
+}
+
+fn Run.answer_estimate(edit self, at: Int, answer: Answer) {
+  Estimate { id, job, status, .. } = @model.estimates[at]
+  @model.estimates[at].status = @answer("/estimates/{id}", job, status, answer)
+}
+
+fn Run.answer_overrun(edit self, at: Int, answer: Answer) {
+  Overrun { id, job, status, .. } = @model.overruns[at]
+  @model.overruns[at].status = @answer("/overruns/{id}", job, status, answer)
+}
+
+// ## Costs
+
+type Kind = bill | order | receipt(Int)
+
+fn Run.new_reference(edit self) -> Int {
+  @references += 1
+  @references
+}
+
+fn Run.enter(edit self, shoot: Shoot, kind: Kind, sheet: Sheet, reference: Int) {
+  usual = shoot_weights[shoot]
+  own = arrays.map([0, 1, 2], job => if usual[job] > 0 {
+    Int(sheet.weights?.get(job) else 0)
+  } else {
+    0
+  })
+
+  weights = if own.sum() > 0 { own } else { usual }
+  body = paper("{reference}", sheet.item.name, Egp.units(sheet.amount), shares(own).reversed())
+  reply = match kind {
+    :bill => @agency.add_bill(shoot + 1, body)
+    :order => @agency.add_order(shoot + 1, body)
+    :receipt(advance) => @agency.add_receipt(@model.advances[advance].id, body)
+  }
+
+  is_order = kind is :order
+  is_new = not @model.papers.any(other => {
+    other.reference == reference and other.is_order == is_order and other.state is not :void
+  })
+
+  if not agrees(
+    reply,
+    is_new and @model.are_open(if kind is :receipt(_) { usual } else { weights }),
+  ) {
+    return
+  }
+
+  @record(reply, Paper {
+    id: created(reply),
+    reference,
+    is_order,
+    amount: sheet.amount,
+    weights,
+    items: [sheet.item; 3],
+    state: if is_order { :ordered } else { :spent },
+    advance: if kind is :receipt(advance) { advance } else { none },
+  })
+}
+
+fn shares(weights: PerJob) -> List<(Int, Int)> {
+  [0, 1, 2].filter(job => weights[job] > 0).map(job => (job + 1, weights[job]))
+}
+
+fn Run.record(edit self, reply: Reply, new: Paper) {
+  expected = shares(new.weights).map(((id, _)) => "{id}: {Egp.units(new.parts()[id - 1])}")
+  expect portions(reply) == expected.join(", ")
+  @model.papers.push(new)
+}
+
+fn Run.invoice(edit self, at: Int, amount: Piastres) {
+  reference = @new_reference()
+  order = @model.papers[at]
+  reply = @agency.add_invoice(order.id, "{reference}", Egp.units(amount))
+  if not agrees(reply, order.state is :ordered) { return }
+  @model.papers[at].state = :replaced
+  @record(reply, Paper {
+    ..order,
+    id: created(reply),
+    reference,
+    is_order: false,
+    amount,
+    state: :spent,
+    order: at,
+  })
+}
+
+fn Run.void(edit self, at: Int) {
+  wrong = @model.papers[at]
+  touched = if wrong.advance is some(advance) {
+    shoot_weights[@model.advances[advance].shoot]
+  } else {
+    wrong.weights
+  }
+
+  if not agrees(
+    @agency.void(wrong.id),
+    @model.are_open(touched) and wrong.state is :ordered | :spent,
+  ) {
+    return
+  }
+
+  if wrong.order is some(order) { @model.papers[order].state = :ordered }
+  @model.papers[at].state = :void
+}
+
+fn Run.rematch(edit self, at: Int, job: Job, item: Item) {
+  Paper { id, state, weights, .. } = @model.papers[at]
+  reply = @agency.rematch(id, @jobs[job], item.name)
+  is_live = state is :ordered | :spent
+  if is_live and weights[job] == 0 {
+    expect reply.status() == 404
+  } else if agrees(reply, is_live and not @model.is_closed[job]) {
+    @model.papers[at].items[job] = item
+  }
+}
+
+// ## Cash and closing
+
+// A negative amount is returned, and a positive one is a top-up.
+fn Run.move_cash(edit self, at: Int, amount: Int) {
+  Advance { id, shoot, .. } = @model.advances[at]
+  reply = move_cash(id, if amount < 0 { "returns" } else { "top-ups" }, Egp.units(amount.abs()))
+  is_held = amount > 0 or -amount <= @model.cash_held(at)
+  if agrees(reply, is_held and @model.are_open(shoot_weights[shoot])) {
+    @model.advances[at].given += amount
+  }
+}
+
+fn Run.close(edit self, job: Job) {
+  if agrees(close(@jobs[job]), @model.waiting(job).is_nothing()) { @model.is_closed[job] = true }
+}
+
+// Single steps would seldom leave a job with nothing to wait for. This tries to close it after
+// each.
+fn Run.finish_and_close(edit self, job: Job) {
+  waiting = @model.waiting(job)
+  for at in waiting.estimates {
+    @close(job)
+    @answer_estimate(at, :approve)
+  }
+
+  for at in waiting.overruns {
+    @close(job)
+    @answer_overrun(at, :approve)
+  }
+
+  for at in waiting.orders {
+    @close(job)
+    @invoice(at, 7)
+  }
+
+  for at in waiting.advances {
+    @close(job)
+    @move_cash(at, -@model.cash_held(at))
+  }
+
+  @close(job)
+  expect @model.is_closed[job]
+}
+
+// ## Comparing
+
+const figure_names: List<Text> = [
+  "estimate", "overruns", "committed", "actual", "billable", "billable_overrun", "absorbed",
+  "saved",
+]
+
+// Each item of a reply's list, as the values of these fields.
+fn listed(reply: Reply, list: Str, fields: [Text]) -> List<Text> {
+  List.filled_by(reply.int_at("{list}.size"), i => {
+    fields.map(field => reply.json_at("{list}.{i}.{field}")).join(" ")
+  })
+}
+
+fn expect_lines(reply: Reply, lines: [Line], names: List<Text>) {
+  expected = lines.map(line => {
+    figures = names.map(name => "{Egp.units(line.figures[name])}")
+    "\"{line.item}\" \"{line.treatment}\" {figures.join(" ")}"
+  })
+
+  expect listed(reply, "lines", ["category", "treatment"] + names).sorted() == expected.sorted()
+}
+
+fn total(lines: [Line], name: Str) -> Text { "{Egp.units(lines.sum(line => line.figures[name]))}" }
+
+fn Run.compare(self, job: Job) {
+  (path, lines) = ("/jobs/{@jobs[job].id}", @model.lines(job))
+  actuals = @agency.producer.get("{path}/actuals")
+  expect_lines(actuals, lines, figure_names)
+  for name in figure_names {
+    expect actuals.json_at("totals.{name}") == total(lines, name)
+  }
+
+  expect (actuals.text_at("job.status") == "closed") == @model.is_closed[job]
+
+  bill = @jobs[job].client.get("{path}/bill")
+  expect_lines(bill, lines.filter(line => line.treatment != "unmatched"), [
+    "estimate", "overruns", "billable",
+  ])
+  expect bill.json_at("total") == total(lines, "billable")
+
+  (paperwork, waiting) = (@agency.producer.get("{path}/paperwork"), @model.waiting(job))
+  expect paperwork.json_at("is_complete") == "{waiting.is_nothing()}"
+  expect listed(paperwork, "unaccounted_advances", ["id", "balance"])
+    == waiting.advances.map(at => "{@model.advances[at].id} {Egp.units(@model.cash_held(at))}")
+  expect listed(paperwork, "uninvoiced_orders", ["id"])
+    == waiting.orders.map(at => "{@model.papers[at].id}")
+  expect listed(paperwork, "pending_overruns", ["id"])
+    == waiting.overruns.map(at => "{@model.overruns[at].id}")
+  expect paperwork.json_at("pending_estimate_id")
+    == if waiting.estimates is [at] { "{@model.estimates[at].id}" } else { "null" }
+}
+
+// A job with first prices starts with an approved estimate.
+test "the server settles as a plain model does" (
+  first_prices: [[Price; 3]?; 3],
+  steps: [Step; 60],
+) {
   set_time_limit(2m)
   with_agency(agency => {
-    jobs = [agency.dairy, agency.bank]
-    for job in jobs { agency.agree_estimate(job, small_estimate) }
-    _ = created(advance_cash(created(agency.add_shoot([(1, 2), (2, 1)])), 0.25))
+    var run = Run { agency, jobs: [agency.dairy, agency.bank, agency.phone] }
+    for weights in shoot_weights { _ = created(agency.add_shoot(shares(weights))) }
+    for job in 0..3 {
+      run.send_estimate(job, first_prices[job] else continue)
+      for at in run.model.waiting(job).estimates { run.answer_estimate(at, :approve) }
+    }
 
-    var model = Model {}
     for number, step in steps {
-      model.play(agency, jobs, number, step)
-      if number % 10 != 9 { continue }
-      for at, job in jobs {
-        (billed, absorbed) = model.outcome(at)
-        expect job.client.get("/jobs/{job.id}/bill").json_at("total") == "{Egp.units(billed)}"
-        expect agency.producer.get("/jobs/{job.id}/actuals").json_at("totals.absorbed")
-          == "{Egp.units(absorbed)}"
+      run.play(step)
+      if number % 10 == 9 {
+        for job in 0..3 { run.compare(job) }
       }
     }
   })

@@ -1,0 +1,153 @@
+// A plain model of the spec and NOTES.md. It counts in piastres, and calls none of the program's
+// code. It knows things by their positions in its lists, and only keeps ids for the server.
+
+import arrays
+
+pub type Job = Int where 0 <= it < 3
+pub type Shoot = Int where 0 <= it < 3
+pub type Item = crew | catering | set | drone
+pub type Piastres = Int where 1 <= it <= 30
+
+// A number for each job. A job whose weight is 0 has no share.
+pub type PerJob = [Int; 3]
+
+// The second job is on every shoot.
+pub const shoot_weights: [PerJob; 3] = [[2, 1, 0], [0, 1, 1], [3, 5, 3]]
+
+pub type Status = pending | approved | declined | withdrawn
+pub type Price = absent | fixed(Piastres) | at_cost(Piastres)
+
+// An estimate may price any item but the drone.
+pub data Estimate { id: Int, job: Job, prices: [Price; 3], status: Status = :pending }
+pub data Overrun { id: Int, job: Job, item: Item, amount: Int, status: Status = :pending }
+pub data Advance { id: Int, shoot: Shoot, given: Int }  // less what was returned
+
+pub type State = ordered | replaced | spent | void
+
+pub data Paper {
+  id: Int,
+  reference: Int,
+  is_order: Bool,
+  amount: Int,
+  weights: PerJob,
+  items: [Item; 3],  // for each job
+  state: State,
+  order: Int? = none,
+  advance: Int? = none,
+}
+
+pub data Model {
+  estimates: List<Estimate> = [],
+  overruns: List<Overrun> = [],
+  advances: List<Advance> = [],
+  papers: List<Paper> = [],
+  is_closed: [Bool; 3] = [false; 3],
+}
+
+// Rounds each part down, and then gives a piastre at a time to the job that's furthest short.
+pub fn Paper.parts(self) -> PerJob {
+  whole = @weights.sum()
+  var parts = arrays.map(@weights, weight => @amount * weight / whole)
+  while parts.sum() < @amount {
+    short = [0, 1, 2].map(job => @amount * @weights[job] - parts[job] * whole)
+    parts[short.find(short.max() else 0) else panic("the largest is in the list")] += 1
+  }
+
+  parts
+}
+
+pub fn Model.are_open(self, weights: PerJob) -> Bool {
+  [0, 1, 2].all(job => weights[job] == 0 or not @is_closed[job])
+}
+
+pub fn Model.has_estimate(self, job: Job, status: Status) -> Bool {
+  @estimates.any(estimate => estimate.job == job and estimate.status == status)
+}
+
+pub fn Model.cash_held(self, advance: Int) -> Int {
+  receipts = @papers.filter(paper => paper.advance == advance and paper.state is :spent)
+  @advances[advance].given - receipts.sum(paper => paper.amount)
+}
+
+// ## What a job is waiting for
+
+pub data Waiting {
+  advances: List<Int>,
+  orders: List<Int>,
+  estimates: List<Int>,
+  overruns: List<Int>,
+}
+
+fn positions(size: Int, is_wanted: fn(Int) -> Bool) -> List<Int> {
+  List.filled_by(size, at => at).filter(is_wanted)
+}
+
+pub fn Model.waiting(self, job: Job) -> Waiting {
+  Waiting {
+    advances: positions(
+      @advances.size,
+      at => shoot_weights[@advances[at].shoot][job] > 0 and @cash_held(at) != 0,
+    ),
+    orders: positions(
+      @papers.size,
+      at => @papers[at].weights[job] > 0 and @papers[at].state is :ordered,
+    ),
+    estimates: positions(
+      @estimates.size,
+      at => @estimates[at].job == job and @estimates[at].status is :pending,
+    ),
+    overruns: positions(
+      @overruns.size,
+      at => @overruns[at].job == job and @overruns[at].status is :pending,
+    ),
+  }
+}
+
+pub fn Waiting.is_nothing(self) -> Bool {
+  @advances.size + @orders.size + @estimates.size + @overruns.size == 0
+}
+
+// ## What a job comes to
+
+// The figures go by the names that README.md gives them.
+pub data Line { item: Item, treatment: Text, figures: Map<Text, Int> }
+
+pub fn Model.lines(self, job: Job) -> List<Line> { Item.all.filter_map(item => @line(job, item)) }
+
+fn Model.line(self, job: Job, item: Item) -> Line? {
+  approved =
+    @estimates.first_where(estimate => estimate.job == job and estimate.status is :approved)
+  price = approved?.prices.get(Int(item)) else Price.absent
+  estimate = if price is :fixed(amount) | :at_cost(amount) { Int(amount) } else { 0 }
+  overruns = @overruns
+    .filter(overrun => overrun.job == job and overrun.item == item and overrun.status is :approved)
+    .sum(overrun => overrun.amount)
+  limit = estimate + overruns
+
+  papers = @papers.filter(paper => paper.weights[job] > 0 and paper.items[job] == item)
+  if limit == 0 and not papers.any(paper => paper.state is :ordered | :spent) { return none }
+  committed = papers.filter(paper => paper.state is :ordered).sum(paper => paper.parts()[job])
+  actual = papers.filter(paper => paper.state is :spent).sum(paper => paper.parts()[job])
+
+  billable = if price is :fixed(_) or actual > limit { limit } else { actual }
+  Line {
+    item,
+    treatment: if price is :fixed(_) {
+      "fixed"
+    } else if limit > 0 {
+      "reimbursable"
+    } else {
+      "unmatched"
+    },
+    figures: Map.of_pairs([
+      ("estimate", estimate),
+      ("overruns", overruns),
+      ("committed", committed),
+      ("actual", actual),
+      ("billable", billable),
+      ("billable_overrun", if billable > estimate { billable - estimate } else { 0 }),
+      ("absorbed", if actual > limit { actual - limit } else { 0 }),
+      ("saved", if price is :fixed(_) and actual < limit { limit - actual } else { 0 }),
+    ]),
+  }
+}
