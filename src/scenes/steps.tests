@@ -1,5 +1,6 @@
 // Helpers for the tests that run the real server beside an empty database.
 import json
+import sql
 import server/db { Schema }
 import server/scenarios { Reply, TestClient, as_user }
 import server/test_db
@@ -11,6 +12,17 @@ const admin_token: Str = "the-admin's-token-for-tests"
 
 pub fn with_server(scene: fn()) {
   test_db.run(main.main, database.Migrations.steps, settings: ["ADMIN_TOKEN={admin_token}"], scene)
+}
+
+// The database starts with just the first few migrations and these rows. The server runs the rest.
+pub fn with_upgraded_server(migrated: Size, inserts: [Sql], scene: fn()) {
+  test_db.run(
+    main.main,
+    database.Migrations.steps[..migrated],
+    settings: ["ADMIN_TOKEN={admin_token}"],
+    inserts: inserts,
+    scene,
+  )
 }
 
 fn with_token(name: Str, token: Str) -> TestClient {
