@@ -7,6 +7,7 @@
 - **May a supplier invoice one purchase order in parts?** Here an order has one invoice, so a deposit and its balance are two orders.
 - **Should billing be recorded?** The service shows what can be billed so far. It issues no invoices to clients, and doesn't know what they've paid.
 - **Who vouches for a client's approval?** Only an account of that client can approve. But finance hands out those accounts' tokens, so it has to be trusted not to use one.
+- **May a client know how busy the agency is?** Ids count up across all clients, so the gaps between a client's own ids say how many jobs, estimates and overruns the others have had. Here that isn't taken to break rule 7, since it doesn't say whose they are or what's in them.
 
 ## Rules that must always hold
 1. A shared cost's portions add up exactly to the original bill.
