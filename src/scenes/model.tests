@@ -1,5 +1,4 @@
 // Takes random steps on the real server and on the model in plain.tests, and compares every figure.
-import arrays
 import json
 import server/scenarios { Reply }
 import ../money { Egp }
@@ -157,11 +156,10 @@ fn Run.new_reference(edit self) -> Int {
 
 fn Run.enter(edit self, shoot: Shoot, kind: Kind, sheet: Sheet, reference: Int) {
   usual = shoot_weights[shoot]
-  own = arrays.map([0, 1, 2], job => if usual[job] > 0 {
-    Int(sheet.weights?.get(job) else 0)
-  } else {
-    0
-  })
+  var own: PerJob = [0; 3]
+  for job, weight in sheet.weights else [0; 3] {
+    if usual[job] > 0 { own[job] = weight }
+  }
 
   weights = if own.sum() > 0 { own } else { usual }
   body = paper("{reference}", sheet.item.name, Egp.units(sheet.amount), shares(own).reversed())

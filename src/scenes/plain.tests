@@ -1,8 +1,6 @@
 // A plain model of the spec and NOTES.md. It counts in piastres, and calls none of the program's
 // code. It knows things by their positions in its lists, and only keeps ids for the server.
 
-import arrays
-
 pub type Job = Int where 0 <= it < 3
 pub type Shoot = Int where 0 <= it < 3
 pub type Item = crew | catering | set | drone
@@ -47,7 +45,8 @@ pub data Model {
 // Rounds each part down, and then gives a piastre at a time to the job that's furthest short.
 pub fn Paper.parts(self) -> PerJob {
   whole = @weights.sum()
-  var parts = arrays.map(@weights, weight => @amount * weight / whole)
+  var parts: PerJob = [0; 3]
+  for job, weight in @weights { parts[job] = @amount * weight / whole }
   while parts.sum() < @amount {
     short = [0, 1, 2].map(job => @amount * @weights[job] - parts[job] * whole)
     parts[short.find(short.max() else 0) else panic("the largest is in the list")] += 1
