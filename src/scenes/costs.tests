@@ -41,6 +41,32 @@ test "a bill that two producers enter at once, on different shoots, counts once"
   })
 }
 
+test "a bill counts once when it's typed, and then pasted from a chat or a PDF" {
+  (payee, reference) = each(
+    ("حسن\u{200f}", "١٩"),               // with an invisible right-to-left mark
+    ("حسن", "\u{202a}19\u{202c}"),       // with the marks that keep a number left to right
+    ("\u{fea3}\u{feb4}\u{fee6}", "١٩"),  // with each letter in its joined shape
+    ("حسن", "\u{6f1}\u{6f9}"),           // with Unicode's other Arabic digits, which look the same
+  )
+
+  with_agency(agency => {
+    agency.agree_estimate(agency.dairy)
+    shoot = created(agency.add_shoot([(1, 1)]))
+    _ = created(agency.add_bill(shoot, paper("١٩", "catering", 900, payee: "حسن")))
+    again = agency.add_bill(shoot, paper(reference, "catering", 900, payee: payee))
+    expect agency.dairy.client.get("/jobs/1/bill").json_at("total") == "50900.00"
+    expect refusal(again) == "409 duplicate"
+  })
+}
+
+test "a payee or a reference that shows nothing is blank" {
+  with_agency(agency => {
+    shoot = created(agency.add_shoot([(1, 1)]))
+    expect agency.add_bill(shoot, paper("\u{200f}", "crew", 900)).status() == 400
+    expect agency.add_bill(shoot, paper("7", "crew", 900, payee: " \u{200b} ")).status() == 400
+  })
+}
+
 test "a retry after a lost reply gets the bill that was saved" {
   with_agency(agency => {
     path = "/shoots/{created(agency.add_shoot([(1, 1), (2, 1)]))}/crew-bills"

@@ -111,9 +111,9 @@ pub fn Agency.add_shoot(self, shares: [(Int, Int)]) -> Reply {
 }
 
 // The body of a purchase order, a crew bill or a receipt.
-pub fn paper(reference: Str, category: Str, amount: Egp, shares: [(Int, Int)] = []) -> Text {
+pub fn paper(reference: Str, category: Str, amount: Egp, shares: [(Int, Int)] = [], payee: Str = "Hassan") -> Text {
   body = json.object()
-    .put("payee", "Hassan")
+    .put("payee", payee)
     .put("reference", reference)
     .put("category", category)
     .put("amount", amount)
