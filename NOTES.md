@@ -20,16 +20,17 @@
 
 ## Other rules
 - The piastres that don't divide evenly go to the jobs that rounding cost the most, and in a tie to the job with the lowest id.
+- Text's plain spelling has no invisible characters, such as marks of direction, and has ordinary letters in place of joined shapes, ligatures and wide forms. A name that's blank in it is refused.
 - Categories are the same if they differ only in capitals, or in spaces at their ends. An estimate has one line for each.
 - Room on one line never pays for another.
 - Costs may be entered before the estimate is approved. Until it is, nothing is billable, and all of them show as absorbed.
 - An overrun needs an approved estimate, and covers its category's costs whenever they were entered. One for a category that the estimate lacks is repaid at cost, up to its amount.
 - A job has at most one estimate that's pending or approved. An answer or a withdrawal is final, so an approved estimate grows only by overruns.
-- Two papers are the same bill if they have the same payee and reference, ignoring capitals, spaces, and whether the digits are Arabic or Western. The second is refused unless the first is void. Purchase orders are compared only with each other.
+- Two papers are the same bill if they have the same payee and reference, in their plain spelling, and ignoring capitals, spaces, and which script the digits are in. The second is refused unless the first is void. Purchase orders are compared only with each other.
 - An invoice may be for more or less than its order, and takes the order's payee, weights and categories. Voiding it opens the order again.
 - A shoot never changes. A cost's own shares may only name jobs on its shoot.
 - An advance holds up every job on its shoot, even one that none of its receipts is charged to. While any of those jobs is closed, the shoot's advances can't change, and it can't have another.
 - Receipts may exceed an advance. The holder is then owed a top-up, and the advance is unaccounted for until that's paid. No more cash can be returned than the balance.
 - A job can close with no approved estimate, and the agency then absorbs all of its costs.
 - Any write that touches a closed job is refused whole, so a late shared bill is never shifted onto the other clients. Finance reopens the job to let it in.
-- An amount is at most 1,000,000,000 pounds and a weight 1,000,000. An estimate has at most 500 lines, and a shoot 100 jobs. A category has at most 100 characters, a name or a reference 200, and a note 500.
+- An amount is at most 1,000,000,000 pounds and a weight 1,000,000. An estimate has at most 500 lines, and a shoot 100 jobs. A category has at most 100 characters, a name or a reference 200, and a note 500. A ligature in a name or a reference counts as the letters that it stands for.

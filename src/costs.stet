@@ -15,6 +15,7 @@ import ./fields { Name, Note, Paging }
 import ./money { Egp, PositiveAmount }
 import ./shares { Shares, Weight }
 import ./shoots
+import ./spelling
 
 pub fn add_routes(edit router: http.Router<Text>) {
   router.query("GET /costs", list_costs)
@@ -160,12 +161,13 @@ pub fn enter(edit tx: Tx, staff: Staff, entry: Entry, portions: [Portion]) -> Co
   show_cost(staff, edit tx, id)
 }
 
-// Two producers may copy the same paper with other capitals, spaces or digits.
+// Two producers may copy the same paper with other capitals, spaces or digits. Keys are saved, so a
+// change here needs a migration that brings the old ones up to date.
 fn paper_key(typed: Str) -> Text {
   var key = ""
-  for char in unicode.name_key(typed).chars {
-    if char is '٠'..='٩' {
-      key.add_int(Int(char) - Int('٠'))
+  for char in unicode.name_key(spelling.plain(typed)).chars {
+    if unicode.digit_value(char) is some(digit) {
+      key.add_int(digit)
     } else if not char.is_space() {
       key.push_char(char)
     }

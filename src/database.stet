@@ -340,5 +340,50 @@ pub Migrations is db.Schema {
           foreign key (advance_id, shoot_id) references advance (id, shoot_id)
         """,
     ).ignorable(),
+
+    // This does to a saved key what `spelling.plain` does to new text. It needs a database in
+    // UTF-8.
+    db.step(
+      "create_plain_spelling",
+      """
+        create function plain_spelling(saved text) returns text language sql as $$
+          select lower(normalize(regexp_replace(saved,
+            '[\\u00ad\\u034f\\u061c\\u115f\\u1160\\u17b4\\u17b5\\u180b-\\u180f\\u200b-\\u200f'
+            '\\u202a-\\u202e\\u2060-\\u206f\\u3164\\ufe00-\\ufe0f\\ufeff\\uffa0\\ufff0-\\ufff8'
+            '\\U0001bca0-\\U0001bca3\\U0001d173-\\U0001d17a\\U000e0000-\\U000e0fff]',
+            '', 'g'), nfkc) collate "C")
+        $$
+        """,
+    ).ignorable(),
+
+    // Saved papers get the keys that `paper_key` now gives them. No figure changes, so the rules
+    // are off while it runs. If a bill turns out to be there twice, one has to be voided first,
+    // and Postgres's own log says which.
+    db.step(
+      "key_papers_by_plain_spelling",
+      """
+        create temporary table new_key on commit drop as
+          select id, kind = 'purchase_order' as is_order,
+            translate(plain_spelling(payee_key), '۰۱۲۳۴۵۶۷۸۹ ', '0123456789') as payee_key,
+            translate(plain_spelling(reference_key), '۰۱۲۳۴۵۶۷۸۹ ', '0123456789') as reference_key
+          from cost where status <> 'void';
+        do $$
+          declare twins text := (
+            select string_agg(ids, '; ') from (
+              select string_agg(id::text, ' and ' order by id) as ids from new_key
+              group by payee_key, reference_key, is_order having count(*) > 1) same);
+          begin
+            if twins is not null then
+              raise 'These costs are the same paper, so void all but one of each: %', twins;
+            end if;
+          end
+        $$;
+        alter table cost disable trigger user;
+        update cost set payee_key = new_key.payee_key, reference_key = new_key.reference_key
+        from new_key where new_key.id = cost.id
+          and (cost.payee_key, cost.reference_key) <> (new_key.payee_key, new_key.reference_key);
+        alter table cost enable trigger user
+        """,
+    ),
   ]
 }

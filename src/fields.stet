@@ -1,9 +1,11 @@
 // The types of the fields that several routes take.
 import unicode
 import server/owned
+import ./spelling
 
+// A ligature can stand for many letters, so the plain form has to fit too.
 pub type Name = Text
-  where 1 <= it.char_count() <= 200 and not unicode.trim(it).is_empty(),
+  where it.char_count() <= 200 and 1 <= unicode.trim(spelling.plain(it)).char_count() <= 200,
     "must have 1 to 200 characters, and can't be blank"
 
 pub type Note = Text where it.char_count() <= 500, "must have at most 500 characters"

@@ -111,7 +111,13 @@ pub fn Agency.add_shoot(self, shares: [(Int, Int)]) -> Reply {
 }
 
 // The body of a purchase order, a crew bill or a receipt.
-pub fn paper(reference: Str, category: Str, amount: Egp, shares: [(Int, Int)] = [], payee: Str = "Hassan") -> Text {
+pub fn paper(
+  reference: Str,
+  category: Str,
+  amount: Egp,
+  shares: [(Int, Int)] = [],
+  payee: Str = "Hassan",
+) -> Text {
   body = json.object()
     .put("payee", payee)
     .put("reference", reference)
