@@ -1,5 +1,5 @@
 import server/scenarios
-import ./steps { Agency, Commercial, advance_cash, created, paper, with_agency }
+import ./steps { Agency, Commercial, advance_cash, created, one_line, paper, with_agency }
 
 with scenarios
 
@@ -60,6 +60,16 @@ test "an order is committed, and only its invoice is billed, once it's matched" 
     expect agency.rematch(invoice, agency.dairy, "catering").status() == 200
     expect totals(agency, agency.dairy)
       == "committed 0.00, actual 950.00, billable 50950.00, absorbed 0.00, saved 50000.00"
+  })
+}
+
+test "a cost is matched to a line whose category was pasted from a chat or a PDF" {
+  pasted = each("شحن\u{200f}", "\u{feb7}\u{fea4}\u{fee6}")
+  with_agency(agency => {
+    agency.agree_estimate(agency.dairy, one_line(pasted, 5000))
+    _ = created(agency.add_bill(created(agency.add_shoot([(1, 1)])), paper("1", "شحن", 900)))
+    expect totals(agency, agency.dairy)
+      == "committed 0.00, actual 900.00, billable 900.00, absorbed 0.00, saved 0.00"
   })
 }
 

@@ -81,6 +81,12 @@ pub const usual_estimate: Str = `
   {"category":"catering","pricing":"reimbursable","amount":20000}]}
   `
 
+// An estimate that only repays one category, at cost.
+pub fn one_line(category: Str, limit: Egp) -> Text {
+  line = json.object().put("category", category).put("pricing", "reimbursable").put("amount", limit)
+  "\{\"lines\":[{line.finish()}]}"
+}
+
 pub fn Agency.send_estimate(self, job: Commercial, body: Str = usual_estimate) -> Reply {
   @producer.post("/jobs/{job.id}/estimates", body)
 }
