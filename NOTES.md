@@ -20,8 +20,8 @@
 
 ## Other rules
 - The piastres that don't divide evenly go to the jobs that rounding cost the most, and in a tie to the job with the lowest id.
-- Text's plain spelling has no invisible characters, such as marks of direction, and has ordinary letters in place of joined shapes, ligatures and wide forms. A name that's blank in it is refused.
-- Categories are the same if they differ only in capitals, or in spaces at their ends. An estimate has one line for each.
+- Text's plain spelling has no invisible characters, such as marks of direction, and has ordinary letters in place of joined shapes, ligatures and wide forms. A name or a category that's blank in it is refused.
+- Categories are the same if their plain spellings differ only in capitals, or in spaces at their ends. An estimate has one line for each.
 - Room on one line never pays for another.
 - Costs may be entered before the estimate is approved. Until it is, nothing is billable, and all of them show as absorbed.
 - An overrun needs an approved estimate, and covers its category's costs whenever they were entered. One for a category that the estimate lacks is repaid at cost, up to its amount.
@@ -33,4 +33,4 @@
 - Receipts may exceed an advance. The holder is then owed a top-up, and the advance is unaccounted for until that's paid. No more cash can be returned than the balance.
 - A job can close with no approved estimate, and the agency then absorbs all of its costs.
 - Any write that touches a closed job is refused whole, so a late shared bill is never shifted onto the other clients. Finance reopens the job to let it in.
-- An amount is at most 1,000,000,000 pounds and a weight 1,000,000. An estimate has at most 500 lines, and a shoot 100 jobs. A category has at most 100 characters, a name or a reference 200, and a note 500. A ligature in a name or a reference counts as the letters that it stands for.
+- An amount is at most 1,000,000,000 pounds and a weight 1,000,000. An estimate has at most 500 lines, and a shoot 100 jobs. A category has at most 100 characters, a name or a reference 200, and a note 500. Except in a note, a ligature counts as the letters that it stands for.

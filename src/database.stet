@@ -385,5 +385,39 @@ pub Migrations is db.Schema {
         alter table cost enable trigger user
         """,
     ),
+
+    // Saved categories are read in their plain spelling, so two may turn out to be one. That
+    // mustn't move a closed job's figures, or make a fixed price of a line that was agreed at cost.
+    db.step(
+      "check_categories_by_plain_spelling",
+      """
+        do $$
+          declare
+            closed_jobs text := (
+              select string_agg(distinct job_id::text, ', ') from (
+                select job_id from job join (
+                  select job_id, category from portion
+                  union select job_id, category from overrun
+                  union select job_id, category
+                    from estimate join estimate_line on estimate_id = estimate.id
+                ) used on job_id = job.id
+                where job.status = 'closed'
+                group by job_id, trim(plain_spelling(category)) having count(*) > 1) same);
+            estimates text := (
+              select string_agg(distinct id::text, ', ') from (
+                select id from estimate join estimate_line on estimate_id = id
+                where status in ('pending', 'approved')
+                group by id, trim(plain_spelling(category)) having count(distinct pricing) > 1) same);
+          begin
+            if closed_jobs is not null then
+              raise 'These jobs spell a category in two ways, so reopen them first: %', closed_jobs;
+            elsif estimates is not null then
+              raise 'These estimates have one category both fixed and at cost: %', estimates;
+            end if;
+          end
+        $$;
+        drop function plain_spelling
+        """,
+    ),
   ]
 }

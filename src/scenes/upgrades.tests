@@ -79,3 +79,45 @@ test "the server starts once the second copy is void" {
     expect again.text_at("error") == "That's already cost 2."
   })
 }
+
+// The first job's approved estimate, with a line of 100 for each category and pricing.
+fn old_estimate(lines: [(Str, Str)]) -> List<Sql> {
+  rows: List<Sql> = lines.map(((category, pricing)) => "({category}::text, {pricing}::text)")
+  [
+    "insert into account (name, role, client_id) values ('Salma', 'client', 1)",
+    """
+      with sent as (insert into estimate (job_id) values (1) returning id)
+      insert into estimate_line select id, 0, category, pricing, 100, ''
+      from sent, (values {Sql.join(rows, ",")}) line (category, pricing)
+      """,
+    "update estimate set status = 'approved', decided_by = 2",
+  ]
+}
+
+test "an open job's old costs find their line, and a category that shows nothing is still read" {
+  estimate = old_estimate([("crew \u{200f}", "reimbursable"), ("\u{200f}", "fixed")])
+  with_upgraded_server(steps_before, old_jobs() + estimate + [old_bill(1, "حسن", "19")], () => {
+    expect finance().get("/jobs/1/bill").json_at("total") == "110.00"
+  })
+}
+
+test "the server doesn't start if that would move a closed job's figures" {
+  estimate = old_estimate([("crew \u{200f}", "reimbursable")])
+  expect_no_start(
+    old_jobs() + estimate + [old_bill(1, "حسن", "19"), close_first_job],
+    "check_categories_by_plain_spelling",
+  )
+}
+
+test "a closed job that spells each category in one way keeps its bill" {
+  estimate = old_estimate([("crew", "reimbursable"), ("set\u{200f}", "fixed")])
+  rows = old_jobs() + estimate + [old_bill(1, "حسن", "19"), close_first_job]
+  with_upgraded_server(steps_before, rows, () => {
+    expect finance().get("/jobs/1/bill").json_at("total") == "110.00"
+  })
+}
+
+test "the server doesn't start if a line at cost would become a fixed price" {
+  estimate = old_estimate([("crew", "fixed"), ("crew\u{200f}", "reimbursable")])
+  expect_no_start(old_jobs() + estimate, "check_categories_by_plain_spelling")
+}
