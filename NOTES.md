@@ -1,6 +1,10 @@
 # Notes
 
 ## Open questions
+- **May a producer move a cost from a fixed line to one at cost?** Here any portion of an open job can be matched to any line, and nothing records who moved it or from where. Moving 400 of crew to catering adds 400 to the client's bill, up to catering's limit, on top of the crew's fixed price. A move could instead be kept on record, or need finance.
+- **Are two spellings of an Arabic name the same payee or category?** Here أحمد and احمد differ, as do مصطفى and مصطفي, and a name with and without vowel marks or a kashida. So do the references `INV-25` and `INV 25`, or `026` and `26`. A bill that's entered both ways counts twice, with no warning. Treating them as the same would refuse some bills that really differ.
+- **May one paper be entered in parts, or a reference be used again?** Here a payee's reference is taken for good. So a receipt can't be split between two categories, one invoice can't cover two orders, and next year's bill number 1 is refused, unless the producer adds something to its reference.
+- **Should a corrected invoice keep the old one's matches?** Here it takes its order's categories. So if a portion was matched on an invoice that's then voided, it has to be matched again, or it may be absorbed.
 - **What does an overrun on a fixed-price line mean?** Here it's an agreed change of price, so the client pays all of it, whatever is spent. On a reimbursable line it only raises the limit.
 - **Is there VAT, withholding tax, an agency markup or a second currency?** The spec names none, so there's none. Every amount is in Egyptian pounds, and is billed as it's entered.
 - **May lost cash be written off?** Here it can't be, since that would be a way round rule 4. Someone has to bring the cash or a receipt.
