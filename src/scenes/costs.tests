@@ -1,7 +1,7 @@
 import tasks
 import server/scenarios
 import server/test_db
-import ./steps { advance_cash, created, paper, portions, refusal, with_agency }
+import ./steps { advance_cash, created, finance, one_line, paper, portions, refusal, with_agency }
 
 with scenarios
 
@@ -56,6 +56,55 @@ test "a bill counts once when it's typed, and then pasted from a chat or a PDF" 
     again = agency.add_bill(shoot, paper(reference, "catering", 900, payee: payee))
     expect agency.dairy.client.get("/jobs/1/bill").json_at("total") == "50900.00"
     expect refusal(again) == "409 duplicate"
+  })
+}
+
+test "a bill counts once in its payee's everyday spellings, by any route" {
+  with_agency(agency => {
+    agency.agree_estimate(agency.dairy, one_line("crew", 5000))
+    shoot = created(agency.add_shoot([(1, 1)]))
+    advance = created(advance_cash(shoot, 900))
+    _ = created(agency.add_bill(shoot, paper("41", "crew", 900, payee: "أحمد مصطفى")))
+    for number, payee in ["احمد مصطفي", "أَحْمـــد مصطفى"] {
+      again = paper("41", "crew", 900, payee: payee)
+      order = created(agency.add_order(shoot, paper("PO {number}", "crew", 900, payee: payee)))
+      expect refusal(agency.add_bill(shoot, again)) == "409 duplicate"
+      expect refusal(agency.add_receipt(advance, again)) == "409 duplicate"
+      expect refusal(agency.add_invoice(order, "41", 900)) == "409 duplicate"
+    }
+
+    expect agency.dairy.client.get("/jobs/1/bill").json_at("total") == "900.00"
+    _ = created(agency.add_bill(shoot, paper("7", "crew", 900, payee: "فاطمة")))
+    expect refusal(agency.add_bill(shoot, paper("7", "crew", 900, payee: "فاطمه")))
+      == "409 duplicate"
+  })
+}
+
+test "bills that differ in anything else are all taken" {
+  with_agency(agency => {
+    shoot = created(agency.add_shoot([(1, 1)]))
+    for (payee, reference) in [
+      ("أحمد", "41"),
+      ("أحمد", "42"),
+      ("حمد", "41"),
+      ("Ali", "INV-25"),
+      ("Ali", "INV 25"),
+      ("Ali", "026"),
+      ("Ali", "26"),
+    ] {
+      _ = created(agency.add_bill(shoot, paper(reference, "crew", 900, payee: payee)))
+    }
+  })
+}
+
+test "a name, a reference or a category of only kashidas and vowel marks is blank" {
+  blank = each("ـــ", "\u{64e} ـ\u{670}")
+  with_agency(agency => {
+    shoot = created(agency.add_shoot([(1, 1)]))
+    expect agency.add_bill(shoot, paper("7", "crew", 900, payee: blank)).status() == 400
+    expect agency.add_bill(shoot, paper(blank, "crew", 900)).status() == 400
+    expect agency.add_bill(shoot, paper("7", blank, 900)).status() == 400
+    expect finance().post("/clients", "\{\"name\":\"{blank}\"}").status() == 400
   })
 }
 

@@ -1,6 +1,6 @@
 import tasks
 import server/scenarios
-import ./steps { created, finance, refusal, with_agency }
+import ./steps { created, estimate_of, finance, refusal, with_agency }
 
 with scenarios
 
@@ -40,6 +40,13 @@ test "an estimate's lines have exact amounts, and a category each" {
     ] {
       expect agency.send_estimate(agency.dairy, "\{\"lines\":[{lines}]}").status() == 400
     }
+  })
+}
+
+test "an estimate can't have two lines that spell one category differently" {
+  with_agency(agency => {
+    lines = estimate_of([("إضاءة", "reimbursable", 1000), ("اضاءة", "reimbursable", 500)])
+    expect agency.send_estimate(agency.dairy, lines).status() == 400
   })
 }
 

@@ -1,5 +1,7 @@
 import server/scenarios
-import ./steps { Agency, Commercial, advance_cash, created, one_line, paper, with_agency }
+import ./steps {
+  Agency, Commercial, advance_cash, by_line, created, estimate_of, one_line, paper, with_agency,
+}
 
 with scenarios
 
@@ -70,6 +72,48 @@ test "a cost is matched to a line whose category was pasted from a chat or a PDF
     _ = created(agency.add_bill(created(agency.add_shoot([(1, 1)])), paper("1", "شحن", 900)))
     expect totals(agency, agency.dairy)
       == "committed 0.00, actual 900.00, billable 900.00, absorbed 0.00, saved 0.00"
+  })
+}
+
+test "a cost finds its line in an everyday spelling, and the line keeps the estimate's" {
+  with_agency(agency => {
+    lines = estimate_of([("إضاءة", "reimbursable", 1000), ("art dept", "reimbursable", 500)])
+    agency.agree_estimate(agency.dairy, lines)
+    shoot = created(agency.add_shoot([(1, 1)]))
+    _ = created(agency.add_bill(shoot, paper("1", "اضاءه", 900)))
+    _ = created(agency.add_bill(shoot, paper("2", "art  dept", 200)))
+    _ = created(agency.add_bill(shoot, paper("3", "ArtDept", 100)))
+
+    actuals = agency.producer.get("/jobs/1/actuals")
+    for report in [agency.dairy.client.get("/jobs/1/bill"), actuals] {
+      expect by_line(report, "billable") == "إضاءة 900.00, art dept 300.00"
+    }
+
+    expect actuals.json_at("totals.absorbed") == "0.00"
+  })
+}
+
+test "a line that the estimate lacks is spelled as its first approved overrun or its first cost" {
+  with_agency(agency => {
+    (dairy, shoot) = (agency.dairy, created(agency.add_shoot([(1, 1)])))
+    agency.agree_estimate(dairy, one_line("crew", 100))
+    for number, category in ["ab c", "z", "abc", "a bc", "abc", "اضاءه"] {
+      _ = created(agency.add_bill(shoot, paper("{number}", category, 10)))
+    }
+
+    for category in ["إضاءه", "إضاءة", "اضاءة", "y"] {
+      _ = created(agency.ask_overrun(dairy, category, 10))
+    }
+
+    expect agency.void(1).status() == 200
+    for path in ["1/decline", "3/approve", "2/approve", "4/approve"] {
+      expect dairy.client.post("/overruns/{path}", "").status() == 200
+    }
+
+    expect by_line(dairy.client.get("/jobs/1/bill"), "overruns")
+      == "crew 0.00, y 10.00, إضاءة 20.00"
+    expect by_line(agency.producer.get("/jobs/1/actuals"), "actual")
+      == "crew 0.00, y 0.00, إضاءة 10.00, abc 30.00, z 10.00"
   })
 }
 

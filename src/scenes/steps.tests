@@ -81,10 +81,18 @@ pub const usual_estimate: Str = `
   {"category":"catering","pricing":"reimbursable","amount":20000}]}
   `
 
+// Each line is a category, its pricing and its amount.
+pub fn estimate_of(lines: [(Str, Str, Egp)]) -> Text {
+  objects = lines.map(((category, pricing, amount)) => {
+    json.object().put("category", category).put("pricing", pricing).put("amount", amount).finish()
+  })
+
+  "\{\"lines\":[{objects.join(",")}]}"
+}
+
 // An estimate that only repays one category, at cost.
 pub fn one_line(category: Str, limit: Egp) -> Text {
-  line = json.object().put("category", category).put("pricing", "reimbursable").put("amount", limit)
-  "\{\"lines\":[{line.finish()}]}"
+  estimate_of([(category, "reimbursable", limit)])
 }
 
 pub fn Agency.send_estimate(self, job: Commercial, body: Str = usual_estimate) -> Reply {
@@ -177,3 +185,12 @@ pub fn Agency.add_receipt(self, advance: Int, body: Str) -> Reply {
 
 pub fn close(job: Commercial) -> Reply { finance().post("/jobs/{job.id}/close", "") }
 pub fn reopen(job: Commercial) -> Reply { finance().post("/jobs/{job.id}/reopen", "") }
+
+// One figure from each line of a bill or of actuals, as in "crew 60.00, set 40.00".
+pub fn by_line(report: Reply, figure: Str) -> Text {
+  lines = List.filled_by(report.int_at("lines.size"), i => {
+    "{report.text_at("lines.{i}.category")} {report.json_at("lines.{i}.{figure}")}"
+  })
+
+  lines.join(", ")
+}
