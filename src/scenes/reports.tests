@@ -86,7 +86,7 @@ test "a cost finds its line in an everyday spelling, and the line keeps the esti
 
     actuals = agency.producer.get("/jobs/1/actuals")
     for report in [agency.dairy.client.get("/jobs/1/bill"), actuals] {
-      expect by_line(report, "billable") == "إضاءة 900.00, art dept 300.00"
+      expect by_line(report, "billable") == ["إضاءة 900.00", "art dept 300.00"]
     }
 
     expect actuals.json_at("totals.absorbed") == "0.00"
@@ -111,9 +111,9 @@ test "a line that the estimate lacks is spelled as its first approved overrun or
     }
 
     expect by_line(dairy.client.get("/jobs/1/bill"), "overruns")
-      == "crew 0.00, y 10.00, إضاءة 20.00"
+      == ["crew 0.00", "y 10.00", "إضاءة 20.00"]
     expect by_line(agency.producer.get("/jobs/1/actuals"), "actual")
-      == "crew 0.00, y 0.00, إضاءة 10.00, abc 30.00, z 10.00"
+      == ["crew 0.00", "y 0.00", "إضاءة 10.00", "abc 30.00", "z 10.00"]
   })
 }
 

@@ -2,8 +2,8 @@
 // spellings, and expect the server to go by the words. They draw from a seed, since the first few
 // generated values of a type are too plain to show anything.
 import random { Rng }
-import server/scenarios
-import ./steps { advance_cash, created, one_line, paper, with_agency }
+import server/scenarios { Reply }
+import ./steps { Agency, advance_cash, by_line, created, one_line, paper, with_agency }
 
 with scenarios
 
@@ -90,5 +90,106 @@ test "a category is one line of the bill, however each route spells it" (seed: I
     expect dairy.client.get("/jobs/1/bill").json_at("lines")
       == `[{"category":"شحن","treatment":"reimbursable","estimate":30.00,"overruns":20.00,"billable":40.00}]`
     expect agency.producer.get("/jobs/1/actuals").json_at("totals.absorbed") == "10.00"
+  })
+}
+
+// ## Spellings that look different
+
+// The kashida, the vowel marks and a space.
+const ignored: Str = "\u{640}\u{64b}\u{64c}\u{64d}\u{64e}\u{64f}\u{650}\u{651}\u{652}\u{670} "
+
+table ways_to_type(letter: Char) -> Text {
+  'ا'  => "اأإآٱ"
+  'ي'  => "يى"
+  'ه'  => "هة"
+  '1'  => "1\u{661}\u{6f1}\u{967}"
+  else => "{letter}"
+}
+
+// No two of these are the same, though some differ only in a hamza.
+const words: List<Text> = ["مايه", "مائه", "ماءه", "ميه", "اومي1", "اؤمي1"]
+
+// What it returns is already in its plain spelling, so it's shown just as it is.
+fn typed(edit rng: Rng, word: Str) -> Text {
+  var text = ""
+  for letter in word.chars {
+    if not text.is_empty() and rng.below(3) == 0 { text.push_char(one_of(edit rng, ignored)) }
+    text.push_char(one_of(edit rng, ways_to_type(letter)))
+  }
+
+  text
+}
+
+// Enters 10 on shoot 1, as a crew bill, a receipt on advance 1, or the invoice of a new order.
+fn Agency.spend(self, edit rng: Rng, payee: Str, reference: Str, category: Str) -> Reply {
+  body = paper(reference, category, 10, payee: payee)
+  match rng.below(3) {
+    0 => @add_bill(1, body)
+    1 => @add_receipt(1, body)
+    else => {
+      order = @add_order(1, paper("PO {rng.below(1 << 40)}", category, 10, payee: payee))
+      @add_invoice(created(order), reference, 10)
+    }
+  }
+}
+
+test "a bill is taken the first time and no other, however it's typed" (seed: Int) {
+  with_agency(agency => {
+    _ = created(advance_cash(created(agency.add_shoot([(1, 1)])), 100))
+    var rng = random.new(seed), entered = Set<(Text, Text)>()
+    for _ in 0..24 {
+      (name, serial) = (words[rng.below(words.size)], ["ا1", "1"][rng.below(2)])
+      (payee, reference) = (typed(edit rng, name), typed(edit rng, serial))
+      reply = agency.spend(edit rng, payee, reference, "crew")
+      if entered.add((name, serial)) {
+        expect reply.text_at("payee") == payee and reply.text_at("reference") == reference
+      } else {
+        expect reply.text_at("code") == "duplicate"
+      }
+    }
+
+    expect agency.producer.get("/jobs/1/actuals").json_at("totals.actual")
+      == "{entered.size * 10}.00"
+  })
+}
+
+test "each word is one line, and is spelled as it was first approved or spent on" (seed: Int) {
+  with_agency(agency => {
+    dairy = agency.dairy
+    _ = created(advance_cash(created(agency.add_shoot([(1, 1)])), 100))
+
+    // The costs come first, so that a line which kept its first cost's spelling would be noticed.
+    var rng = random.new(seed), spent = Map<Text, Int>(), on_costs = Map<Text, Text>()
+    for number in 0..14 {
+      word = words[rng.below(words.size)]
+      category = typed(edit rng, word)
+      is_moved = rng.below(4) == 0
+      cost = created(
+        agency.spend(edit rng, "Hassan", "{number}", if is_moved { "misc" } else { category })
+      )
+      if is_moved { expect agency.rematch(cost, dairy, category).status() == 200 }
+      spent.get_or_insert(word, 0) += 10
+      _ = on_costs.get_or_insert(word, category)
+    }
+
+    var approved = Map.of_pairs([(words[0], typed(edit rng, words[0]))])
+    agency.agree_estimate(dairy, one_line(approved[words[0]], 1000))
+    for _ in 0..8 {
+      word = words[rng.below(3)]
+      category = typed(edit rng, word)
+      overrun = created(agency.ask_overrun(dairy, category, 1000))
+      if rng.below(3) == 0 { continue }
+      expect dairy.client.post("/overruns/{overrun}/approve", "").status() == 200
+      _ = approved.get_or_insert(word, category)
+    }
+
+    billed = approved.map((word, category) => "{category} {spent.get(word) else 0}.00")
+    absorbed = on_costs.filter_map((word, category) => {
+      if approved.has(word) { none } else { "{category} {spent[word]}.00" }
+    })
+
+    expect by_line(dairy.client.get("/jobs/1/bill"), "billable").sorted() == billed.sorted()
+    expect by_line(agency.producer.get("/jobs/1/actuals"), "actual").sorted()
+      == (billed + absorbed).sorted()
   })
 }

@@ -186,11 +186,9 @@ pub fn Agency.add_receipt(self, advance: Int, body: Str) -> Reply {
 pub fn close(job: Commercial) -> Reply { finance().post("/jobs/{job.id}/close", "") }
 pub fn reopen(job: Commercial) -> Reply { finance().post("/jobs/{job.id}/reopen", "") }
 
-// One figure from each line of a bill or of actuals, as in "crew 60.00, set 40.00".
-pub fn by_line(report: Reply, figure: Str) -> Text {
-  lines = List.filled_by(report.int_at("lines.size"), i => {
+// One figure from each line of a bill or of actuals, as in "crew 60.00".
+pub fn by_line(report: Reply, figure: Str) -> List<Text> {
+  List.filled_by(report.int_at("lines.size"), i => {
     "{report.text_at("lines.{i}.category")} {report.json_at("lines.{i}.{figure}")}"
   })
-
-  lines.join(", ")
 }
