@@ -3,7 +3,6 @@ import error
 import format
 import json { Json }
 import sql { Row }
-import unicode
 import server/db { Page, Tx }
 import server/http { Created }
 import server/row
@@ -133,7 +132,7 @@ data PortionRow is Row { cost_id: Id<Costs>, portion: Portion }
 
 pub fn enter(edit tx: Tx, staff: Staff, entry: Entry, portions: [Portion]) -> Cost {
   costs = access.costs(staff)
-  (payee_key, reference_key) = (paper_key(entry.payee), paper_key(entry.reference))
+  (payee_key, reference_key) = (spelling.key(entry.payee), spelling.key(entry.reference))
   is_order = entry.kind is :purchase_order
   twin = tx.one<Int>("""
     select id from {costs} where payee_key = {payee_key} and reference_key = {reference_key}
@@ -160,20 +159,3 @@ pub fn enter(edit tx: Tx, staff: Staff, entry: Entry, portions: [Portion]) -> Co
   )
   show_cost(staff, edit tx, id)
 }
-
-// Two producers may copy the same paper with other capitals, spaces or digits. Keys are saved, so a
-// change here needs a migration that brings the old ones up to date.
-fn paper_key(typed: Str) -> Text {
-  var key = ""
-  for char in unicode.name_key(spelling.plain(typed)).chars {
-    if unicode.digit_value(char) is some(digit) {
-      key.add_int(digit)
-    } else if not char.is_space() {
-      key.push_char(char)
-    }
-  }
-
-  key
-}
-
-expect paper_key(" INV ٢٠٩ ") == "inv209"
