@@ -226,7 +226,7 @@ pub fn portions(_: Staff) -> Writable<Portions, Everyone> { Portions.rows() }
 // shown them, since they say what a fixed-price line cost.
 pub fn charges_to_settle(viewer: Viewer, job_id: Id<Jobs>) -> sql.Statement<Charge> {
   """
-    select portion.category, cost.status, sum(portion.amount) as amount
+    select portion.category, cost.status, sum(portion.amount) as amount, min(cost.id) as first_id
     from {Portions.rows()} join {Costs.rows()} on cost.id = portion.cost_id
     where portion.job_id = {job_id} and portion.job_id in (select job.id from {visible_jobs(viewer)})
     group by portion.category, cost.status order by portion.category

@@ -1,12 +1,12 @@
 // What a client is shown of its job's settlement. A bill has no field for what a line cost, and no
 // line for a cost that the client didn't approve.
 import json { Json }
-import ./category { Category }
+import ./category { Category, CategoryKey }
 import ./jobs { Job }
 import ./money { Egp }
 import ./settlement {
   Books, Settled, Treatment, Figures, agreed, all_approved, approved, authorized, estimated,
-  is_fixed, spent, treatment_of,
+  is_fixed, spelling_of, spent, treatment_of,
 }
 
 pub data BillLine is Json {
@@ -20,21 +20,26 @@ pub data BillLine is Json {
 pub data Bill is Json { job: Job, lines: List<BillLine>, total: Egp }
 
 // What the client owes in one category: a fixed price, or else the cost up to its approved limit.
-spec fn owed(books: Books, category: Category) -> Egp {
-  limit = approved(books, category)
-  if is_fixed(books.lines, category) { limit } else { min(spent(books.charges, category), limit) }
+spec fn owed(books: Books, key: CategoryKey) -> Egp {
+  limit = approved(books, key)
+  if is_fixed(books.lines, key) { limit } else { min(spent(books.charges, key), limit) }
 }
 
 pub fn bill_for(job: Job, books: Books) -> Bill {
   claim result.job == job
 
   // It has a line for each category that the client approved, and no other.
-  claim result.lines.map(line => line.category) == agreed(books.lines, books.overruns)
+  claim result.lines.map(line => line.category.key) == agreed(books.lines, books.overruns)
   claim every line in result.lines {
-    line.treatment == treatment_of(books.lines, books.overruns, line.category)
-      and line.estimate == estimated(books.lines, line.category)
-      and line.overruns == authorized(books.overruns, line.category)
-      and line.billable == owed(books, line.category)
+    line.treatment == treatment_of(books.lines, books.overruns, line.category.key)
+      and line.estimate == estimated(books.lines, line.category.key)
+      and line.overruns == authorized(books.overruns, line.category.key)
+      and line.billable == owed(books, line.category.key)
+  }
+
+  // Each is spelled as the client approved it, however its costs were.
+  claim every line in result.lines {
+    spelling_of(Books { ..books, charges: [] }, line.category.key) == line.category
   }
 
   // Its total is that of its lines, and is never more than the client approved.
@@ -45,9 +50,9 @@ pub fn bill_for(job: Job, books: Books) -> Bill {
 
   // The approved categories come first, and no category repeats, so the rest are unmatched.
   spec shown = agreed(books.lines, books.overruns)
-  prove every i in 0..shown.size { settled[i].category == shown[i] }
+  prove every i in 0..shown.size { settled[i].category.key == shown[i] }
   prove every line in settled[..shown.size] { line.treatment is not :unmatched }
-  prove every i in shown.size..settled.size { not shown.has(settled[i].category) }
+  prove every i in shown.size..settled.size { not shown.has(settled[i].category.key) }
   prove every line in settled[shown.size..] { line.treatment is :unmatched }
   proof filter_join(
     settled[..shown.size],
@@ -73,10 +78,9 @@ fn bill_line(line: Settled) -> BillLine {
 // in their orders and void costs.
 pub proof fn bill_hides_other_costs(job: Job, a: Books, b: Books) {
   require a.lines == b.lines and a.overruns == b.overruns
-  require every category: Category {
-    limit = approved(a, category)
-    is_fixed(a.lines, category)
-      or min(spent(a.charges, category), limit) == min(spent(b.charges, category), limit)
+  require every key: CategoryKey {
+    limit = approved(a, key)
+    is_fixed(a.lines, key) or min(spent(a.charges, key), limit) == min(spent(b.charges, key), limit)
   }
 
   claim bill_for(job, a) == bill_for(job, b)

@@ -1,25 +1,36 @@
 import unicode
 import ./spelling
 
-// What money is spent on, such as "camera" or "ديكور". A cost is matched to the estimate line of
-// the same category, so each is kept in its plain spelling, without capitals or spaces at its ends.
-pub type Category = distinct Text
+// What money is spent on, such as "camera" or "ديكور". It's shown and saved in its plain spelling,
+// without capitals or spaces at its ends. `==` compares that spelling, so to ask whether two are
+// the same category, compare their keys.
+pub type Category { shown: Text, pub readonly key: CategoryKey }
+
+pub type CategoryKey = distinct Text
+
+pub fn Category.new(shown: Str) -> Category {
+  Category { shown, key: CategoryKey(spelling.key(shown)) }
+}
 
 pub Category is Shown {
-  fn text(self) -> Text { Text(self) }
+  fn text(self) -> Text { @shown }
 }
 
 pub Category is FromText {
   misfit = "must have 1 to 100 characters, and can't be blank"
 
   fn read(text: Str) -> Category? {
-    key = unicode.name_key(spelling.plain(text))
-    if 1 <= key.char_count() <= 100 { Category(key) } else { none }
+    category = Category(try to_show(text))
+    if Text(category.key).is_empty() { none } else { category }
   }
 
-  // An old category may be blank or too long in its plain spelling, and its job still has to
-  // settle.
-  fn read_saved(text: Str) -> Category? { Category.read(text) else Category(text) }
+  // An old category may be blank or too long by today's rules, and its job still has to settle.
+  fn read_saved(text: Str) -> Category? { Category(to_show(text) else text) }
+}
+
+fn to_show(typed: Str) -> Text? {
+  shown = unicode.name_key(spelling.plain(typed))
+  if 1 <= shown.char_count() <= 100 { shown } else { none }
 }
 
 expect Category.read(" Camera ") == Category("camera")

@@ -77,7 +77,7 @@ data LineRow is Row { estimate_id: Id<Estimates>, position: Int, line: Line }
 
 fn add_estimate(staff: Staff, edit tx: Tx, id: Id<Jobs>, new: NewEstimate) -> Created<Estimate> {
   job = jobs.find(edit tx, staff, id)
-  categories = Set.of(new.lines.map(line => line.category))
+  categories = Set.of(new.lines.map(line => line.category.key))
   error.check(categories.size == new.lines.size, "Each line needs a category of its own.")
 
   estimates = access.estimates(staff)

@@ -29,7 +29,8 @@ fn books_of(edit tx: Tx, viewer: Viewer, job: Job) -> Books {
   }
 
   overruns = tx.all<Request>("""
-    select category, status, sum(amount) as amount from {access.visible_overruns(viewer)}
+    select category, status, sum(amount) as amount, min(id) as first_id
+    from {access.visible_overruns(viewer)}
     where job_id = {job.id} group by category, status order by category
     """)
   charges = tx.all<Charge>(access.charges_to_settle(viewer, job.id))

@@ -2,13 +2,15 @@
 import json { Json }
 import sql { Row }
 import ./approvals { Approval }
-import ./category { Category }
+import ./category { Category, CategoryKey }
 import ./costs { CostStatus }
 import ./estimates { Line }
 import ./money { Egp, Total }
 
-pub data Request is Row { category: Category, status: Approval, amount: Total }
-pub data Charge is Row { category: Category, status: CostStatus, amount: Total }
+// Each adds up a job's overruns or costs that have one spelling and status. `first_id` is the
+// lowest of their ids.
+pub data Request is Row { category: Category, status: Approval, amount: Total, first_id: Int }
+pub data Charge is Row { category: Category, status: CostStatus, amount: Total, first_id: Int }
 
 // All that a job's settlement depends on. Until an estimate is approved, there are no lines.
 pub data Books { lines: List<Line>, overruns: List<Request>, charges: List<Charge> }
@@ -32,32 +34,32 @@ pub data Settled { category: Category, treatment: Treatment, figures: Figures }
 
 // ## The terms that the claims use
 
-pub spec fn is_fixed(lines: [Line], category: Category) -> Bool {
-  lines.any(line => line.category == category and line.pricing is :fixed)
+pub spec fn is_fixed(lines: [Line], key: CategoryKey) -> Bool {
+  lines.any(line => line.category.key == key and line.pricing is :fixed)
 }
 
-pub spec fn estimated(lines: [Line], category: Category) -> Egp {
-  lines.sum(line => if line.category == category { line.amount } else { 0 })
+pub spec fn estimated(lines: [Line], key: CategoryKey) -> Egp {
+  lines.sum(line => if line.category.key == key { line.amount } else { 0 })
 }
 
-pub spec fn authorized(overruns: [Request], category: Category) -> Egp {
-  overruns.sum(overrun => if overrun.category == category and overrun.status is :approved {
+pub spec fn authorized(overruns: [Request], key: CategoryKey) -> Egp {
+  overruns.sum(overrun => if overrun.category.key == key and overrun.status is :approved {
     overrun.amount
   } else {
     0
   })
 }
 
-pub spec fn spent(charges: [Charge], category: Category) -> Egp {
-  charges.sum(charge => if charge.category == category and charge.status is :actual {
+pub spec fn spent(charges: [Charge], key: CategoryKey) -> Egp {
+  charges.sum(charge => if charge.category.key == key and charge.status is :actual {
     charge.amount
   } else {
     0
   })
 }
 
-spec fn ordered(charges: [Charge], category: Category) -> Egp {
-  charges.sum(charge => if charge.category == category and charge.status is :committed {
+spec fn ordered(charges: [Charge], key: CategoryKey) -> Egp {
+  charges.sum(charge => if charge.category.key == key and charge.status is :committed {
     charge.amount
   } else {
     0
@@ -65,44 +67,44 @@ spec fn ordered(charges: [Charge], category: Category) -> Egp {
 }
 
 // Says that the client has approved a line or an overrun in this category.
-spec fn is_agreed(lines: [Line], overruns: [Request], category: Category) -> Bool {
-  lines.any(line => line.category == category)
-    or overruns.any(overrun => overrun.category == category and overrun.status is :approved)
+spec fn is_agreed(lines: [Line], overruns: [Request], key: CategoryKey) -> Bool {
+  lines.any(line => line.category.key == key)
+    or overruns.any(overrun => overrun.category.key == key and overrun.status is :approved)
 }
 
-spec fn with_category(categories: [Category], category: Category) -> [Category] {
-  if categories.has(category) { categories } else { categories + [category] }
+spec fn with_key(keys: [CategoryKey], key: CategoryKey) -> [CategoryKey] {
+  if keys.has(key) { keys } else { keys + [key] }
 }
 
 // The estimate's categories in their order, and then those that only an approved overrun names.
-pub spec fn agreed(lines: [Line], overruns: [Request]) -> [Category] {
+pub spec fn agreed(lines: [Line], overruns: [Request]) -> [CategoryKey] {
   decreases lines.size + overruns.size
-  claim every category: Category { result.has(category) == is_agreed(lines, overruns, category) }
+  claim every key: CategoryKey { result.has(key) == is_agreed(lines, overruns, key) }
 
   if overruns.last() is some(overrun) {
     earlier = agreed(lines, overruns[..overruns.size - 1])
     return if overrun.status is :approved {
-      with_category(earlier, overrun.category)
+      with_key(earlier, overrun.category.key)
     } else {
       earlier
     }
   }
 
   line = lines.last() else return []
-  with_category(agreed(lines[..lines.size - 1], overruns), line.category)
+  with_key(agreed(lines[..lines.size - 1], overruns), line.category.key)
 }
 
-spec fn is_charged(charges: [Charge], category: Category) -> Bool {
-  charges.any(charge => charge.category == category and charge.status is :actual | :committed)
+spec fn is_charged(charges: [Charge], key: CategoryKey) -> Bool {
+  charges.any(charge => charge.category.key == key and charge.status is :actual | :committed)
 }
 
-pub spec fn treatment_of(lines: [Line], overruns: [Request], category: Category) -> Treatment {
-  if is_fixed(lines, category) { return :fixed }
-  if is_agreed(lines, overruns, category) { :reimbursable } else { :unmatched }
+pub spec fn treatment_of(lines: [Line], overruns: [Request], key: CategoryKey) -> Treatment {
+  if is_fixed(lines, key) { return :fixed }
+  if is_agreed(lines, overruns, key) { :reimbursable } else { :unmatched }
 }
 
-pub spec fn approved(books: Books, category: Category) -> Egp {
-  estimated(books.lines, category) + authorized(books.overruns, category)
+pub spec fn approved(books: Books, key: CategoryKey) -> Egp {
+  estimated(books.lines, key) + authorized(books.overruns, key)
 }
 
 pub spec fn all_approved(lines: [Line], overruns: [Request]) -> Egp {
@@ -114,39 +116,58 @@ spec fn all_spent(charges: [Charge]) -> Egp {
   charges.sum(charge => if charge.status is :actual { charge.amount } else { 0 })
 }
 
+spec fn first_spelling(
+  lines: [Line],
+  overruns: [Request],
+  charges: [Charge],
+  key: CategoryKey,
+) -> Category? {
+  line = lines.first_where(row => row.category.key == key)
+  overrun = overruns.first_where(row => row.category.key == key and row.status is :approved)
+  charge =
+    charges.first_where(row => row.category.key == key and row.status is :actual | :committed)
+  line?.category else overrun?.category else charge?.category
+}
+
+// How the estimate spells a category, or else its first approved overrun, or else its first cost.
+pub spec fn spelling_of(books: Books, key: CategoryKey) -> Category? {
+  first_spelling(books.lines, overruns_by_id(books.overruns), charges_by_id(books.charges), key)
+}
+
 // ## Settling
 
 // Returns the estimate's lines in their order, and then any other category that has money in it.
 pub fn settle(books: Books) -> List<Settled> {
   // A fixed price is what the client approved, whatever was spent.
   claim every line in result {
-    if is_fixed(books.lines, line.category) {
-      line.figures.billable == approved(books, line.category)
+    if is_fixed(books.lines, line.category.key) {
+      line.figures.billable == approved(books, line.category.key)
     }
   }
 
   // Anything else is repaid at cost, up to what the client approved.
   claim every line in result {
-    is_fixed(books.lines, line.category)
+    is_fixed(books.lines, line.category.key)
       or line.figures.billable
-        == min(spent(books.charges, line.category), approved(books, line.category))
+        == min(spent(books.charges, line.category.key), approved(books, line.category.key))
   }
 
   // Each line shows what the books have in its category, and nothing from any other.
   claim every line in result {
-    line.treatment == treatment_of(books.lines, books.overruns, line.category)
-      and line.figures.estimate == estimated(books.lines, line.category)
-      and line.figures.overruns == authorized(books.overruns, line.category)
-      and line.figures.committed == ordered(books.charges, line.category)
-      and line.figures.actual == spent(books.charges, line.category)
+    line.treatment == treatment_of(books.lines, books.overruns, line.category.key)
+      and line.figures.estimate == estimated(books.lines, line.category.key)
+      and line.figures.overruns == authorized(books.overruns, line.category.key)
+      and line.figures.committed == ordered(books.charges, line.category.key)
+      and line.figures.actual == spent(books.charges, line.category.key)
   }
 
   // The agency absorbs what's spent beyond the approved amount, and keeps only what's left of a
   // fixed price.
   claim every line in result {
-    left = approved(books, line.category) - spent(books.charges, line.category)
+    left = approved(books, line.category.key) - spent(books.charges, line.category.key)
     line.figures.absorbed == max(-left, 0)
-      and line.figures.saved == if is_fixed(books.lines, line.category) { max(left, 0) } else { 0 }
+      and line.figures.saved
+        == if is_fixed(books.lines, line.category.key) { max(left, 0) } else { 0 }
   }
 
   // What's billed above the estimate is called an overrun, and the client has approved all of it.
@@ -169,22 +190,74 @@ pub fn settle(books: Books) -> List<Settled> {
 
   // There's one line for each category that was approved or charged, and none for any other.
   claim every i in 0..result.size {
-    every j in 0..i { result[i].category != result[j].category }
+    every j in 0..i { result[i].category.key != result[j].category.key }
   }
 
-  claim every category: Category {
-    result.any(line => line.category == category)
-      == (is_agreed(books.lines, books.overruns, category) or is_charged(books.charges, category))
+  claim every key: CategoryKey {
+    result.any(line => line.category.key == key)
+      == (is_agreed(books.lines, books.overruns, key) or is_charged(books.charges, key))
   }
 
   // What the client approved comes first, in an order that no cost can change.
-  claim agreed(books.lines, books.overruns).is_prefix_of(result.map(line => line.category))
+  claim agreed(books.lines, books.overruns).is_prefix_of(result.map(line => line.category.key))
 
-  match_up(books).map((category, tally) => Settled {
-    category,
+  // Each line is spelled as it was first approved or charged, and never as its key.
+  claim every line in result { spelling_of(books, line.category.key) == line.category }
+
+  spellings = first_spellings(books)
+  match_up(books).map((key, tally) => Settled {
+    category: spellings[key],
     treatment: tally.treatment,
     figures: tally.figures(),
   })
+}
+
+// The client's own spellings come first, so its bill never shows one that's only on a cost.
+fn first_spellings(books: Books) -> Map<CategoryKey, Category> {
+  claim every key: CategoryKey { result.get(key) == spelling_of(books, key) }
+
+  var spellings = Map<CategoryKey, Category>()
+  for at, line in books.lines {
+    invariant every key: CategoryKey {
+      spellings.get(key) == first_spelling(books.lines[..at], [], [], key)
+    }
+
+    _ = spellings.get_or_insert(line.category.key, line.category)
+  }
+
+  overruns = overruns_by_id(books.overruns)
+  for at, overrun in overruns {
+    invariant every key: CategoryKey {
+      spellings.get(key) == first_spelling(books.lines, overruns[..at], [], key)
+    }
+
+    if overrun.status is not :approved { continue }
+    _ = spellings.get_or_insert(overrun.category.key, overrun.category)
+  }
+
+  charges = charges_by_id(books.charges)
+  for at, charge in charges {
+    invariant every key: CategoryKey {
+      spellings.get(key) == first_spelling(books.lines, overruns, charges[..at], key)
+    }
+
+    if charge.status is :invoiced | :void { continue }
+    _ = spellings.get_or_insert(charge.category.key, charge.category)
+  }
+
+  spellings
+}
+
+fn overruns_by_id(rows: [Request]) -> List<Request> {
+  claim is_permutation(result, rows) and result.sorted((a, b) => a.first_id < b.first_id)
+
+  rows.sorted_by(row => row.first_id)
+}
+
+fn charges_by_id(rows: [Charge]) -> List<Charge> {
+  claim is_permutation(result, rows) and result.sorted((a, b) => a.first_id < b.first_id)
+
+  rows.sorted_by(row => row.first_id)
 }
 
 data Tally {
@@ -195,25 +268,25 @@ data Tally {
   actual: Total = 0,
 }
 
-spec fn tally_of(tallies: Map<Category, Tally>, category: Category) -> Tally {
-  tallies.get(category) else Tally {}
+spec fn tally_of(tallies: Map<CategoryKey, Tally>, key: CategoryKey) -> Tally {
+  tallies.get(key) else Tally {}
 }
 
 // Says that each category's tally has all of these rows that are in that category, and no others.
 spec fn has_counted(
-  tallies: Map<Category, Tally>,
+  tallies: Map<CategoryKey, Tally>,
   lines: [Line],
   overruns: [Request],
   charges: [Charge],
 ) -> Bool {
-  every category: Category {
-    tally = tally_of(tallies, category)
-    tallies.has(category) == (is_agreed(lines, overruns, category) or is_charged(charges, category))
-      and tally.treatment == treatment_of(lines, overruns, category)
-      and tally.estimate == estimated(lines, category)
-      and tally.overruns == authorized(overruns, category)
-      and tally.committed == ordered(charges, category)
-      and tally.actual == spent(charges, category)
+  every key: CategoryKey {
+    tally = tally_of(tallies, key)
+    tallies.has(key) == (is_agreed(lines, overruns, key) or is_charged(charges, key))
+      and tally.treatment == treatment_of(lines, overruns, key)
+      and tally.estimate == estimated(lines, key)
+      and tally.overruns == authorized(overruns, key)
+      and tally.committed == ordered(charges, key)
+      and tally.actual == spent(charges, key)
       and (tally.treatment is not :unmatched or tally.estimate + tally.overruns == 0)
   }
     and tallies.values().sum(tally => tally.estimate + tally.overruns)
@@ -221,16 +294,16 @@ spec fn has_counted(
     and tallies.values().sum(tally => tally.actual) == all_spent(charges)
 }
 
-fn match_up(books: Books) -> Map<Category, Tally> {
+fn match_up(books: Books) -> Map<CategoryKey, Tally> {
   claim has_counted(result, books.lines, books.overruns, books.charges)
   claim agreed(books.lines, books.overruns).is_prefix_of(result.keys())
 
-  var tallies = Map<Category, Tally>()
+  var tallies = Map<CategoryKey, Tally>()
   for at, line in books.lines {
     invariant has_counted(tallies, books.lines[..at], [], [])
     invariant tallies.keys() == agreed(books.lines[..at], [])
 
-    edit tally = tallies.get_or_insert(line.category, Tally {})
+    edit tally = tallies.get_or_insert(line.category.key, Tally {})
     tally.estimate += line.amount
     if tally.treatment is not :fixed {
       tally.treatment = match line.pricing {
@@ -245,7 +318,7 @@ fn match_up(books: Books) -> Map<Category, Tally> {
     invariant tallies.keys() == agreed(books.lines, books.overruns[..at])
 
     if overrun.status is not :approved { continue }
-    edit tally = tallies.get_or_insert(overrun.category, Tally {})
+    edit tally = tallies.get_or_insert(overrun.category.key, Tally {})
     tally.overruns += overrun.amount
     if tally.treatment is :unmatched { tally.treatment = :reimbursable }
   }
@@ -255,8 +328,8 @@ fn match_up(books: Books) -> Map<Category, Tally> {
     invariant agreed(books.lines, books.overruns).is_prefix_of(tallies.keys())
 
     match charge.status {
-      :actual => tallies.get_or_insert(charge.category, Tally {}).actual += charge.amount
-      :committed => tallies.get_or_insert(charge.category, Tally {}).committed += charge.amount
+      :actual => tallies.get_or_insert(charge.category.key, Tally {}).actual += charge.amount
+      :committed => tallies.get_or_insert(charge.category.key, Tally {}).committed += charge.amount
       :invoiced | :void => {}
     }
   }

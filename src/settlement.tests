@@ -6,8 +6,13 @@ const crew = Category("crew")
 fn one_line(pricing: Pricing, actual: Total, overruns: [(Approval, Total)] = []) -> Figures {
   books = Books {
     lines: [Line { category: crew, pricing, amount: 1000 }],
-    overruns: overruns.map(((status, amount)) => Request { category: crew, status, amount }),
-    charges: [Charge { category: crew, status: :actual, amount: actual }],
+    overruns: overruns.map(((status, amount)) => Request {
+      category: crew,
+      status,
+      amount,
+      first_id: 1,
+    }),
+    charges: [Charge { category: crew, status: :actual, amount: actual, first_id: 1 }],
   }
 
   settle(books)[0].figures
@@ -46,13 +51,13 @@ test "room on one line doesn't pay for another, and an order isn't billed" {
   (drone, set) = (Category("drone"), Category("set"))
   settled = settle(Books {
     lines: [Line { category: crew, pricing: :reimbursable, amount: 1000 }],
-    overruns: [Request { category: set, status: :approved, amount: 50 }],
+    overruns: [Request { category: set, status: :approved, amount: 50, first_id: 1 }],
     charges: [
-      Charge { category: drone, status: :actual, amount: 300 },
-      Charge { category: set, status: :actual, amount: 40 },
-      Charge { category: crew, status: :committed, amount: 600 },
-      Charge { category: crew, status: :invoiced, amount: 70 },
-      Charge { category: Category("typo"), status: :void, amount: 80 },
+      Charge { category: drone, status: :actual, amount: 300, first_id: 1 },
+      Charge { category: set, status: :actual, amount: 40, first_id: 1 },
+      Charge { category: crew, status: :committed, amount: 600, first_id: 1 },
+      Charge { category: crew, status: :invoiced, amount: 70, first_id: 1 },
+      Charge { category: Category("typo"), status: :void, amount: 80, first_id: 1 },
     ],
   })
 
