@@ -1,8 +1,9 @@
 # Notes
 
 ## Open questions
+- **Which overrun or cost spells a line that the estimate lacks?** Here the "first approved overrun" is the lowest-numbered of those that are approved, whichever was answered first. Only costs that count on the line can spell it, so a void cost or an invoiced order doesn't.
+- **Should the upgrade also stop where an old overrun joins a fixed line?** An overrun that was spelled differently from a fixed line used to be a line of its own, at cost. It now raises that line's price, so an open job's client pays all of it. The upgrade stops only in the three situations that README.md lists, and this isn't one.
 - **May a producer move a cost from a fixed line to one at cost?** Here any portion of an open job can be matched to any line, and nothing records who moved it or from where. Moving 400 of crew to catering adds 400 to the client's bill, up to catering's limit, on top of the crew's fixed price. A move could instead be kept on record, or need finance.
-- **Are two spellings of an Arabic name the same payee or category?** Here أحمد and احمد differ, as do مصطفى and مصطفي, and a name with and without vowel marks or a kashida. So do the references `INV-25` and `INV 25`, or `026` and `26`. A bill that's entered both ways counts twice, with no warning. Treating them as the same would refuse some bills that really differ.
 - **May one paper be entered in parts, or a reference be used again?** Here a payee's reference is taken for good. So a receipt can't be split between two categories, one invoice can't cover two orders, and next year's bill number 1 is refused, unless the producer adds something to its reference.
 - **Should a corrected invoice keep the old one's matches?** Here it takes its order's categories. So if a portion was matched on an invoice that's then voided, it has to be matched again, or it may be absorbed.
 - **What does an overrun on a fixed-price line mean?** Here it's an agreed change of price, so the client pays all of it, whatever is spent. On a reimbursable line it only raises the limit.
@@ -21,16 +22,20 @@
 5. A client is billed only for what that client approved.
 6. No bill is counted twice.
 7. A client never sees another client's work, what a fixed-price line cost, or what the agency absorbs.
+8. Spellings that count as the same never count a bill twice or split a line, by any route.
+9. A client is never shown a misspelling that the comparison made.
 
 ## Other rules
 - The piastres that don't divide evenly go to the jobs that rounding cost the most, and in a tie to the job with the lowest id.
-- Text's plain spelling has no invisible characters, such as marks of direction, and has ordinary letters in place of joined shapes, ligatures and wide forms. A name or a category that's blank in it is refused.
-- Categories are the same if their plain spellings differ only in capitals, or in spaces at their ends. An estimate has one line for each.
+- Text's plain spelling has no invisible characters, such as marks of direction, and has ordinary letters in place of joined shapes, ligatures and wide forms.
+- Payees, references and categories are all compared in their plain spelling, ignoring capitals, spaces, the digits' script, the kashida and vowel marks (U+064B to U+0652, and U+0670). أ, إ, آ and ٱ count as ا, ى counts as ي, and ة counts as ه. A name, a reference or a category with nothing left is refused as blank.
+- A category is shown in its plain spelling and lower case. A line of a bill or of actuals is spelled as in the approved estimate, else as in its first approved overrun, else as on its lowest-numbered cost.
+- A new estimate has one line for each category. If an old one has two, of the same pricing, they settle as one.
 - Room on one line never pays for another.
 - Costs may be entered before the estimate is approved. Until it is, nothing is billable, and all of them show as absorbed.
 - An overrun needs an approved estimate, and covers its category's costs whenever they were entered. One for a category that the estimate lacks is repaid at cost, up to its amount.
 - A job has at most one estimate that's pending or approved. An answer or a withdrawal is final, so an approved estimate grows only by overruns.
-- Two papers are the same bill if they have the same payee and reference, in their plain spelling, and ignoring capitals, spaces, and which script the digits are in. The second is refused unless the first is void. Purchase orders are compared only with each other.
+- Two papers are the same bill if they have the same payee and reference. The second is refused unless the first is void. Purchase orders are compared only with each other.
 - An invoice may be for more or less than its order, and takes the order's payee, weights and categories. Voiding it opens the order again.
 - A shoot never changes. A cost's own shares may only name jobs on its shoot.
 - An advance holds up every job on its shoot, even one that none of its receipts is charged to. While any of those jobs is closed, the shoot's advances can't change, and it can't have another.

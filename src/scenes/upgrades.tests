@@ -1,15 +1,17 @@
-// The server starts on rows that were saved before it compared text in its plain spelling.
+// The server starts on rows that were saved before it compared text as it does now.
 import sql
 import server/db { Schema }
 import server/scenarios { start_command }
 import server/test_db
 import ../database
 import ../main
-import ./steps { finance, paper, refusal, with_upgraded_server }
+import ./steps { by_line, finance, paper, refusal, with_upgraded_server }
 
 with scenarios
 
-const steps_before: Size = 52
+// How many migrations had run before each change of the rule.
+const before_plain: Size = 52
+const before_everyday: Size = 55
 
 fn old_jobs() -> List<Sql> {
   [
@@ -20,25 +22,26 @@ fn old_jobs() -> List<Sql> {
   ]
 }
 
-// A crew bill of 10, on the job's own shoot.
-fn old_bill(job: Int, payee: Str, reference: Str) -> Sql {
+// A crew bill on the job's own shoot.
+fn old_bill(job: Int, payee: Str, reference: Str, category: Str = "crew", amount: Int = 10) -> Sql {
+  key = payee.replace(" ", "")
   """
     with bill as (
       insert into cost (shoot_id, kind, status, payee, payee_key, reference, reference_key, amount,
         description, entered_by)
-      values ({job}, 'crew_bill', 'actual', {payee}, {payee}, {reference}, {reference}, 10, '', 1)
+      values ({job}, 'crew_bill', 'actual', {payee}, {key}, {reference}, {reference}, {amount}, '', 1)
       returning id)
-    insert into portion select id, {job}, 1, 'crew', 10 from bill
+    insert into portion select id, {job}, 1, {category}, {amount} from bill
     """
 }
 
 const close_first_job: Sql = "update job set status = 'closed' where id = 1"
 
 // Expects the server not to start on these rows, and to name the migration that stopped it.
-fn expect_no_start(inserts: [Sql], step: Str) {
+fn expect_no_start(inserts: [Sql], step: Str, migrated: Size = before_plain) {
   test_db.run(
     main.main,
-    database.Migrations.steps[..steps_before],
+    database.Migrations.steps[..migrated],
     autostart: false,
     settings: ["ADMIN_TOKEN=the-admin's-token-for-tests"],
     inserts: inserts,
@@ -53,7 +56,7 @@ fn expect_no_start(inserts: [Sql], step: Str) {
 test "an old bill is found in its saved spelling and its plain one, even on a closed job" {
   (payee, reference) = ("\u{fea3}\u{feb4}\u{fee6}\u{200f}", "\u{202a}№\u{6f1}\u{6f9}\u{202c}")
   rows = old_jobs() + [old_bill(1, payee, reference), close_first_job]
-  with_upgraded_server(steps_before, rows, () => {
+  with_upgraded_server(before_plain, rows, () => {
     for body in [
       paper(reference, "crew", 10, payee: payee),
       paper("No 19", "crew", 10, payee: "حسن"),
@@ -74,20 +77,20 @@ test "the server doesn't start while a bill is counted twice" {
 test "the server starts once the second copy is void" {
   bills = [old_bill(1, "حسن", "19"), old_bill(2, "حسن\u{200f}", "19")]
   void: Sql = "update cost set status = 'void', voided_by = 1 where id = 1"
-  with_upgraded_server(steps_before, old_jobs() + bills + [void], () => {
+  with_upgraded_server(before_plain, old_jobs() + bills + [void], () => {
     again = finance().post("/shoots/1/crew-bills", paper("19", "crew", 10, payee: "حسن"))
     expect again.text_at("error") == "That's already cost 2."
   })
 }
 
-// The first job's approved estimate, with a line of 100 for each category and pricing.
-fn old_estimate(lines: [(Str, Str)]) -> List<Sql> {
+// The first job's approved estimate, with a line of this amount for each category and pricing.
+fn old_estimate(lines: [(Str, Str)], amount: Int = 100) -> List<Sql> {
   rows: List<Sql> = lines.map(((category, pricing)) => "({category}::text, {pricing}::text)")
   [
     "insert into account (name, role, client_id) values ('Salma', 'client', 1)",
     """
       with sent as (insert into estimate (job_id) values (1) returning id)
-      insert into estimate_line select id, 0, category, pricing, 100, ''
+      insert into estimate_line select id, row_number() over (), category, pricing, {amount}, ''
       from sent, (values {Sql.join(rows, ",")}) line (category, pricing)
       """,
     "update estimate set status = 'approved', decided_by = 2",
@@ -96,7 +99,7 @@ fn old_estimate(lines: [(Str, Str)]) -> List<Sql> {
 
 test "an open job's old costs find their line, and a category that shows nothing is still read" {
   estimate = old_estimate([("crew \u{200f}", "reimbursable"), ("\u{200f}", "fixed")])
-  with_upgraded_server(steps_before, old_jobs() + estimate + [old_bill(1, "حسن", "19")], () => {
+  with_upgraded_server(before_plain, old_jobs() + estimate + [old_bill(1, "حسن", "19")], () => {
     expect finance().get("/jobs/1/bill").json_at("total") == "110.00"
   })
 }
@@ -112,7 +115,7 @@ test "the server doesn't start if that would move a closed job's figures" {
 test "a closed job that spells each category in one way keeps its bill" {
   estimate = old_estimate([("crew", "reimbursable"), ("set\u{200f}", "fixed")])
   rows = old_jobs() + estimate + [old_bill(1, "حسن", "19"), close_first_job]
-  with_upgraded_server(steps_before, rows, () => {
+  with_upgraded_server(before_plain, rows, () => {
     expect finance().get("/jobs/1/bill").json_at("total") == "110.00"
   })
 }
@@ -120,4 +123,92 @@ test "a closed job that spells each category in one way keeps its bill" {
 test "the server doesn't start if a line at cost would become a fixed price" {
   estimate = old_estimate([("crew", "fixed"), ("crew\u{200f}", "reimbursable")])
   expect_no_start(old_jobs() + estimate, "check_categories_by_plain_spelling")
+}
+
+// ## Rows from before everyday spellings counted as the same
+
+fn expect_a_clash(inserts: [Sql]) {
+  expect_no_start(old_jobs() + inserts, "compare_everyday_spellings", before_everyday)
+}
+
+// Both of each pair are as the old build saved them, and it took them to differ.
+const newly_same: List<(Text, Text)> = [
+  ("أإآٱىة", "اااايه"),
+  ("م\u{640}\u{64b}\u{64c}\u{64d}\u{64e}\u{64f}\u{650}\u{651}\u{652}\u{670}ن", "من"),
+  ("ا\u{640}\u{654}", "ا"),
+  ("ى\u{654}", "ئ"),
+  ("\u{640}", "\u{640}\u{640}"),
+]
+
+// It only ignored these in papers.
+const newly_same_categories: List<(Text, Text)> = [
+  ("art \t\u{2028}dept", "artdept"),
+  ("unit \u{662}\u{6f0}\u{96f}", "unit 209"),
+  ("cre w\u{200f}", "crew"),
+]
+
+test "old costs find their lines, and an old bill is found in another spelling" {
+  rows = old_jobs()
+    + old_estimate([("إضاءة", "reimbursable"), ("art dept", "reimbursable")], 1000)
+    + [
+      old_bill(1, "حسن", "1", "اضاءه", 900),
+      old_bill(1, "حسن", "2", "art  dept", 200),
+      old_bill(1, "حسن", "3", "artdept", 100),
+      old_bill(2, "أحمد مصطفى", "41"),
+    ]
+  with_upgraded_server(each(before_plain, before_everyday), rows, () => {
+    bill = finance().get("/jobs/1/bill")
+    expect by_line(bill, "billable") == ["إضاءة 900.00", "art dept 300.00"]
+    expect bill.json_at("total") == "1200.00"
+    again = finance().post("/shoots/1/crew-bills", paper("41", "crew", 10, payee: "احمد مصطفي"))
+    expect refusal(again) == "409 duplicate"
+  })
+}
+
+test "an old bill on a closed job gets the key that a new one would" {
+  (saved, typed) = each(newly_same)
+  rows = old_jobs() + [old_bill(1, "x{saved}", "y{saved}"), close_first_job]
+  with_upgraded_server(before_everyday, rows, () => {
+    again = finance().post("/shoots/2/crew-bills", paper("y{typed}", "crew", 10, payee: "x{typed}"))
+    expect refusal(again) == "409 duplicate"
+
+    // The database's rules are on again.
+    expect finance().post("/costs/1/void", "").status() == 409
+  })
+}
+
+test "the server doesn't start while a bill is there in two everyday spellings" {
+  (one, other) = each(newly_same)
+  expect_a_clash([old_bill(1, one, "41"), old_bill(2, other, "41")])
+}
+
+test "the server doesn't start if two of a closed job's lines would become one" {
+  (one, other) = each(newly_same + newly_same_categories)
+  expect_a_clash(
+    old_estimate([(one, "reimbursable")]) + [old_bill(1, "حسن", "1", other), close_first_job]
+  )
+}
+
+test "the server doesn't start if a fixed line and one at cost would become one" {
+  (one, other) = each(newly_same + newly_same_categories)
+  expect_a_clash(old_estimate([(one, "fixed"), (other, "reimbursable")]))
+}
+
+test "a void copy, a blank category and a closed job with no new clash don't stop it" {
+  void: Sql = "update cost set status = 'void', voided_by = 1 where id = 1"
+  lines = [("crew \u{200f}", "reimbursable"), ("مائة", "fixed"), ("\u{640}", "fixed")]
+  rows = old_jobs()
+    + old_estimate(lines)
+    + [old_bill(1, "أحمد", "41"), old_bill(1, "احمد", "41"), old_bill(1, "\u{640}", "1", "ماية")]
+    + [void, close_first_job]
+  with_upgraded_server(before_everyday, rows, () => {
+    expect finance().get("/jobs/1/bill").json_at("total") == "210.00"
+  })
+}
+
+test "an old estimate's two lines of one pricing become one" {
+  rows = old_jobs() + old_estimate([("إضاءة", "reimbursable"), ("اضاءه", "reimbursable")])
+  with_upgraded_server(before_everyday, rows + [old_bill(1, "حسن", "1", "اضاءة", 250)], () => {
+    expect by_line(finance().get("/jobs/1/bill"), "billable") == ["إضاءة 200.00"]
+  })
 }
