@@ -1,5 +1,5 @@
 import server/scenarios
-import ./steps { created, paper, portions, refusal, with_agency }
+import ./steps { by_line, created, one_line, paper, portions, refusal, with_agency }
 
 with scenarios
 
@@ -38,5 +38,25 @@ test "one job's portion is matched to another line, and an invoice follows its o
     invoice = agency.add_invoice(order, "1", 800)
     expect invoice.text_at("portions.0.category") == "camera"
     expect invoice.text_at("portions.1.category") == "equipment"
+  })
+}
+
+test "a corrected invoice keeps its matches" {
+  with_agency(agency => {
+    (dairy, bank) = (agency.dairy, agency.bank)
+    agency.agree_estimate(dairy, one_line("set", 5000))
+    agency.agree_estimate(bank, one_line("decor", 5000))
+    shoot = created(agency.add_shoot([(1, 2), (2, 1)]))
+    order = created(agency.add_order(shoot, paper("PO-1", "set", 3000)))
+    invoice = created(agency.add_invoice(order, "1", 3300))
+    expect agency.rematch(invoice, bank, "decor").status() == 200
+    expect agency.void(invoice).status() == 200
+    expect by_line(agency.producer.get("/jobs/2/actuals"), "committed") == ["decor 1000.00"]
+
+    _ = created(agency.add_invoice(order, "1", 3600))
+    for (job, line) in [(dairy, "set 2400.00"), (bank, "decor 1200.00")] {
+      expect by_line(job.client.get("/jobs/{job.id}/bill"), "billable") == [line]
+      expect agency.producer.get("/jobs/{job.id}/actuals").json_at("totals.absorbed") == "0.00"
+    }
   })
 }
