@@ -1,4 +1,6 @@
+import random
 import server/scenarios
+import ../money { Egp }
 import ./steps { by_line, created, one_line, paper, portions, refusal, with_agency }
 
 with scenarios
@@ -57,6 +59,32 @@ test "a corrected invoice keeps its matches" {
     for (job, line) in [(dairy, "set 2400.00"), (bank, "decor 1200.00")] {
       expect by_line(job.client.get("/jobs/{job.id}/bill"), "billable") == [line]
       expect agency.producer.get("/jobs/{job.id}/actuals").json_at("totals.absorbed") == "0.00"
+    }
+  })
+}
+
+test "voiding an invoice and entering it again changes no job's figures" (seed: Int) {
+  with_agency(agency => {
+    jobs = [agency.dairy, agency.bank, agency.phone]
+    for job in jobs { agency.agree_estimate(job) }
+    var rng = random.new(seed)
+    shoot = created(agency.add_shoot(jobs.map(job => (job.id, 1 + rng.below(5)))))
+    order = created(agency.add_order(shoot, paper("PO-1", "set", 900)))
+    expect agency.rematch(order, jobs[rng.below(3)], "catering").status() == 200
+
+    amount = Egp.units(1 + rng.below(9_000_000))
+    var invoice = created(agency.add_invoice(order, "1", amount))
+    for _ in 0..4 {
+      for _ in 0..rng.below(4) {
+        category = ["set", "crew", "catering", "drone"][rng.below(4)]
+        expect agency.rematch(invoice, jobs[rng.below(3)], category).status() == 200
+      }
+
+      before = jobs.map(job => agency.producer.get("/jobs/{job.id}/actuals").body)
+      expect agency.void(invoice).status() == 200
+      expect agency.producer.get("/costs/{order}").json_at("amount") == "900.00"
+      invoice = created(agency.add_invoice(order, "1", amount))
+      expect jobs.map(job => agency.producer.get("/jobs/{job.id}/actuals").body) == before
     }
   })
 }

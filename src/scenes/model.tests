@@ -235,7 +235,10 @@ fn Run.void(edit self, at: Int) {
     return
   }
 
-  if wrong.order is some(order) { @model.papers[order].state = :ordered }
+  if wrong.order is some(order) {
+    @model.papers[order] = Paper { ..@model.papers[order], state: :ordered, items: wrong.items }
+  }
+
   @model.papers[at].state = :void
 }
 
