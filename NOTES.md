@@ -5,7 +5,6 @@
 - **Should the upgrade also stop where an old overrun joins a fixed line?** An overrun that was spelled differently from a fixed line used to be a line of its own, at cost. It now raises that line's price, so an open job's client pays all of it. The upgrade stops only in the three situations that README.md lists, and this isn't one.
 - **May a producer move a cost from a fixed line to one at cost?** Here any portion of an open job can be matched to any line, and nothing records who moved it or from where. Moving 400 of crew to catering adds 400 to the client's bill, up to catering's limit, on top of the crew's fixed price. A move could instead be kept on record, or need finance.
 - **May one paper be entered in parts, or a reference be used again?** Here a payee's reference is taken for good. So a receipt can't be split between two categories, one invoice can't cover two orders, and next year's bill number 1 is refused, unless the producer adds something to its reference.
-- **Should a corrected invoice keep the old one's matches?** Here it takes its order's categories. So if a portion was matched on an invoice that's then voided, it has to be matched again, or it may be absorbed.
 - **What does an overrun on a fixed-price line mean?** Here it's an agreed change of price, so the client pays all of it, whatever is spent. On a reimbursable line it only raises the limit.
 - **Is there VAT, withholding tax, an agency markup or a second currency?** The spec names none, so there's none. Every amount is in Egyptian pounds, and is billed as it's entered.
 - **May lost cash be written off?** Here it can't be, since that would be a way round rule 4. Someone has to bring the cash or a receipt.
@@ -24,6 +23,7 @@
 7. A client never sees another client's work, what a fixed-price line cost, or what the agency absorbs.
 8. Spellings that count as the same never count a bill twice or split a line, by any route.
 9. A client is never shown a misspelling that the comparison made.
+10. Voiding an invoice and entering it again for the same amount leaves every job's figures as they were.
 
 ## Other rules
 - The piastres that don't divide evenly go to the jobs that rounding cost the most, and in a tie to the job with the lowest id.
@@ -36,7 +36,7 @@
 - An overrun needs an approved estimate, and covers its category's costs whenever they were entered. One for a category that the estimate lacks is repaid at cost, up to its amount.
 - A job has at most one estimate that's pending or approved. An answer or a withdrawal is final, so an approved estimate grows only by overruns.
 - Two papers are the same bill if they have the same payee and reference. The second is refused unless the first is void. Purchase orders are compared only with each other.
-- An invoice may be for more or less than its order, and takes the order's payee, weights and categories. Voiding it opens the order again.
+- An invoice may be for more or less than its order, and takes the order's payee, weights and categories. Voiding it opens the order again, with the order's own amounts and the categories that the invoice then had, job by job.
 - A shoot never changes. A cost's own shares may only name jobs on its shoot.
 - An advance holds up every job on its shoot, even one that none of its receipts is charged to. While any of those jobs is closed, the shoot's advances can't change, and it can't have another.
 - Receipts may exceed an advance. The holder is then owed a top-up, and the advance is unaccounted for until that's paid. No more cash can be returned than the balance.

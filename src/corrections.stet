@@ -27,16 +27,29 @@ fn find_correctable(edit tx: Tx, staff: Staff, id: Id<Costs>) -> Cost {
 // Voiding an invoice leaves its order waiting for another.
 fn void_cost(staff: Staff, edit tx: Tx, id: Id<Costs>) -> Cost {
   cost = find_correctable(edit tx, staff, id)
-  rows = access.costs(staff)
   tx.must_change("""
-    update {rows} set status = 'void', voided_by = {access.account_id(staff.id)}, voided_at = now()
+    update {access.costs(staff)}
+    set status = 'void', voided_by = {access.account_id(staff.id)}, voided_at = now()
     where id = {id}
     """)
   if cost.heading.value.entry.value.order_id is some(order_id) {
-    tx.must_change("update {rows} set status = 'committed' where id = {order_id}")
+    reopen_order(edit tx, staff, order_id, id)
   }
 
   costs.show_cost(staff, edit tx, id)
+}
+
+// The order takes the invoice's categories, so the next invoice keeps its matches.
+fn reopen_order(edit tx: Tx, staff: Staff, order_id: Id<Costs>, invoice_id: Id<Costs>) {
+  portions = access.portions(staff)
+  tx.must_change("update {access.costs(staff)} set status = 'committed' where id = {order_id}")
+  tx.execute("""
+    update {portions} set category = (
+      select billed.category from {portions} billed
+      where billed.cost_id = {invoice_id} and billed.job_id = portion.job_id)
+    where cost_id = {order_id} and (job_id, category) not in (
+      select billed.job_id, billed.category from {portions} billed where billed.cost_id = {invoice_id})
+    """)
 }
 
 data Match is Json { job_id: Id<Jobs>, category: Category }
