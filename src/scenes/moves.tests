@@ -1,0 +1,87 @@
+import server/scenarios
+import ./steps { Agency, Commercial, close, created, estimate_of, finance, paper, with_agency }
+
+with scenarios
+
+// A job's moves, as in "cost 1: crew to catering, 400.00".
+fn moves(job: Commercial) -> List<Text> {
+  page = finance().get("/jobs/{job.id}/moves")
+  List.filled_by(page.int_at("items.size"), i => {
+    (left, joined) = (page.text_at("items.{i}.from"), page.text_at("items.{i}.to"))
+    "cost {page.int_at("items.{i}.cost_id")}: {left} to {joined}, {page.json_at("items.{i}.amount")}"
+  })
+}
+
+// Cost 1, which is all the dairy's.
+fn Agency.add_one_bill(self, category: Str) {
+  _ = created(@add_bill(created(@add_shoot([(1, 1)])), paper("1", category, 400)))
+}
+
+test "a move that raises a client's bill is on record, with who made it" {
+  with_agency(agency => {
+    dairy = agency.dairy
+    lines = estimate_of([("crew", "fixed", 1000), ("catering", "reimbursable", 1000)])
+    agency.agree_estimate(dairy, lines)
+    agency.add_one_bill("crew")
+
+    expect agency.rematch(1, dairy, "catering").status() == 200
+    expect dairy.client.get("/jobs/1/bill").json_at("total") == "1400.00"
+    listed = agency.producer.get("/jobs/1/moves")
+    expect listed.json_at("items")
+      == `[{"id":1,"cost_id":1,"from":"crew","to":"catering","amount":400.00,"moved_by":2,`
+        + "\"moved_at\":{listed.json_at("items.0.moved_at")}}]"
+
+    expect agency.rematch(1, dairy, "Catering").status() == 200
+    expect moves(dairy).size == 1
+    expect agency.rematch(1, dairy, "crew").status() == 200
+    expect dairy.client.get("/jobs/1/bill").json_at("total") == "1000.00"
+
+    expect close(dairy).status() == 200
+    expect agency.rematch(1, dairy, "catering").status() == 409
+    expect moves(dairy) == ["cost 1: crew to catering, 400.00", "cost 1: catering to crew, 400.00"]
+    expect dairy.client.get("/jobs/1/moves").status() == 403
+    expect finance().get("/jobs/9/moves").status() == 404
+  })
+}
+
+test "a match to a portion's own category, in another spelling, changes nothing" {
+  with_agency(agency => {
+    agency.add_one_bill("إضاءة")
+    before = agency.producer.get("/costs/1").body
+    matched = agency.rematch(1, agency.dairy, "اضا ءه")
+    expect matched.status() == 200 and matched.body == before
+    expect moves(agency.dairy).is_empty()
+  })
+}
+
+test "a move outlasts its invoice, and carrying its category on isn't another" {
+  with_agency(agency => {
+    shoot = created(agency.add_shoot([(1, 2), (2, 1)]))
+    order = created(agency.add_order(shoot, paper("PO-1", "set", 3000)))
+    invoice = created(agency.add_invoice(order, "1", 3300))
+    expect agency.rematch(invoice, agency.bank, "decor").status() == 200
+    expect agency.void(invoice).status() == 200
+    _ = created(agency.add_invoice(order, "1", 3600))
+
+    expect moves(agency.dairy).is_empty()
+    expect moves(agency.bank) == ["cost {invoice}: set to decor, 1100.00"]
+  })
+}
+
+test "moves are paged, oldest first" {
+  with_agency(agency => {
+    agency.add_one_bill("crew")
+    for category in ["c", "b", "a"] {
+      expect finance()
+          .post("/costs/1/match", "\{\"job_id\":1,\"category\":\"{category}\"}")
+          .status()
+        == 200
+    }
+
+    first = agency.producer.get("/jobs/1/moves?limit=2")
+    expect first.int_at("items.size") == 2 and first.text_at("items.1.to") == "b"
+    rest = agency.producer.get("/jobs/1/moves?after={first.text_at("next")}")
+    expect rest.int_at("items.size") == 1 and rest.text_at("items.0.to") == "a"
+    expect rest.int_at("items.0.moved_by") == 1
+  })
+}
