@@ -39,6 +39,26 @@ test "the database keeps portions adding up, and amounts as they were entered" {
   })
 }
 
+test "the database lets no portion change its line unless that's on record" {
+  with_agency(agency => {
+    shoot = created(agency.add_shoot([(1, 1)]))
+    _ = created(agency.add_bill(shoot, paper("1", "crew", 10)))
+    order = created(agency.add_order(shoot, paper("2", "crew", 10)))
+    invoice = created(agency.add_invoice(order, "2", 10))
+
+    // An earlier move doesn't stand for a later one, and an order only follows a voided invoice.
+    for category in ["cast", "crew"] {
+      expect agency.rematch(1, agency.dairy, category).status() == 200
+    }
+
+    expect agency.rematch(invoice, agency.dairy, "cast").status() == 200
+    for (cost, category) in [(1, "cast"), (order, "cast"), (invoice, "crew")] {
+      expect objection("update portion set category = {category} where cost_id = {cost}")
+        == "move_is_on_record"
+    }
+  })
+}
+
 test "the database won't close a job with cash outstanding" {
   with_agency(agency => {
     _ = created(advance_cash(created(agency.add_shoot([(1, 1), (2, 1)])), 10))

@@ -3,8 +3,8 @@ import json
 import server/scenarios { Reply }
 import ../money { Egp }
 import ./plain {
-  Advance, Estimate, Item, Job, Line, Model, Overrun, Paper, PerJob, Piastres, Price, Shoot, Status,
-  shoot_weights,
+  Advance, Estimate, Item, Job, Line, Model, Move, Overrun, Paper, PerJob, Piastres, Price, Shoot,
+  Status, shoot_weights,
 }
 import ./steps {
   Agency, Commercial, advance_cash, close, created, move_cash, paper, portions, reopen, with_agency,
@@ -249,6 +249,11 @@ fn Run.rematch(edit self, at: Int, job: Job, item: Item) {
   if is_live and weights[job] == 0 {
     expect reply.status() == 404
   } else if agrees(reply, is_live and not @model.is_closed[job]) {
+    left = @model.papers[at].items[job]
+    if left != item {
+      @model.moves.push(Move { paper: at, job, left, joined: item })
+    }
+
     @model.papers[at].items[job] = item
   }
 }
@@ -337,6 +342,12 @@ fn Run.compare(self, job: Job) {
     "estimate", "overruns", "billable",
   ])
   expect bill.json_at("total") == total(lines, "billable")
+
+  expect listed(@agency.producer.get("{path}/moves"), "items", ["cost_id", "from", "to", "amount"])
+    == @model.moves.filter(move => move.job == job).map(move => {
+      moved = @model.papers[move.paper]
+      "{moved.id} \"{move.left}\" \"{move.joined}\" {Egp.units(moved.parts()[job])}"
+    })
 
   (paperwork, waiting) = (@agency.producer.get("{path}/paperwork"), @model.waiting(job))
   expect paperwork.json_at("is_complete") == "{waiting.is_nothing()}"

@@ -1,3 +1,4 @@
+import tasks
 import server/scenarios
 import ./steps { Agency, Commercial, close, created, estimate_of, finance, paper, with_agency }
 
@@ -83,5 +84,35 @@ test "moves are paged, oldest first" {
     rest = agency.producer.get("/jobs/1/moves?after={first.text_at("next")}")
     expect rest.int_at("items.size") == 1 and rest.text_at("items.0.to") == "a"
     expect rest.int_at("items.0.moved_by") == 1
+  })
+}
+
+test "matches that race are each on record once, and each starts where the last one ended" {
+  with_agency(agency => {
+    agency.add_one_bill("crew")
+    wanted = ["set", "cast", "set"]
+    statuses = simulate(only: [], () => {
+      tasks.map_index(3, i => agency.rematch(1, agency.dairy, wanted[i]).status())
+    })
+
+    expect statuses == [200, 200, 200]
+    last = agency.producer.get("/costs/1").text_at("portions.0.category")
+    path: List<Text> = match (moves(agency.dairy).size, last == "set") {
+      (3, true) => ["crew", "set", "cast", "set"]
+      (_, true) => ["crew", "cast", "set"]
+      (_, false) => ["crew", "set", "cast"]
+    }
+
+    expect moves(agency.dairy)
+      == List.filled_by(path.size - 1, i => "cost 1: {path[i]} to {path[i + 1]}, 400.00")
+  })
+}
+
+test "a match that's sent again after a lost reply is on record once" {
+  with_agency(agency => {
+    agency.add_one_bill("crew")
+    _ = simulate(only: [:lost_reply], () => agency.rematch(1, agency.dairy, "set"))
+    expect agency.rematch(1, agency.dairy, "set").status() == 200
+    expect moves(agency.dairy) == ["cost 1: crew to set, 400.00"]
   })
 }

@@ -34,11 +34,14 @@ pub data Paper {
   advance: Int? = none,
 }
 
+pub data Move { paper: Int, job: Job, left: Item, joined: Item }
+
 pub data Model {
   estimates: List<Estimate> = [],
   overruns: List<Overrun> = [],
   advances: List<Advance> = [],
   papers: List<Paper> = [],
+  moves: List<Move> = [],
   is_closed: [Bool; 3] = [false; 3],
 }
 
