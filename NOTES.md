@@ -3,7 +3,7 @@
 ## Open questions
 - **Which overrun or cost spells a line that the estimate lacks?** Here the "first approved overrun" is the lowest-numbered of those that are approved, whichever was answered first. Only costs that count on the line can spell it, so a void cost or an invoiced order doesn't.
 - **Should the upgrade also stop where an old overrun joins a fixed line?** An overrun that was spelled differently from a fixed line used to be a line of its own, at cost. It now raises that line's price, so an open job's client pays all of it. The upgrade stops only in the three situations that README.md lists, and this isn't one.
-- **May a producer move a cost from a fixed line to one at cost?** Here any portion of an open job can be matched to any line, and nothing records who moved it or from where. Moving 400 of crew to catering adds 400 to the client's bill, up to catering's limit, on top of the crew's fixed price. A move could instead be kept on record, or need finance.
+- **Does a match that would change nothing succeed on a closed job?** Here it's refused with 409 like any other match there, and so is one on a void cost or an invoiced order.
 - **May one paper be entered in parts, or a reference be used again?** Here a payee's reference is taken for good. So a receipt can't be split between two categories, one invoice can't cover two orders, and next year's bill number 1 is refused, unless the producer adds something to its reference.
 - **What does an overrun on a fixed-price line mean?** Here it's an agreed change of price, so the client pays all of it, whatever is spent. On a reimbursable line it only raises the limit.
 - **Is there VAT, withholding tax, an agency markup or a second currency?** The spec names none, so there's none. Every amount is in Egyptian pounds, and is billed as it's entered.
@@ -24,6 +24,7 @@
 8. Spellings that count as the same never count a bill twice or split a line, by any route.
 9. A client is never shown a misspelling that the comparison made.
 10. Voiding an invoice and entering it again for the same amount leaves every job's figures as they were.
+11. Every match that changes a category is on record exactly once, and that record is never changed or deleted.
 
 ## Other rules
 - The piastres that don't divide evenly go to the jobs that rounding cost the most, and in a tie to the job with the lowest id.
@@ -37,6 +38,8 @@
 - A job has at most one estimate that's pending or approved. An answer or a withdrawal is final, so an approved estimate grows only by overruns.
 - Two papers are the same bill if they have the same payee and reference. The second is refused unless the first is void. Purchase orders are compared only with each other.
 - An invoice may be for more or less than its order, and takes the order's payee, weights and categories. Voiding it opens the order again, with the order's own amounts and the categories that the invoice then had, job by job.
+- A producer may move any portion of an open job to any line. A match to the category that the portion already has, in any spelling, succeeds, and changes and records nothing. A refused match records nothing.
+- A move stays listed after its cost is voided. Carrying categories between an order and its invoice isn't a move. Moves from before they were recorded aren't listed.
 - A shoot never changes. A cost's own shares may only name jobs on its shoot.
 - An advance holds up every job on its shoot, even one that none of its receipts is charged to. While any of those jobs is closed, the shoot's advances can't change, and it can't have another.
 - Receipts may exceed an advance. The holder is then owed a top-up, and the advance is unaccounted for until that's paid. No more cash can be returned than the balance.

@@ -219,8 +219,17 @@ pub Costs is row_ids.Table {
 pub type Portions {}
 Portions is tables.Shared { name = "portion" }
 
+pub type Moves {}
+Moves is tables.Shared { name = "portion_move" }
+
+pub Moves is row_ids.Table {
+  Key = Int
+  fn column() -> row_ids.Column { Moves.whole().ids_in("id") }
+}
+
 pub fn costs(_: Staff) -> Writable<Costs, Everyone> { Costs.rows() }
 pub fn portions(_: Staff) -> Writable<Portions, Everyone> { Portions.rows() }
+pub fn moves(_: Staff) -> Writable<Moves, Everyone> { Moves.rows() }
 
 // The one exception: a client's bill is worked out from its own job's totals. The client mustn't be
 // shown them, since they say what a fixed-price line cost.

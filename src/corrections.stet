@@ -1,15 +1,20 @@
 // A cost's amounts never change. A wrong one is voided and entered again, so both stay on record.
 import error
 import json { Json }
-import server/db { Tx }
+import sql { Row }
+import server/db { Page, Tx }
 import server/http
 import server/row_ids { Id }
 import server/verbs { Verbs }
-import ./access { Costs, Jobs, Staff }
+import ./access { Accounts, Costs, Jobs, Moves, Staff }
 import ./category { Category }
 import ./costs { Cost }
+import ./fields { Paging }
+import ./jobs
+import ./money { Egp }
 
 pub fn add_routes(edit router: http.Router<Text>) {
+  router.query("GET /jobs/:id/moves", list_moves)
   router.change("POST /costs/:id/void", void_cost)
   router.change("POST /costs/:id/match", match_portion)
 }
@@ -57,10 +62,43 @@ data Match is Json { job_id: Id<Jobs>, category: Category }
 // Clients' estimates may call the same thing by different names, so each portion has its own
 // category.
 fn match_portion(staff: Staff, edit tx: Tx, id: Id<Costs>, wanted: Match) -> Cost {
-  _ = find_correctable(edit tx, staff, id)
+  cost = find_correctable(edit tx, staff, id)
+  portion = error.found(cost.portions.first_where(portion => portion.job_id == wanted.job_id))
+  is_move = portion.category.key != wanted.category.key
+  portions = access.portions(staff)
+  if is_move {
+    tx.execute("""
+      insert into {access.moves(staff)} (cost_id, job_id, from_category, to_category, amount, moved_by)
+      select cost_id, job_id, category, {wanted.category}, amount, {access.account_id(staff.id)}
+      from {portions} where cost_id = {id} and job_id = {wanted.job_id}
+      """)
+  }
+
+  // It's this update that a closed job refuses, even if it changes nothing.
   tx.must_change("""
-    update {access.portions(staff)} set category = {wanted.category}
+    update {portions} set category = case when {is_move} then {wanted.category} else category end
     where cost_id = {id} and job_id = {wanted.job_id}
     """)
   costs.show_cost(staff, edit tx, id)
+}
+
+// A match that changed a portion's category. The amount is that portion's.
+data Move is Row {
+  id: Id<Moves>,
+  cost_id: Id<Costs>,
+  from_category: Category,
+  to_category: Category,
+  amount: Egp,
+  moved_by: Id<Accounts>,
+  moved_at: Moment,
+}
+
+Move is Json {
+  from_category as "from"
+  to_category as "to"
+}
+
+fn list_moves(staff: Staff, edit tx: Tx, id: Id<Jobs>, paging: Paging) -> Page<Move> {
+  job = jobs.find(edit tx, staff, id)
+  tx.page<Move>(access.moves(staff).read_only().where("job_id = {job.id}"), "id", paging.page())
 }

@@ -515,5 +515,43 @@ pub Migrations is db.Schema {
         drop function everyday_key
         """,
     ).block_rollback(),
+    db.step(
+      "create_portion_move",
+      """
+        create table portion_move (
+          id bigserial primary key,
+          cost_id bigint not null,
+          job_id bigint not null,
+          from_category text not null,
+          to_category text not null,
+          amount numeric(12, 2) not null,
+          moved_by bigint not null references account,
+          moved_at timestamptz not null default now(),
+          foreign key (cost_id, job_id) references portion);
+        create index portion_move_by_job on portion_move (job_id, id);
+        create index portion_move_by_portion on portion_move (cost_id, job_id, moved_at);
+        create index cost_by_order on cost (order_id) where order_id is not null
+        """,
+    ),
+    db_rules.on_update("move_is_final", "portion_move", "false"),
+    db_rules.on_delete("move_is_kept", "portion_move", "false"),
+
+    // The transaction that changes a portion's category has to record the move, unless it's voiding
+    // an invoice and handing that invoice's category back to its order.
+    db_rules.on_update(
+      "move_is_on_record",
+      "portion",
+      """
+        new.category = old.category
+        or exists (
+          select 1 from portion_move
+          where cost_id = new.cost_id and job_id = new.job_id and moved_at = now()
+            and from_category = old.category and to_category = new.category and amount = new.amount)
+        or exists (
+          select 1 from cost invoice join portion billed on billed.cost_id = invoice.id
+          where invoice.order_id = new.cost_id and invoice.voided_at = now()
+            and billed.job_id = new.job_id and billed.category = new.category)
+        """,
+    ),
   ]
 }

@@ -83,7 +83,7 @@ fn set_up_client(name: Str) -> Customer {
     staff: [finance(), producer],
     staff_only: [
       "/accounts/*", "/clients/*", "/shoots/*", "/costs/*", "/advances/*",
-      "POST /jobs/*", "/jobs/:id/actuals", "/jobs/:id/paperwork",
+      "POST /jobs/*", "/jobs/:id/actuals", "/jobs/:id/paperwork", "/jobs/:id/moves",
       "/estimates/:id/withdraw", "/overruns/:id/withdraw",
     ],
     never_sees: [

@@ -29,7 +29,7 @@ test "the database keeps portions adding up, and amounts as they were entered" {
     _ = created(
       agency.add_bill(created(agency.add_shoot([(1, 1), (2, 1)])), paper("1", "crew", 10))
     )
-    expect objection("update portion set category = 'cast'") == ""
+    expect objection("update portion set category = 'crew'") == ""
     expect objection("update portion set amount = 5.01 where job_id = 1") == "portions_add_up"
     expect objection("delete from portion") == "portions_add_up"
     expect objection("""
@@ -37,6 +37,15 @@ test "the database keeps portions adding up, and amounts as they were entered" {
       """)
       == "amount_is_final"
   })
+}
+
+// Moves cost 1 to cast, and records a move between these two categories.
+fn recorded_move(left: Str, joined: Str) -> Sql {
+  """
+    with moved as (update portion set category = 'cast' where cost_id = 1)
+    insert into portion_move (cost_id, job_id, from_category, to_category, amount, moved_by)
+    values (1, 1, {left}, {joined}, 10, 2)
+    """
 }
 
 test "the database lets no portion change its line unless that's on record" {
@@ -56,6 +65,12 @@ test "the database lets no portion change its line unless that's on record" {
       expect objection("update portion set category = {category} where cost_id = {cost}")
         == "move_is_on_record"
     }
+
+    expect objection(recorded_move("crew", "set")) == "move_is_on_record"
+    expect objection(recorded_move("set", "cast")) == "move_is_on_record"
+    expect objection(recorded_move("crew", "cast")) == ""
+    expect objection("update portion_move set moved_by = 1") == "move_is_final"
+    expect objection("delete from portion_move") == "move_is_kept"
   })
 }
 

@@ -212,3 +212,16 @@ test "an old estimate's two lines of one pricing become one" {
     expect by_line(finance().get("/jobs/1/bill"), "billable") == ["إضاءة 200.00"]
   })
 }
+
+test "an old portion's move is on record, however its category was saved" {
+  rows = old_jobs() + [old_bill(1, "حسن", "1", "crew \u{200f}")]
+  with_upgraded_server(before_everyday, rows, () => {
+    for category in ["crew", "set"] {
+      body = "\{\"job_id\":1,\"category\":\"{category}\"}"
+      expect finance().post("/costs/1/match", body).status() == 200
+    }
+
+    moves = finance().get("/jobs/1/moves")
+    expect moves.int_at("items.size") == 1 and moves.text_at("items.0.from") == "crew"
+  })
+}
