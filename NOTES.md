@@ -5,13 +5,8 @@
 - **Should the upgrade also stop where an old overrun joins a fixed line?** An overrun that was spelled differently from a fixed line used to be a line of its own, at cost. It now raises that line's price, so an open job's client pays all of it. The upgrade stops only in the three situations that README.md lists, and this isn't one.
 - **Does a match that would change nothing succeed on a closed job?** Here it's refused with 409 like any other match there, and so is one on a void cost or an invoiced order.
 - **May one paper be entered in parts, or a reference be used again?** Here a payee's reference is taken for good. So a receipt can't be split between two categories, one invoice can't cover two orders, and next year's bill number 1 is refused, unless the producer adds something to its reference.
-- **What does an overrun on a fixed-price line mean?** Here it's an agreed change of price, so the client pays all of it, whatever is spent. On a reimbursable line it only raises the limit.
-- **Is there VAT, withholding tax, an agency markup or a second currency?** The spec names none, so there's none. Every amount is in Egyptian pounds, and is billed as it's entered.
-- **May lost cash be written off?** Here it can't be, since that would be a way round rule 4. Someone has to bring the cash or a receipt.
 - **May a supplier invoice one purchase order in parts?** Here an order has one invoice, so a deposit and its balance are two orders.
 - **Should billing be recorded?** The service shows what can be billed so far. It issues no invoices to clients, and doesn't know what they've paid.
-- **Who vouches for a client's approval?** Only an account of that client can approve. But finance hands out those accounts' tokens, so it has to be trusted not to use one.
-- **May a client know how busy the agency is?** Ids count up across all clients, so the gaps between a client's own ids say how many jobs, estimates and overruns the others have had. Here that isn't taken to break rule 7, since it doesn't say whose they are or what's in them.
 
 ## Rules that must always hold
 1. A shared cost's portions add up exactly to the original bill.
@@ -35,6 +30,8 @@
 - Room on one line never pays for another.
 - Costs may be entered before the estimate is approved. Until it is, nothing is billable, and all of them show as absorbed.
 - An overrun needs an approved estimate, and covers its category's costs whenever they were entered. One for a category that the estimate lacks is repaid at cost, up to its amount.
+- An overrun on a fixed line is a new price, so the client pays all of it, whatever is spent. On a reimbursable line it only raises the limit.
+- There's no VAT, withholding tax, markup or second currency. Every amount is in Egyptian pounds, and is billed as it's entered.
 - A job has at most one estimate that's pending or approved. An answer or a withdrawal is final, so an approved estimate grows only by overruns.
 - Two papers are the same bill if they have the same payee and reference. The second is refused unless the first is void. Purchase orders are compared only with each other.
 - An invoice may be for more or less than its order, and takes the order's payee, weights and categories. Voiding it opens the order again, with the order's own amounts and the categories that the invoice then had, job by job.
@@ -43,6 +40,9 @@
 - A shoot never changes. A cost's own shares may only name jobs on its shoot.
 - An advance holds up every job on its shoot, even one that none of its receipts is charged to. While any of those jobs is closed, the shoot's advances can't change, and it can't have another.
 - Receipts may exceed an advance. The holder is then owed a top-up, and the advance is unaccounted for until that's paid. No more cash can be returned than the balance.
+- Lost cash isn't written off. Someone has to bring the cash or a receipt.
 - A job can close with no approved estimate, and the agency then absorbs all of its costs.
 - Any write that touches a closed job is refused whole, so a late shared bill is never shifted onto the other clients. Finance reopens the job to let it in.
+- Only a client's own account can approve for it. Finance hands out those accounts' tokens, and is trusted with them.
+- Ids count up across all clients, and the gaps between a client's own aren't a secret.
 - An amount is at most 1,000,000,000 pounds and a weight 1,000,000. An estimate has at most 500 lines, and a shoot 100 jobs. A category has at most 100 characters, a name or a reference 200, and a note 500. Except in a note, a ligature counts as the letters that it stands for.
