@@ -75,6 +75,30 @@ def largest_inputs():
     assert call(f"/jobs/{jobs[0]}/close", {})["status"] == "closed"
 
 
+def largest_correction():
+    """Every portion of an invoice is moved, by two producers at once, and then it's corrected."""
+    jobs, _ = add_jobs(100)
+    shares = [{"job_id": job, "weight": 1_000_000 - job} for job in jobs]
+    shoot = call("/shoots", {"name": "The big set", "shares": shares})["id"]
+    paper = {"payee": "أ" + "\u0654" * 199, "reference": "1", "category": "set", "amount": MOST}
+    order = call(f"/shoots/{shoot}/purchase-orders", paper)["id"]
+    bill = {"reference": "1", "amount": MOST}
+    invoice = call(f"/costs/{order}/invoice", bill)["id"]
+
+    def move(n):
+        call(f"/costs/{invoice}/match", {"job_id": jobs[n // 2], "category": category(n // 2)}, copy=n % 2)
+
+    with ThreadPoolExecutor(8) as producers:
+        list(producers.map(move, range(200)))
+
+    before = [call(f"/jobs/{job}/actuals") for job in jobs]
+    call(f"/costs/{invoice}/void", {})
+    call(f"/costs/{order}/invoice", bill)
+    assert [call(f"/jobs/{job}/actuals") for job in jobs] == before
+    for n, job in enumerate(jobs):
+        assert [made["to"] for made in call(f"/jobs/{job}/moves")["items"]] == [category(n)]
+
+
 def rush(count):
     """Eight producers enter papers for one shoot at once, half of them against one advance."""
     jobs, _ = add_jobs(6)
@@ -108,6 +132,7 @@ with open("server.log", "w") as log:
         for port in PORTS:
             wait_until_up(port)
         largest_inputs()
+        largest_correction()
         rush(int(os.environ.get("PAPERS", 1000)))
     finally:
         for server in servers:
