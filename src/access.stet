@@ -235,7 +235,10 @@ pub fn moves(_: Staff) -> Writable<Moves, Everyone> { Moves.rows() }
 // shown them, since they say what a fixed-price line cost.
 pub fn charges_to_settle(viewer: Viewer, job_id: Id<Jobs>) -> sql.Statement<Charge> {
   """
-    select portion.category, cost.status, sum(portion.amount) as amount, min(cost.id) as first_id
+    select portion.category, cost.status, min(cost.id) as first_id,
+      sum(case cost.status
+        when 'committed' then coalesce(portion.remaining, portion.amount) else portion.amount
+      end) as amount
     from {Portions.rows()} join {Costs.rows()} on cost.id = portion.cost_id
     where portion.job_id = {job_id} and portion.job_id in (select job.id from {visible_jobs(viewer)})
     group by portion.category, cost.status order by portion.category

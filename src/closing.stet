@@ -59,7 +59,8 @@ fn papers_of(edit tx: Tx, staff: Staff, job: Job) -> Papers {
       order by id
       """),
     uninvoiced_orders: tx.all<costs.Heading>("""
-      select cost.* from {access.costs(staff)} join {access.portions(staff)} on portion.cost_id = cost.id
+      select cost.* from {costs.headings(staff)} cost
+        join {access.portions(staff)} on portion.cost_id = cost.id
       where portion.job_id = {job.id} and cost.status = 'committed' order by cost.id
       """),
     pending_estimate_id: tx.one<Id<Estimates>>(

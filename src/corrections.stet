@@ -12,6 +12,7 @@ import ./costs { Cost }
 import ./fields { Paging }
 import ./jobs
 import ./money { Egp }
+import ./orders
 
 pub fn add_routes(edit router: http.Router<Text>) {
   router.query("GET /jobs/:id/moves", list_moves)
@@ -29,16 +30,21 @@ fn find_correctable(edit tx: Tx, staff: Staff, id: Id<Costs>) -> Cost {
   }
 }
 
-// Voiding an invoice leaves its order waiting for another.
+// Voiding a final invoice leaves its order waiting for another.
 fn void_cost(staff: Staff, edit tx: Tx, id: Id<Costs>) -> Cost {
-  cost = find_correctable(edit tx, staff, id)
+  entry = find_correctable(edit tx, staff, id).heading.value.entry.value
+  if entry.kind is :purchase_order and not orders.standing_invoices(edit tx, staff, id).is_empty() {
+    fail error.conflict("That order is partly invoiced, so void its parts first.", code: "invoiced")
+  }
+
   tx.must_change("""
     update {access.costs(staff)}
     set status = 'void', voided_by = {access.account_id(staff.id)}, voided_at = now()
     where id = {id}
     """)
-  if cost.heading.value.entry.value.order_id is some(order_id) {
-    reopen_order(edit tx, staff, order_id, id)
+  if entry.order_id is some(order_id) {
+    if entry.is_final == true { reopen_order(edit tx, staff, order_id, id) }
+    orders.divide_remaining(edit tx, staff, order_id)
   }
 
   costs.show_cost(staff, edit tx, id)

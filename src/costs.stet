@@ -11,7 +11,7 @@ import server/verbs { Verbs }
 import ./access { Accounts, Advances, Costs, Jobs, Shoots, Staff }
 import ./category { Category }
 import ./fields { Name, Note, Paging }
-import ./money { Egp, PositiveAmount }
+import ./money { Amount, Egp, PositiveAmount }
 import ./shares { Shares, Weight }
 import ./shoots
 import ./spelling
@@ -27,13 +27,13 @@ pub Kind is Json
 pub Kind is Row
 
 // Only an actual cost can be billed. A purchase order is `committed` until it's `invoiced`, and
-// then its invoice is the actual cost.
+// its invoices are the actual costs.
 pub type CostStatus = committed | invoiced | actual | void
 pub CostStatus is Json
 pub CostStatus is Row
 
 // What a producer enters.
-pub data Entry is Json, Row {
+pub data Entry is Row {
   shoot_id: Id<Shoots>,
   kind: Kind,
   payee: Text,
@@ -41,13 +41,17 @@ pub data Entry is Json, Row {
   amount: PositiveAmount,
   description: Text,
   order_id: Id<Costs>? = none,       // of an invoice
+  is_final: Bool? = none,            // of an invoice. One that isn't final is a part.
   advance_id: Id<Advances>? = none,  // of a receipt
 }
+
+pub Entry is Json { is_final as "final" }
 
 pub data Heading is Json, Row {
   id: Id<Costs>,
   entry: format.Flat<Entry>,
   status: CostStatus,
+  remaining: Amount?,  // of an order
   entered_by: Id<Accounts>,
   entered_at: Moment,
   voided_by: Id<Accounts>?,
@@ -59,6 +63,21 @@ pub data Portion is Json, Row { job_id: Id<Jobs>, weight: Weight, category: Cate
 pub data Cost is Json { heading: format.Flat<Heading>, portions: List<Portion> }
 pub Cost is row_ids.Searchable { skip portions }
 
+pub fn headings(staff: Staff) -> sql.Rows<Heading> {
+  costs = access.costs(staff)
+  """
+    select cost.*,
+      case when cost.kind = 'invoice' then not cost.is_part end as is_final,
+      case
+        when cost.status = 'committed' then greatest(0, cost.amount - (
+          select coalesce(sum(invoice.amount), 0) from {costs} invoice
+          where invoice.order_id = cost.id and invoice.status = 'actual'))
+        when cost.kind = 'purchase_order' then 0
+      end as remaining
+    from {costs}
+    """
+}
+
 data Filter is http.Query {
   shoot_id: Id<Shoots>?,
   job_id: Id<Jobs>?,
@@ -67,7 +86,7 @@ data Filter is http.Query {
 }
 
 fn list_costs(staff: Staff, edit tx: Tx, filter: Filter, paging: Paging) -> Page<Heading> {
-  var rows = access.costs(staff).read_only()
+  var rows = headings(staff)
   if filter.shoot_id is some(id) { rows = rows.where("shoot_id = {id}") }
   if filter.advance_id is some(id) { rows = rows.where("advance_id = {id}") }
   if filter.status is some(status) { rows = rows.where("status = {status}") }
@@ -81,7 +100,7 @@ fn list_costs(staff: Staff, edit tx: Tx, filter: Filter, paging: Paging) -> Page
 }
 
 pub fn show_cost(staff: Staff, edit tx: Tx, id: Id<Costs>) -> Cost {
-  heading = error.found(tx.find<Heading>(access.costs(staff), id))
+  heading = error.found(tx.find<Heading>(headings(staff), id))
   portions =
     tx.all<Portion>("select * from {access.portions(staff)} where cost_id = {id} order by job_id")
   Cost { heading: format.Flat(heading), portions }
@@ -146,11 +165,11 @@ pub fn enter(edit tx: Tx, staff: Staff, entry: Entry, portions: [Portion]) -> Co
   id = row.required(tx.execute_one<Id<Costs>>("""
     insert into {costs}
       (shoot_id, kind, status, payee, payee_key, reference, reference_key, amount, description,
-       order_id, advance_id, entered_by)
+       order_id, is_part, advance_id, entered_by)
     values
       ({entry.shoot_id}, {entry.kind}, {status}, {entry.payee}, {payee_key}, {entry.reference},
        {reference_key}, {entry.amount}, {entry.description}, {entry.order_id},
-       {entry.advance_id}, {access.account_id(staff.id)})
+       {entry.is_final == false}, {entry.advance_id}, {access.account_id(staff.id)})
     returning id
     """))
   _ = tx.insert_all(

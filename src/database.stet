@@ -553,5 +553,41 @@ pub Migrations is db.Schema {
             and billed.job_id = new.job_id and billed.category = new.category)
         """,
     ),
+
+    // Saved invoices are final. An older build would commit the whole of an order that has parts.
+    db.step(
+      "invoice_orders_in_parts",
+      """
+        alter table cost
+          add is_part boolean not null default false,
+          add constraint part_is_an_invoice check (not is_part or kind = 'invoice');
+        drop index invoiced_once;
+        create unique index invoiced_once on cost (order_id)
+          where order_id is not null and status <> 'void' and not is_part;
+
+        -- A job's share of what remains of an open order. If it's null, that's the whole portion.
+        alter table portion add remaining numeric(12, 2) check (remaining >= 0)
+        """,
+    ).block_rollback(),
+    db_rules.on_update("part_stays_a_part", "cost", "new.is_part = old.is_part"),
+
+    // An order is invoiced just while a final invoice stands, and is void only if none does. While
+    // it's open, its jobs have committed just what remains of it.
+    db_rules.always(
+      "order_follows_its_invoices",
+      "cost",
+      """
+        kind <> 'purchase_order' or (
+          select case cost.status
+            when 'void' then count(*) = 0
+            when 'invoiced' then bool_or(not invoice.is_part)
+            else coalesce(bool_and(invoice.is_part), true)
+              and greatest(cost.amount - coalesce(sum(invoice.amount), 0), 0) = (
+                select sum(coalesce(portion.remaining, portion.amount))
+                from portion where portion.cost_id = cost.id)
+            end
+          from cost invoice where invoice.order_id = cost.id and invoice.status = 'actual')
+        """,
+    ),
   ]
 }

@@ -1,4 +1,5 @@
-// A purchase order commits the agency to a cost, and the supplier's invoice then takes its place.
+// A purchase order commits the agency to a cost, and the supplier's invoices then take its place:
+// any number of parts, such as a deposit, and one that's final.
 import error
 import json { Json }
 import server/db { Tx }
@@ -6,9 +7,9 @@ import server/http { Created }
 import server/row_ids { Id }
 import server/verbs { Verbs }
 import ./access { Costs, Shoots, Staff }
-import ./costs { Cost, Entry, NewCost, Portion }
+import ./costs { Cost, CostStatus, Entry, NewCost, Portion }
 import ./fields { Name, Note }
-import ./money { PositiveAmount }
+import ./money { Amount, PositiveAmount }
 import ./shares { Share, Shares }
 
 pub fn add_routes(edit router: http.Router<Text>) {
@@ -20,34 +21,80 @@ fn add_order(staff: Staff, edit tx: Tx, id: Id<Shoots>, new: NewCost) -> Created
   Created(costs.divide_and_enter(edit tx, staff, new, new.entry(id, :purchase_order)))
 }
 
-data NewInvoice is Json { reference: Name, amount: PositiveAmount, description: Note = "" }
+data NewInvoice {
+  reference: Name,
+  amount: PositiveAmount,
+  description: Note = "",
+  is_final: Bool = true,
+}
+
+NewInvoice is Json { is_final as "final" }
 
 // The invoice may be for more or less than the order, and is divided and matched as that was.
 fn add_invoice(staff: Staff, edit tx: Tx, id: Id<Costs>, new: NewInvoice) -> Created<Cost> {
   order = costs.show_cost(staff, edit tx, id)
-  if order.heading.value.status is not :committed {
+  if not takes_invoice(order.heading.value.status, new.is_final) {
     fail error.conflict(
       "That isn't a purchase order that awaits its invoice.",
       code: "not_open_order",
     )
   }
 
-  split = Shares.of(order.portions.map(portion => Share {
-    job_id: portion.job_id,
-    weight: portion.weight,
-  })) else panic("an order has a portion for each of its shares")
-
-  amounts = shares.divide(new.amount, split)
-  portions = List.filled_by(split.size, i => Portion { ..order.portions[i], amount: amounts[i] })
   entry = Entry {
     ..order.heading.value.entry.value,
     kind: :invoice,
     order_id: id,
+    is_final: new.is_final,
     reference: new.reference,
     amount: new.amount,
     description: new.description,
   }
 
-  tx.must_change("update {access.costs(staff)} set status = 'invoiced' where id = {id}")
-  Created(costs.enter(edit tx, staff, entry, portions))
+  invoice = costs.enter(edit tx, staff, entry, divide_like(order.portions, new.amount))
+  if new.is_final {
+    tx.must_change("update {access.costs(staff)} set status = 'invoiced' where id = {id}")
+  } else {
+    divide_remaining(edit tx, staff, id)
+  }
+
+  Created(invoice)
+}
+
+// Only an order is ever committed or invoiced. An invoiced one may get a corrected deposit.
+table takes_invoice(status: CostStatus, is_final: Bool) -> Bool {
+  :committed | _     => true
+  :invoiced  | false => true
+  _          | _     => false
+}
+
+pub fn standing_invoices(edit tx: Tx, staff: Staff, id: Id<Costs>) -> List<Id<Costs>> {
+  tx.all<Id<Costs>>(
+    "select id from {access.costs(staff)} where order_id = {id} and status = 'actual' order by id"
+  )
+}
+
+// Divides an amount among the same jobs as these portions, by their weights and onto their lines.
+fn divide_like(portions: [Portion], amount: Amount) -> List<Portion> {
+  split = Shares.of(portions.map(portion => Share {
+    job_id: portion.job_id,
+    weight: portion.weight,
+  })) else panic("an order has a portion for each of its shares")
+
+  amounts = shares.divide(amount, split)
+  List.filled_by(split.size, i => Portion { ..portions[i], amount: amounts[i] })
+}
+
+// Saves what each job has committed on an order, if it's open. Call it once its invoices change.
+pub fn divide_remaining(edit tx: Tx, staff: Staff, id: Id<Costs>) {
+  order = costs.show_cost(staff, edit tx, id)
+  if order.heading.value.status is not :committed { return }
+
+  remaining = order.heading.value.remaining else panic("every order has what remains of it")
+  committed = divide_like(order.portions, remaining)
+  (job_ids, amounts) = (committed.map(share => share.job_id), committed.map(share => share.amount))
+  tx.execute("""
+    update {access.portions(staff)}
+    set remaining = ({amounts}::numeric[])[array_position({job_ids}::bigint[], job_id)]
+    where cost_id = {id}
+    """)
 }

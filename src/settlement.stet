@@ -8,7 +8,7 @@ import ./estimates { Line }
 import ./money { Egp, Total }
 
 // Each adds up a job's overruns or costs that have one spelling and status. `first_id` is the
-// lowest of their ids.
+// lowest of their ids. An open order counts for the job's share of what remains of it.
 pub data Request is Row { category: Category, status: Approval, amount: Total, first_id: Int }
 pub data Charge is Row { category: Category, status: CostStatus, amount: Total, first_id: Int }
 
@@ -22,7 +22,7 @@ pub Treatment is Json
 pub data Figures is Json {
   estimate: Total,
   overruns: Total,   // that the client approved
-  committed: Total,  // in purchase orders that await their invoices
+  committed: Total,  // in what remains of open orders
   actual: Total,
   billable: Total,
   billable_overrun: Total,  // the part of `billable` that's above the estimate

@@ -367,3 +367,25 @@ test "an estimate from before `sent_at` can still be approved, and takes no more
     expect client.get("/jobs/1/bill").json_at("total") == "100.00"
   })
 }
+
+test "the database keeps an order's status and its jobs' commitments in step with its invoices" {
+  with_agency(agency => {
+    shoot = created(agency.add_shoot([(1, 1), (2, 1)]))
+    open = created(agency.add_order(shoot, paper("1", "set", 100)))
+    part = created(agency.add_part(open, "1", 40))
+    invoiced = created(agency.add_order(shoot, paper("2", "set", 100)))
+    final = created(agency.add_invoice(invoiced, "2", 40))
+
+    changes: List<Sql> = [
+      "update portion set remaining = null where cost_id = {open}",
+      "update portion set remaining = 30.01 where cost_id = {open} and job_id = 1",
+      "update cost set status = 'invoiced' where id = {open}",
+      "update cost set status = 'void', voided_by = 2 where id = {open}",
+      "update cost set status = 'void', voided_by = 2 where id = {part}",
+      "update cost set status = 'committed' where id = {invoiced}",
+      "update cost set status = 'void', voided_by = 2 where id = {final}",
+    ]
+    for change in changes { expect objection(change) == "order_follows_its_invoices" }
+    expect objection("update cost set is_part = true where id = {final}") == "part_stays_a_part"
+  })
+}

@@ -162,6 +162,30 @@ pub fn Agency.add_invoice(self, order: Int, reference: Str, amount: Egp) -> Repl
   @producer.post("/costs/{order}/invoice", body)
 }
 
+pub fn Agency.add_part(self, order: Int, reference: Str, amount: Egp) -> Reply {
+  body = json.object().put("reference", reference).put("amount", amount).put("final", false)
+  @producer.post("/costs/{order}/invoice", body.finish())
+}
+
+// An order's status and what remains of it, as in "committed 60.00".
+pub fn order_state(order: Int) -> Text {
+  shown = finance().get("/costs/{order}")
+  "{shown.text_at("status")} {shown.json_at("remaining")}"
+}
+
+// One of the totals of each job's actuals, as in "60.00 30.00".
+pub fn totals_of(jobs: [Commercial], figure: Str) -> Text {
+  jobs.map(job => finance().get("/jobs/{job.id}/actuals").json_at("totals.{figure}")).join(" ")
+}
+
+// The dairy and the bank share shoot 1, two parts to one, and have approved these estimates.
+pub fn Agency.share_shoot(self, dairy_estimate: Str, bank_estimate: Str) -> List<Commercial> {
+  @agree_estimate(@dairy, dairy_estimate)
+  @agree_estimate(@bank, bank_estimate)
+  _ = created(@add_shoot([(@dairy.id, 2), (@bank.id, 1)]))
+  [@dairy, @bank]
+}
+
 pub fn Agency.void(self, cost: Int) -> Reply { @producer.post("/costs/{cost}/void", "") }
 
 pub fn Agency.rematch(self, cost: Int, job: Commercial, category: Str) -> Reply {
