@@ -33,7 +33,7 @@ fn find_correctable(edit tx: Tx, staff: Staff, id: Id<Costs>) -> Cost {
 // Voiding a final invoice leaves its order waiting for another.
 fn void_cost(staff: Staff, edit tx: Tx, id: Id<Costs>) -> Cost {
   entry = find_correctable(edit tx, staff, id).heading.value.entry.value
-  if entry.kind is :purchase_order and not orders.standing_invoices(edit tx, staff, id).is_empty() {
+  if entry.kind is :purchase_order and orders.counted_costs(edit tx, staff, id) != [id] {
     fail error.conflict("That order is partly invoiced, so void its parts first.", code: "invoiced")
   }
 
@@ -66,29 +66,39 @@ fn reopen_order(edit tx: Tx, staff: Staff, order_id: Id<Costs>, invoice_id: Id<C
 data Match is Json { job_id: Id<Jobs>, category: Category }
 
 // Clients' estimates may call the same thing by different names, so each portion has its own
-// category.
+// category. An order and its invoices move together.
 fn match_portion(staff: Staff, edit tx: Tx, id: Id<Costs>, wanted: Match) -> Cost {
   cost = find_correctable(edit tx, staff, id)
   portion = error.found(cost.portions.first_where(portion => portion.job_id == wanted.job_id))
   is_move = portion.category.key != wanted.category.key
+  entry = cost.heading.value.entry.value
+  order_id = if entry.kind is :purchase_order { id } else { entry.order_id }
+  moved: List<Id<Costs>> = if order_id is some(order) {
+    orders.counted_costs(edit tx, staff, order)
+  } else {
+    [id]
+  }
+
   portions = access.portions(staff)
   if is_move {
     tx.execute("""
       insert into {access.moves(staff)} (cost_id, job_id, from_category, to_category, amount, moved_by)
-      select cost_id, job_id, category, {wanted.category}, amount, {access.account_id(staff.id)}
-      from {portions} where cost_id = {id} and job_id = {wanted.job_id}
+      select cost_id, job_id, category, {wanted.category}, coalesce(remaining, amount),
+        {access.account_id(staff.id)}
+      from {portions} where cost_id = any({moved}) and job_id = {wanted.job_id} order by cost_id
       """)
   }
 
   // It's this update that a closed job refuses, even if it changes nothing.
   tx.must_change("""
     update {portions} set category = case when {is_move} then {wanted.category} else category end
-    where cost_id = {id} and job_id = {wanted.job_id}
+    where cost_id = any({moved}) and job_id = {wanted.job_id}
     """)
   costs.show_cost(staff, edit tx, id)
 }
 
-// A match that changed a portion's category. The amount is that portion's.
+// A match that changed a portion's category. The amount is that portion's, or for an order, the
+// job's share of what remained.
 data Move is Row {
   id: Id<Moves>,
   cost_id: Id<Costs>,

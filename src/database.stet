@@ -589,5 +589,24 @@ pub Migrations is db.Schema {
           from cost invoice where invoice.order_id = cost.id and invoice.status = 'actual')
         """,
     ),
+
+    // As before, but an order's move is for the job's share of what remains.
+    db_rules.drop("move_is_on_record"),
+    db_rules.on_update(
+      "each_move_is_on_record",
+      "portion",
+      """
+        new.category = old.category
+        or exists (
+          select 1 from portion_move
+          where cost_id = new.cost_id and job_id = new.job_id and moved_at = now()
+            and from_category = old.category and to_category = new.category
+            and amount = coalesce(new.remaining, new.amount))
+        or exists (
+          select 1 from cost invoice join portion billed on billed.cost_id = invoice.id
+          where invoice.order_id = new.cost_id and invoice.voided_at = now()
+            and billed.job_id = new.job_id and billed.category = new.category)
+        """,
+    ),
   ]
 }

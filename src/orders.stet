@@ -30,7 +30,7 @@ data NewInvoice {
 
 NewInvoice is Json { is_final as "final" }
 
-// The invoice may be for more or less than the order, and is divided and matched as that was.
+// The invoice may be for more or less than the order, and is divided as that was.
 fn add_invoice(staff: Staff, edit tx: Tx, id: Id<Costs>, new: NewInvoice) -> Created<Cost> {
   order = costs.show_cost(staff, edit tx, id)
   if not takes_invoice(order.heading.value.status, new.is_final) {
@@ -50,7 +50,13 @@ fn add_invoice(staff: Staff, edit tx: Tx, id: Id<Costs>, new: NewInvoice) -> Cre
     description: new.description,
   }
 
-  invoice = costs.enter(edit tx, staff, entry, divide_like(order.portions, new.amount))
+  // Matches move an open order, but leave an invoiced one behind.
+  matched = match counted_costs(edit tx, staff, id) {
+    [first, ..] if first != id => costs.show_cost(staff, edit tx, first)
+    else => order
+  }
+
+  invoice = costs.enter(edit tx, staff, entry, divide_like(matched.portions, new.amount))
   if new.is_final {
     tx.must_change("update {access.costs(staff)} set status = 'invoiced' where id = {id}")
   } else {
@@ -67,10 +73,12 @@ table takes_invoice(status: CostStatus, is_final: Bool) -> Bool {
   _          | _     => false
 }
 
-pub fn standing_invoices(edit tx: Tx, staff: Staff, id: Id<Costs>) -> List<Id<Costs>> {
-  tx.all<Id<Costs>>(
-    "select id from {access.costs(staff)} where order_id = {id} and status = 'actual' order by id"
-  )
+// The order if it's open, and then its standing invoices. For each job, they're all on one line.
+pub fn counted_costs(edit tx: Tx, staff: Staff, id: Id<Costs>) -> List<Id<Costs>> {
+  tx.all<Id<Costs>>("""
+    select id from {access.costs(staff)}
+    where (id = {id} or order_id = {id}) and status in ('committed', 'actual') order by id
+    """)
 }
 
 // Divides an amount among the same jobs as these portions, by their weights and onto their lines.

@@ -1,7 +1,7 @@
 import random
 import server/scenarios
 import ../money { Egp }
-import ./steps { by_line, created, one_line, paper, portions, refusal, with_agency }
+import ./steps { Agency, by_line, created, one_line, paper, portions, refusal, with_agency }
 
 with scenarios
 
@@ -87,4 +87,33 @@ test "voiding an invoice and entering it again changes no job's figures" (seed: 
       expect jobs.map(job => agency.producer.get("/jobs/{job.id}/actuals").body) == before
     }
   })
+}
+
+test "any of an order's invoices, part or final, can be entered again with no change" (seed: Int) {
+  with_agency(agency => {
+    jobs = [agency.dairy, agency.bank, agency.phone]
+    for job in jobs { agency.agree_estimate(job) }
+    var rng = random.new(seed)
+    shoot = created(agency.add_shoot(jobs.map(job => (job.id, 1 + rng.below(5)))))
+    order = created(agency.add_order(shoot, paper("PO-1", "set", 900)))
+
+    // There are three invoices, of which one may be final. They may come to more than the order.
+    (amounts, final) = (List.filled_by(3, _ => Egp.units(1 + rng.below(50_000))), rng.below(5))
+    var invoices = List.filled_by(3, at => agency.enter(order, at, amounts[at], at == final))
+    for _ in 0..5 {
+      category = ["set", "crew", "catering", "drone"][rng.below(4)]
+      expect agency.rematch(invoices[rng.below(3)], jobs[rng.below(3)], category).status() == 200
+
+      (at, before) =
+        (rng.below(3), jobs.map(job => agency.producer.get("/jobs/{job.id}/actuals").body))
+      expect agency.void(invoices[at]).status() == 200
+      invoices[at] = agency.enter(order, at, amounts[at], at == final)
+      expect jobs.map(job => agency.producer.get("/jobs/{job.id}/actuals").body) == before
+    }
+  })
+}
+
+fn Agency.enter(self, order: Int, reference: Int, amount: Egp, is_final: Bool) -> Int {
+  if is_final { return created(@add_invoice(order, "{reference}", amount)) }
+  created(@add_part(order, "{reference}", amount))
 }

@@ -63,11 +63,11 @@ test "the database lets no portion change its line unless that's on record" {
     expect agency.rematch(invoice, agency.dairy, "cast").status() == 200
     for (cost, category) in [(1, "cast"), (order, "cast"), (invoice, "crew")] {
       expect objection("update portion set category = {category} where cost_id = {cost}")
-        == "move_is_on_record"
+        == "each_move_is_on_record"
     }
 
-    expect objection(recorded_move("crew", "set")) == "move_is_on_record"
-    expect objection(recorded_move("set", "cast")) == "move_is_on_record"
+    expect objection(recorded_move("crew", "set")) == "each_move_is_on_record"
+    expect objection(recorded_move("set", "cast")) == "each_move_is_on_record"
     expect objection(recorded_move("crew", "cast")) == ""
     expect objection("update portion_move set moved_by = 1") == "move_is_final"
     expect objection("delete from portion_move") == "move_is_kept"

@@ -1,6 +1,9 @@
 import tasks
 import server/scenarios
-import ./steps { Agency, Commercial, close, created, estimate_of, finance, paper, with_agency }
+import ./steps {
+  Agency, Commercial, close, created, by_line, estimate_of, finance, one_line, paper, refusal,
+  with_agency,
+}
 
 with scenarios
 
@@ -114,5 +117,66 @@ test "a match that's sent again after a lost reply is on record once" {
     _ = simulate(only: [:lost_reply], () => agency.rematch(1, agency.dairy, "set"))
     expect agency.rematch(1, agency.dairy, "set").status() == 200
     expect moves(agency.dairy) == ["cost 1: crew to set, 400.00"]
+  })
+}
+
+test "a match on one part moves its order and its other parts, and later invoices follow" {
+  with_agency(agency => {
+    jobs = agency.share_shoot(one_line("set", 100_000), one_line("decor", 100_000))
+    order = created(agency.add_order(1, paper("PO-1", "set", 90_000)))
+    first = created(agency.add_part(order, "1", 30_000))
+    _ = created(agency.add_part(order, "2", 15_000))
+    expect agency.rematch(first, agency.bank, "decor").status() == 200
+
+    actuals = agency.producer.get("/jobs/2/actuals")
+    for figure in ["actual", "committed"] { expect by_line(actuals, figure) == ["decor 15000.00"] }
+    expected: List<Text> = [
+      "cost 1: set to decor, 15000.00",
+      "cost 2: set to decor, 10000.00",
+      "cost 3: set to decor, 5000.00",
+    ]
+    expect moves(agency.bank) == expected and moves(agency.dairy).is_empty()
+
+    _ = created(agency.add_invoice(order, "3", 45_000))
+    expect jobs.flat_map(job => by_line(job.client.get("/jobs/{job.id}/bill"), "billable"))
+      == ["set 60000.00", "decor 30000.00"]
+    expect moves(agency.bank) == expected
+  })
+}
+
+test "an invoiced order and a void part get no move, and an order with nothing left gets one of 0" {
+  with_agency(agency => {
+    dairy = agency.dairy
+    order = created(agency.add_order(created(agency.add_shoot([(1, 1)])), paper("1", "set", 100)))
+    expect agency.void(created(agency.add_part(order, "1", 10))).status() == 200
+    part = created(agency.add_part(order, "1", 100))
+    final = created(agency.add_invoice(order, "2", 5))
+    expect refusal(agency.rematch(order, dairy, "decor")) == "409 invoiced"
+    expect agency.rematch(part, dairy, "decor").status() == 200
+    expect agency.void(final).status() == 200
+    expect agency.rematch(order, dairy, "props").status() == 200
+
+    expect moves(dairy) == [
+      "cost {part}: set to decor, 100.00",
+      "cost {final}: set to decor, 5.00",
+      "cost {order}: decor to props, 0.00",
+      "cost {part}: decor to props, 100.00",
+    ]
+  })
+}
+
+test "a part that races a match ends up on its order's line" {
+  with_agency(agency => {
+    order = created(agency.add_order(created(agency.add_shoot([(1, 1)])), paper("1", "set", 100)))
+    statuses = simulate(
+      only: [],
+      () => tasks.all(
+        () => agency.rematch(order, agency.dairy, "decor").status(),
+        () => agency.add_part(order, "1", 30).status(),
+      ),
+    )
+
+    expect statuses == (200, 201)
+    expect by_line(agency.producer.get("/jobs/1/actuals"), "actual") == ["decor 30.00"]
   })
 }

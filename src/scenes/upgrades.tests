@@ -1,11 +1,11 @@
-// The server starts on rows that were saved before it compared text as it does now.
+// The server starts on rows that older builds saved.
 import sql
 import server/db { Schema }
 import server/scenarios { start_command }
 import server/test_db
 import ../database
 import ../main
-import ./steps { by_line, finance, paper, refusal, with_upgraded_server }
+import ./steps { by_line, finance, order_state, paper, refusal, with_upgraded_server }
 
 with scenarios
 
@@ -223,5 +223,57 @@ test "an old portion's move is on record, however its category was saved" {
 
     moves = finance().get("/jobs/1/moves")
     expect moves.int_at("items.size") == 1 and moves.text_at("items.0.from") == "crew"
+  })
+}
+
+// ## Rows from before orders were invoiced in parts
+
+const before_parts: Size = 60
+
+// Two jobs share a shoot, 2 to 1. Order 1 has invoice 2, which job 2 has matched, and order 3 is
+// open.
+fn old_orders() -> List<Sql> {
+  [
+    "insert into client (name) values ('dairy')",
+    "insert into account (name, role, client_id) values ('Salma', 'client', 1)",
+    "insert into job (client_id, name) values (1, 'Suhoor yoghurt'), (1, 'Iftar milk')",
+    "insert into shoot (name) values ('Studio Misr')",
+    "insert into shoot_share values (1, 1, 2), (1, 2, 1)",
+    """
+      with sent as (insert into estimate (job_id) values (1), (2) returning id, job_id)
+      insert into estimate_line
+      select id, 0, case job_id when 1 then 'set' else 'decor' end, 'reimbursable', 100000, '' from sent
+      """,
+    "update estimate set status = 'approved', decided_by = 2",
+    """
+      with saved as (
+        insert into cost (shoot_id, kind, status, payee, payee_key, reference, reference_key, amount,
+          description, entered_by, order_id)
+        values (1, 'purchase_order', 'invoiced', 'Ali', 'ali', '1', '1', 3000, '', 1, null),
+          (1, 'invoice', 'actual', 'Ali', 'ali', '1', '1', 2700, '', 1, 1),
+          (1, 'purchase_order', 'committed', 'Ali', 'ali', '2', '2', 600, '', 1, null))
+      insert into portion values (1, 1, 2, 'set', 2000), (1, 2, 1, 'set', 1000),
+        (2, 1, 2, 'set', 1800), (2, 2, 1, 'decor', 900), (3, 1, 2, 'set', 400), (3, 2, 1, 'set', 200)
+      """,
+  ]
+}
+
+fn figures(figure: Str) -> List<Text> {
+  [1, 2].flat_map(job => by_line(finance().get("/jobs/{job}/actuals"), figure))
+}
+
+test "an old invoice is final, no figure changes, and a new part follows the old match" {
+  with_upgraded_server(before_parts, old_orders(), () => {
+    expect figures("actual") == ["set 1800.00", "decor 900.00", "set 0.00"]
+    expect figures("committed") == ["set 400.00", "decor 0.00", "set 200.00"]
+    expect finance().get("/costs/2").json_at("final") == "true"
+    expect order_state(1) == "invoiced 0.00" and order_state(3) == "committed 600.00"
+
+    part = finance().post("/costs/1/invoice", `{"reference":"3","amount":300,"final":false}`)
+    expect part.status() == 201
+    expect figures("billable") == ["set 2000.00", "decor 1000.00", "set 0.00"]
+
+    expect finance().post("/costs/2/void", "").status() == 200
+    expect figures("committed") == ["set 2200.00", "decor 900.00", "set 200.00"]
   })
 }
