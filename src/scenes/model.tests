@@ -3,7 +3,7 @@ import json
 import server/scenarios { Reply }
 import ../money { Egp }
 import ./plain {
-  Advance, Estimate, Item, Job, Line, Model, Move, Overrun, Paper, PerJob, Piastres, Price, Shoot,
+  Advance, Estimate, Item, Job, Line, Model, Move, Overrun, Cost, PerJob, Piastres, Price, Shoot,
   Status, shoot_weights,
 }
 import ./steps {
@@ -15,10 +15,10 @@ with scenarios
 type Weight = Int where 0 <= it <= 4
 type Answer = approve | decline | withdraw
 
-// What's written on a paper. If its weights name no job on the shoot, it takes the shoot's.
+// What's written for a cost. If its weights name no job on the shoot, it takes the shoot's.
 data Sheet { item: Item, amount: Piastres, weights: [Weight; 3]? }
 
-// Counts back from the latest paper, advance, estimate or overrun, and starts again at the end.
+// Counts back from the latest cost, advance, estimate or overrun, and starts again at the end.
 type Pick = Int where 0 <= it < 8
 
 type Step =
@@ -54,7 +54,7 @@ fn agrees(reply: Reply, is_allowed: Bool) -> Bool {
 
 fn Run.play(edit self, step: Step) {
   (estimates, overruns) = (@model.estimates.size, @model.overruns.size)
-  (papers, advances) = (@model.papers.size, @model.advances.size)
+  (costs, advances) = (@model.costs.size, @model.advances.size)
   match step {
     :estimate(job, prices) => @send_estimate(job, prices)
     :answer_estimate(pick, answer) => @answer_estimate(picked(pick, estimates) else return, answer)
@@ -71,11 +71,11 @@ fn Run.play(edit self, step: Step) {
       @enter(@model.advances[advance].shoot, :receipt(advance), sheet, @new_reference())
     }
     :bill_again(pick, shoot, sheet) => {
-      @enter(shoot, :bill, sheet, @model.papers[picked(pick, papers) else return].reference)
+      @enter(shoot, :bill, sheet, @model.costs[picked(pick, costs) else return].reference)
     }
-    :invoice(pick, amount) => @invoice(picked(pick, papers) else return, amount)
-    :void(pick) => @void(picked(pick, papers) else return)
-    :rematch(pick, job, item) => @rematch(picked(pick, papers) else return, job, item)
+    :invoice(pick, amount) => @invoice(picked(pick, costs) else return, amount)
+    :void(pick) => @void(picked(pick, costs) else return)
+    :rematch(pick, job, item) => @rematch(picked(pick, costs) else return, job, item)
     :advance(shoot, amount) => {
       reply = advance_cash(shoot + 1, Egp.units(amount))
       if agrees(reply, @model.are_open(shoot_weights[shoot])) {
@@ -170,7 +170,7 @@ fn Run.enter(edit self, shoot: Shoot, kind: Kind, sheet: Sheet, reference: Int) 
   }
 
   is_order = kind is :order
-  is_new = not @model.papers.any(other => {
+  is_new = not @model.costs.any(other => {
     other.reference == reference and other.is_order == is_order and other.state is not :void
   })
 
@@ -181,7 +181,7 @@ fn Run.enter(edit self, shoot: Shoot, kind: Kind, sheet: Sheet, reference: Int) 
     return
   }
 
-  @record(reply, Paper {
+  @record(reply, Cost {
     id: created(reply),
     reference,
     is_order,
@@ -197,19 +197,19 @@ fn shares(weights: PerJob) -> List<(Int, Int)> {
   [0, 1, 2].filter(job => weights[job] > 0).map(job => (job + 1, weights[job]))
 }
 
-fn Run.record(edit self, reply: Reply, new: Paper) {
+fn Run.record(edit self, reply: Reply, new: Cost) {
   expected = shares(new.weights).map(((id, _)) => "{id}: {Egp.units(new.parts()[id - 1])}")
   expect portions(reply) == expected.join(", ")
-  @model.papers.push(new)
+  @model.costs.push(new)
 }
 
 fn Run.invoice(edit self, at: Int, amount: Piastres) {
   reference = @new_reference()
-  order = @model.papers[at]
+  order = @model.costs[at]
   reply = @agency.add_invoice(order.id, "{reference}", Egp.units(amount))
   if not agrees(reply, order.state is :ordered) { return }
-  @model.papers[at].state = :replaced
-  @record(reply, Paper {
+  @model.costs[at].state = :replaced
+  @record(reply, Cost {
     ..order,
     id: created(reply),
     reference,
@@ -221,7 +221,7 @@ fn Run.invoice(edit self, at: Int, amount: Piastres) {
 }
 
 fn Run.void(edit self, at: Int) {
-  wrong = @model.papers[at]
+  wrong = @model.costs[at]
   touched = if wrong.advance is some(advance) {
     shoot_weights[@model.advances[advance].shoot]
   } else {
@@ -236,25 +236,25 @@ fn Run.void(edit self, at: Int) {
   }
 
   if wrong.order is some(order) {
-    @model.papers[order] = Paper { ..@model.papers[order], state: :ordered, items: wrong.items }
+    @model.costs[order] = Cost { ..@model.costs[order], state: :ordered, items: wrong.items }
   }
 
-  @model.papers[at].state = :void
+  @model.costs[at].state = :void
 }
 
 fn Run.rematch(edit self, at: Int, job: Job, item: Item) {
-  Paper { id, state, weights, .. } = @model.papers[at]
+  Cost { id, state, weights, .. } = @model.costs[at]
   reply = @agency.rematch(id, @jobs[job], item.name)
   is_live = state is :ordered | :spent
   if is_live and weights[job] == 0 {
     expect reply.status() == 404
   } else if agrees(reply, is_live and not @model.is_closed[job]) {
-    left = @model.papers[at].items[job]
+    left = @model.costs[at].items[job]
     if left != item {
-      @model.moves.push(Move { paper: at, job, left, joined: item })
+      @model.moves.push(Move { cost: at, job, left, joined: item })
     }
 
-    @model.papers[at].items[job] = item
+    @model.costs[at].items[job] = item
   }
 }
 
@@ -345,7 +345,7 @@ fn Run.compare(self, job: Job) {
 
   expect listed(@agency.producer.get("{path}/moves"), "items", ["cost_id", "from", "to", "amount"])
     == @model.moves.filter(move => move.job == job).map(move => {
-      moved = @model.papers[move.paper]
+      moved = @model.costs[move.cost]
       "{moved.id} \"{move.left}\" \"{move.joined}\" {Egp.units(moved.parts()[job])}"
     })
 
@@ -354,7 +354,7 @@ fn Run.compare(self, job: Job) {
   expect listed(paperwork, "unaccounted_advances", ["id", "balance"])
     == waiting.advances.map(at => "{@model.advances[at].id} {Egp.units(@model.cash_held(at))}")
   expect listed(paperwork, "uninvoiced_orders", ["id"])
-    == waiting.orders.map(at => "{@model.papers[at].id}")
+    == waiting.orders.map(at => "{@model.costs[at].id}")
   expect listed(paperwork, "pending_overruns", ["id"])
     == waiting.overruns.map(at => "{@model.overruns[at].id}")
   expect paperwork.json_at("pending_estimate_id")

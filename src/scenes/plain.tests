@@ -22,7 +22,7 @@ pub data Advance { id: Int, shoot: Shoot, given: Int }  // less what was returne
 
 pub type State = ordered | replaced | spent | void
 
-pub data Paper {
+pub data Cost {
   id: Int,
   reference: Int,
   is_order: Bool,
@@ -34,19 +34,19 @@ pub data Paper {
   advance: Int? = none,
 }
 
-pub data Move { paper: Int, job: Job, left: Item, joined: Item }
+pub data Move { cost: Int, job: Job, left: Item, joined: Item }
 
 pub data Model {
   estimates: List<Estimate> = [],
   overruns: List<Overrun> = [],
   advances: List<Advance> = [],
-  papers: List<Paper> = [],
+  costs: List<Cost> = [],
   moves: List<Move> = [],
   is_closed: [Bool; 3] = [false; 3],
 }
 
 // Rounds each part down, and then gives a piastre at a time to the job that's furthest short.
-pub fn Paper.parts(self) -> PerJob {
+pub fn Cost.parts(self) -> PerJob {
   whole = @weights.sum()
   var parts: PerJob = [0; 3]
   for job, weight in @weights { parts[job] = @amount * weight / whole }
@@ -67,8 +67,8 @@ pub fn Model.has_estimate(self, job: Job, status: Status) -> Bool {
 }
 
 pub fn Model.cash_held(self, advance: Int) -> Int {
-  receipts = @papers.filter(paper => paper.advance == advance and paper.state is :spent)
-  @advances[advance].given - receipts.sum(paper => paper.amount)
+  receipts = @costs.filter(cost => cost.advance == advance and cost.state is :spent)
+  @advances[advance].given - receipts.sum(cost => cost.amount)
 }
 
 // ## What a job is waiting for
@@ -91,8 +91,8 @@ pub fn Model.waiting(self, job: Job) -> Waiting {
       at => shoot_weights[@advances[at].shoot][job] > 0 and @cash_held(at) != 0,
     ),
     orders: positions(
-      @papers.size,
-      at => @papers[at].weights[job] > 0 and @papers[at].state is :ordered,
+      @costs.size,
+      at => @costs[at].weights[job] > 0 and @costs[at].state is :ordered,
     ),
     estimates: positions(
       @estimates.size,
@@ -126,10 +126,10 @@ fn Model.line(self, job: Job, item: Item) -> Line? {
     .sum(overrun => overrun.amount)
   limit = estimate + overruns
 
-  papers = @papers.filter(paper => paper.weights[job] > 0 and paper.items[job] == item)
-  if limit == 0 and not papers.any(paper => paper.state is :ordered | :spent) { return none }
-  committed = papers.filter(paper => paper.state is :ordered).sum(paper => paper.parts()[job])
-  actual = papers.filter(paper => paper.state is :spent).sum(paper => paper.parts()[job])
+  costs = @costs.filter(cost => cost.weights[job] > 0 and cost.items[job] == item)
+  if limit == 0 and not costs.any(cost => cost.state is :ordered | :spent) { return none }
+  committed = costs.filter(cost => cost.state is :ordered).sum(cost => cost.parts()[job])
+  actual = costs.filter(cost => cost.state is :spent).sum(cost => cost.parts()[job])
 
   billable = if price is :fixed(_) or actual > limit { limit } else { actual }
   Line {
