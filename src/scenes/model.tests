@@ -4,7 +4,7 @@ import server/scenarios { Reply }
 import ../money { Egp }
 import ./plain {
   Advance, Estimate, Item, Job, Line, Model, Move, Overrun, Cost, PerJob, Piastres, Price, Shoot,
-  Status, shoot_weights,
+  Status, positions, shoot_weights,
 }
 import ./steps {
   Agency, Commercial, advance_cash, close, created, move_cash, paper, portions, reopen, with_agency,
@@ -30,7 +30,8 @@ type Step =
   | order(Shoot, Sheet)
   | receipt(Pick, Sheet)
   | bill_again(Pick, Shoot, Sheet)
-  | invoice(Pick, Piastres)
+  | invoice(Pick, Piastres, Bool)
+  | parts(Pick, Piastres, Piastres)
   | void(Pick)
   | rematch(Pick, Job, Item)
   | advance(Shoot, Piastres)
@@ -73,7 +74,12 @@ fn Run.play(edit self, step: Step) {
     :bill_again(pick, shoot, sheet) => {
       @enter(shoot, :bill, sheet, @model.costs[picked(pick, costs) else return].reference)
     }
-    :invoice(pick, amount) => @invoice(picked(pick, costs) else return, amount)
+    :invoice(pick, amount, is_final) => @invoice(picked(pick, costs) else return, amount, is_final)
+    :parts(pick, first, second) => {
+      orders = positions(costs, at => @model.costs[at].is_order)
+      order = orders[picked(pick, orders.size) else return]
+      for amount in [first, second] { @invoice(order, amount, false) }
+    }
     :void(pick) => @void(picked(pick, costs) else return)
     :rematch(pick, job, item) => @rematch(picked(pick, costs) else return, job, item)
     :advance(shoot, amount) => {
@@ -203,12 +209,17 @@ fn Run.record(edit self, reply: Reply, new: Cost) {
   @model.costs.push(new)
 }
 
-fn Run.invoice(edit self, at: Int, amount: Piastres) {
+fn Run.invoice(edit self, at: Int, amount: Piastres, is_final: Bool) {
   reference = @new_reference()
   order = @model.costs[at]
-  reply = @agency.add_invoice(order.id, "{reference}", Egp.units(amount))
-  if not agrees(reply, order.state is :ordered) { return }
-  @model.costs[at].state = :replaced
+  reply = if is_final {
+    @agency.add_invoice(order.id, "{reference}", Egp.units(amount))
+  } else {
+    @agency.add_part(order.id, "{reference}", Egp.units(amount))
+  }
+
+  if not agrees(reply, @model.takes_invoice(at, is_final)) { return }
+  if is_final { @model.costs[at].state = :replaced }
   @record(reply, Cost {
     ..order,
     id: created(reply),
@@ -217,6 +228,7 @@ fn Run.invoice(edit self, at: Int, amount: Piastres) {
     amount,
     state: :spent,
     order: at,
+    is_final,
   })
 }
 
@@ -228,33 +240,29 @@ fn Run.void(edit self, at: Int) {
     wrong.weights
   }
 
-  if not agrees(
-    @agency.void(wrong.id),
-    @model.are_open(touched) and wrong.state is :ordered | :spent,
-  ) {
-    return
-  }
-
-  if wrong.order is some(order) {
-    @model.costs[order] = Cost { ..@model.costs[order], state: :ordered, items: wrong.items }
-  }
-
+  is_voidable = wrong.state is not :void and @model.standing_invoices(at).is_empty()
+  if not agrees(@agency.void(wrong.id), @model.are_open(touched) and is_voidable) { return }
+  if wrong.order is some(order) and wrong.is_final { @model.costs[order].state = :ordered }
   @model.costs[at].state = :void
 }
 
+// The model moves an order with its invoices even while it's invoiced, and just doesn't record
+// that.
 fn Run.rematch(edit self, at: Int, job: Job, item: Item) {
-  Cost { id, state, weights, .. } = @model.costs[at]
+  Cost { id, state, weights, items, order, .. } = @model.costs[at]
   reply = @agency.rematch(id, @jobs[job], item.name)
   is_live = state is :ordered | :spent
   if is_live and weights[job] == 0 {
     expect reply.status() == 404
-  } else if agrees(reply, is_live and not @model.is_closed[job]) {
-    left = @model.costs[at].items[job]
-    if left != item {
-      @model.moves.push(Move { cost: at, job, left, joined: item })
+  } else if agrees(reply, is_live and not @model.is_closed[job]) and items[job] != item {
+    first = order else at
+    for moved in positions(@model.costs.size, i => i == first or @model.costs[i].order == first) {
+      @model.costs[moved].items[job] = item
+      if @model.costs[moved].state is :ordered | :spent {
+        amount = @model.counted(moved, job)
+        @model.moves.push(Move { cost: moved, job, left: items[job], joined: item, amount })
+      }
     }
-
-    @model.costs[at].items[job] = item
   }
 }
 
@@ -290,7 +298,7 @@ fn Run.finish_and_close(edit self, job: Job) {
 
   for at in waiting.orders {
     @close(job)
-    @invoice(at, 7)
+    @invoice(at, 7, true)
   }
 
   for at in waiting.advances {
@@ -346,15 +354,15 @@ fn Run.compare(self, job: Job) {
   expect listed(@agency.producer.get("{path}/moves"), "items", ["cost_id", "from", "to", "amount"])
     == @model.moves.filter(move => move.job == job).map(move => {
       moved = @model.costs[move.cost]
-      "{moved.id} \"{move.left}\" \"{move.joined}\" {Egp.units(moved.parts()[job])}"
+      "{moved.id} \"{move.left}\" \"{move.joined}\" {Egp.units(move.amount)}"
     })
 
   (paperwork, waiting) = (@agency.producer.get("{path}/paperwork"), @model.waiting(job))
   expect paperwork.json_at("is_complete") == "{waiting.is_nothing()}"
   expect listed(paperwork, "unaccounted_advances", ["id", "balance"])
     == waiting.advances.map(at => "{@model.advances[at].id} {Egp.units(@model.cash_held(at))}")
-  expect listed(paperwork, "uninvoiced_orders", ["id"])
-    == waiting.orders.map(at => "{@model.costs[at].id}")
+  expect listed(paperwork, "uninvoiced_orders", ["id", "remaining"])
+    == waiting.orders.map(at => "{@model.costs[at].id} {Egp.units(@model.remaining(at))}")
   expect listed(paperwork, "pending_overruns", ["id"])
     == waiting.overruns.map(at => "{@model.overruns[at].id}")
   expect paperwork.json_at("pending_estimate_id")

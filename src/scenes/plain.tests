@@ -31,10 +31,11 @@ pub data Cost {
   items: [Item; 3],  // for each job
   state: State,
   order: Int? = none,
+  is_final: Bool = false,
   advance: Int? = none,
 }
 
-pub data Move { cost: Int, job: Job, left: Item, joined: Item }
+pub data Move { cost: Int, job: Job, left: Item, joined: Item, amount: Int }
 
 pub data Model {
   estimates: List<Estimate> = [],
@@ -56,6 +57,29 @@ pub fn Cost.parts(self) -> PerJob {
   }
 
   parts
+}
+
+pub fn Model.standing_invoices(self, order: Int) -> List<Cost> {
+  @costs.filter(cost => cost.order == order and cost.state is :spent)
+}
+
+pub fn Model.remaining(self, order: Int) -> Int {
+  if @costs[order].state is not :ordered { return 0 }
+  max(@costs[order].amount - @standing_invoices(order).sum(invoice => invoice.amount), 0)
+}
+
+// What a cost counts for on a job's line. An order counts as a bill for what remains of it would.
+pub fn Model.counted(self, at: Int, job: Job) -> Int {
+  cost = @costs[at]
+  Cost { ..cost, amount: if cost.is_order { @remaining(at) } else { cost.amount } }.parts()[job]
+}
+
+pub fn Model.takes_invoice(self, at: Int, is_final: Bool) -> Bool {
+  order = @costs[at]
+  order.is_order
+    and order.state is not :void
+    and @are_open(order.weights)
+    and not (is_final and @standing_invoices(at).any(invoice => invoice.is_final))
 }
 
 pub fn Model.are_open(self, weights: PerJob) -> Bool {
@@ -80,7 +104,7 @@ pub data Waiting {
   overruns: List<Int>,
 }
 
-fn positions(size: Int, is_wanted: fn(Int) -> Bool) -> List<Int> {
+pub fn positions(size: Int, is_wanted: fn(Int) -> Bool) -> List<Int> {
   List.filled_by(size, at => at).filter(is_wanted)
 }
 
@@ -126,10 +150,11 @@ fn Model.line(self, job: Job, item: Item) -> Line? {
     .sum(overrun => overrun.amount)
   limit = estimate + overruns
 
-  costs = @costs.filter(cost => cost.weights[job] > 0 and cost.items[job] == item)
-  if limit == 0 and not costs.any(cost => cost.state is :ordered | :spent) { return none }
-  committed = costs.filter(cost => cost.state is :ordered).sum(cost => cost.parts()[job])
-  actual = costs.filter(cost => cost.state is :spent).sum(cost => cost.parts()[job])
+  on_line = positions(@costs.size, at => @costs[at].weights[job] > 0 and @costs[at].items[job] == item)
+  ordered = on_line.filter(at => @costs[at].state is :ordered)
+  spent = on_line.filter(at => @costs[at].state is :spent)
+  if limit == 0 and ordered.is_empty() and spent.is_empty() { return none }
+  (committed, actual) = (ordered.sum(at => @counted(at, job)), spent.sum(at => @counted(at, job)))
 
   billable = if price is :fixed(_) or actual > limit { limit } else { actual }
   Line {
