@@ -216,6 +216,14 @@ pub Costs is row_ids.Table {
   fn column() -> row_ids.Column { Costs.whole().ids_in("id") }
 }
 
+pub type Papers {}
+Papers is tables.Shared { name = "paper" }
+
+pub Papers is row_ids.Table {
+  Key = Int
+  fn column() -> row_ids.Column { Papers.whole().ids_in("id") }
+}
+
 pub type Portions {}
 Portions is tables.Shared { name = "portion" }
 
@@ -228,6 +236,7 @@ pub Moves is row_ids.Table {
 }
 
 pub fn costs(_: Staff) -> Writable<Costs, Everyone> { Costs.rows() }
+pub fn papers(_: Staff) -> Writable<Papers, Everyone> { Papers.rows() }
 pub fn portions(_: Staff) -> Writable<Portions, Everyone> { Portions.rows() }
 pub fn moves(_: Staff) -> Writable<Moves, Everyone> { Moves.rows() }
 

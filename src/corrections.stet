@@ -8,7 +8,7 @@ import server/row_ids { Id }
 import server/verbs { Verbs }
 import ./access { Accounts, Costs, Jobs, Moves, Staff }
 import ./category { Category }
-import ./costs { Cost }
+import ./costs { Cost, CostStatus }
 import ./fields { Paging }
 import ./jobs
 import ./money { Egp }
@@ -20,34 +20,42 @@ pub fn add_routes(edit router: http.Router<Text>) {
   router.change("POST /costs/:id/match", match_portion)
 }
 
-fn find_correctable(edit tx: Tx, staff: Staff, id: Id<Costs>) -> Cost {
-  cost = costs.show_cost(staff, edit tx, id)
-  match cost.heading.value.status {
-    :committed | :actual => cost
+fn check_correctable(status: CostStatus) {
+  match status {
+    :committed | :actual => {}
     :invoiced =>
       fail error.conflict("That order is invoiced, so correct its invoice.", code: "invoiced")
     :void => fail error.conflict("That cost is void.", code: "void")
   }
 }
 
-// Voiding a final invoice leaves its order waiting for another.
 fn void_cost(staff: Staff, edit tx: Tx, id: Id<Costs>) -> Cost {
-  entry = find_correctable(edit tx, staff, id).heading.value.entry.value
+  heading = costs.show_cost(staff, edit tx, id).heading.value
+  entry = heading.entry.value
+  if entry.paper_id is some(paper_id) {
+    fail error.conflict("That's a line of paper {paper_id}, so void all of it.", code: "on_paper")
+  }
+
+  check_correctable(heading.status)
   if entry.kind is :purchase_order and orders.counted_costs(edit tx, staff, id) != [id] {
     fail error.conflict("That order is partly invoiced, so void its parts first.", code: "invoiced")
   }
 
+  void(edit tx, staff, heading)
+  costs.show_cost(staff, edit tx, id)
+}
+
+// Voiding a final invoice leaves its order waiting for another.
+pub fn void(edit tx: Tx, staff: Staff, cost: costs.Heading) {
   tx.must_change("""
     update {access.costs(staff)}
     set status = 'void', voided_by = {access.account_id(staff.id)}, voided_at = now()
-    where id = {id}
+    where id = {cost.id}
     """)
-  if entry.order_id is some(order_id) {
-    if entry.is_final == true { reopen_order(edit tx, staff, order_id, id) }
+  if cost.entry.value.order_id is some(order_id) {
+    if cost.entry.value.is_final == true { reopen_order(edit tx, staff, order_id, cost.id) }
     orders.divide_remaining(edit tx, staff, order_id)
   }
-
-  costs.show_cost(staff, edit tx, id)
 }
 
 // The order takes the invoice's categories, so the next invoice keeps its matches.
@@ -68,7 +76,8 @@ data Match is Json { job_id: Id<Jobs>, category: Category }
 // Clients' estimates may call the same thing by different names, so each portion has its own
 // category. An order and its invoices move together.
 fn match_portion(staff: Staff, edit tx: Tx, id: Id<Costs>, wanted: Match) -> Cost {
-  cost = find_correctable(edit tx, staff, id)
+  cost = costs.show_cost(staff, edit tx, id)
+  check_correctable(cost.heading.value.status)
   portion = error.found(cost.portions.first_where(portion => portion.job_id == wanted.job_id))
   is_move = portion.category.key != wanted.category.key
   entry = cost.heading.value.entry.value

@@ -1,4 +1,5 @@
-// A cost is one piece of paper, divided into a portion for each job that shares it.
+// A cost is an order, a bill or one line of a paper, divided into a portion for each job that
+// shares it.
 import error
 import format
 import json { Json }
@@ -8,7 +9,7 @@ import server/http { Created }
 import server/row
 import server/row_ids { Id }
 import server/verbs { Verbs }
-import ./access { Accounts, Advances, Costs, Jobs, Shoots, Staff }
+import ./access { Accounts, Advances, Costs, Jobs, Papers, Shoots, Staff }
 import ./category { Category }
 import ./fields { Name, Note, Paging }
 import ./money { Amount, Egp, PositiveAmount }
@@ -43,6 +44,7 @@ pub data Entry is Row {
   order_id: Id<Costs>? = none,       // of an invoice
   is_final: Bool? = none,            // of an invoice. One that isn't final is a part.
   advance_id: Id<Advances>? = none,  // of a receipt
+  paper_id: Id<Papers>? = none,
 }
 
 pub Entry is Json { is_final as "final" }
@@ -132,44 +134,62 @@ pub fn NewCost.entry(self, shoot_id: Id<Shoots>, kind: Kind) -> Entry {
 }
 
 pub fn divide_and_enter(edit tx: Tx, staff: Staff, new: NewCost, entry: Entry) -> Cost {
-  split = shares.chosen(shoots.shares_of(edit tx, staff, entry.shoot_id), new.shares)
-    else fail error.bad_request("Each share's job has to be on the shoot.", code: "not_on_shoot")
-  amounts = shares.divide(new.amount, split)
-  portions = List.filled_by(split.size, i => {
-    Portion {
-      job_id: split[i].job_id,
-      weight: split[i].weight,
-      category: new.category,
-      amount: amounts[i],
-    }
-  })
+  of_shoot = shoots.shares_of(edit tx, staff, entry.shoot_id)
+  enter(edit tx, staff, entry, divide(new.amount, new.category, of_shoot, new.shares))
+}
 
-  enter(edit tx, staff, entry, portions)
+pub fn divide(amount: Amount, category: Category, of_shoot: Shares, own: Shares?) -> List<Portion> {
+  split = shares.chosen(of_shoot, own)
+    else fail error.bad_request("Each share's job has to be on the shoot.", code: "not_on_shoot")
+  amounts = shares.divide(amount, split)
+  List.filled_by(split.size, i => {
+    Portion { job_id: split[i].job_id, weight: split[i].weight, category, amount: amounts[i] }
+  })
+}
+
+data Twin is Row { id: Id<Costs>, paper_id: Id<Papers>? }
+
+pub fn refuse_duplicate(edit tx: Tx, staff: Staff, payee: Str, reference: Str, is_order: Bool) {
+  twin = tx.one<Twin>("""
+    select id, paper_id from {access.costs(staff)}
+    where payee_key = {spelling.key(payee)} and reference_key = {spelling.key(reference)}
+      and (kind = 'purchase_order') = {is_order} and status <> 'void' and coalesce(paper_line, 1) = 1
+    """)
+    else return
+  if twin.paper_id is some(id) {
+    fail error.conflict("That's already paper {id}.", code: "duplicate")
+  }
+
+  fail error.conflict("That's already cost {twin.id}.", code: "duplicate")
 }
 
 data PortionRow is Row { cost_id: Id<Costs>, portion: Portion }
 
+// A paper is checked for being a duplicate once, before its lines are entered in their order.
 pub fn enter(edit tx: Tx, staff: Staff, entry: Entry, portions: [Portion]) -> Cost {
-  costs = access.costs(staff)
-  (payee_key, reference_key) = (spelling.key(entry.payee), spelling.key(entry.reference))
   is_order = entry.kind is :purchase_order
-  twin = tx.one<Int>("""
-    select id from {costs} where payee_key = {payee_key} and reference_key = {reference_key}
-      and (kind = 'purchase_order') = {is_order} and status <> 'void'
-    """)
-  if twin is some(id) {
-    fail error.conflict("That's already cost {id}.", code: "duplicate")
+  if entry.paper_id is none {
+    refuse_duplicate(edit tx, staff, entry.payee, entry.reference, is_order)
   }
 
+  costs = access.costs(staff)
+  (payee_key, reference_key) = (spelling.key(entry.payee), spelling.key(entry.reference))
   status: CostStatus = if is_order { :committed } else { :actual }
+  paper_line: Int? = if entry.paper_id is some(paper_id) {
+    lines_of(edit tx, staff, paper_id).size + 1
+  } else {
+    none
+  }
+
   id = row.required(tx.execute_one<Id<Costs>>("""
     insert into {costs}
       (shoot_id, kind, status, payee, payee_key, reference, reference_key, amount, description,
-       order_id, is_part, advance_id, entered_by)
+       order_id, is_part, advance_id, paper_id, paper_line, entered_by)
     values
       ({entry.shoot_id}, {entry.kind}, {status}, {entry.payee}, {payee_key}, {entry.reference},
        {reference_key}, {entry.amount}, {entry.description}, {entry.order_id},
-       {entry.is_final == false}, {entry.advance_id}, {access.account_id(staff.id)})
+       {entry.is_final == false}, {entry.advance_id}, {entry.paper_id}, {paper_line},
+       {access.account_id(staff.id)})
     returning id
     """))
   _ = tx.insert_all(
@@ -177,4 +197,10 @@ pub fn enter(edit tx: Tx, staff: Staff, entry: Entry, portions: [Portion]) -> Co
     portions.map(portion => PortionRow { cost_id: id, portion }),
   )
   show_cost(staff, edit tx, id)
+}
+
+pub fn lines_of(edit tx: Tx, staff: Staff, paper_id: Id<Papers>) -> List<Id<Costs>> {
+  tx.all<Id<Costs>>(
+    "select id from {access.costs(staff)} where paper_id = {paper_id} order by paper_line"
+  )
 }

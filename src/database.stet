@@ -608,5 +608,48 @@ pub Migrations is db.Schema {
             and billed.job_id = new.job_id and billed.category = new.category)
         """,
     ),
+
+    // A paper's first line holds its reference against every other bill. An older build would void
+    // one line of a paper.
+    db.step(
+      "create_paper",
+      """
+        create table paper (
+          id bigserial primary key,
+          shoot_id bigint not null references shoot,
+          payee text not null,
+          reference text not null,
+          total numeric(12, 2) not null check (total > 0),
+          advance_id bigint references advance);
+        alter table cost
+          add paper_id bigint references paper,
+          add paper_line integer check (paper_line > 0),
+          add constraint line_has_its_number check ((paper_id is null) = (paper_line is null)),
+          add constraint order_is_not_a_line check (paper_id is null or kind <> 'purchase_order');
+        create unique index cost_by_paper on cost (paper_id, paper_line) where paper_id is not null;
+        drop index entered_once;
+        create unique index entered_once on cost (payee_key, reference_key, (kind = 'purchase_order'))
+          where status <> 'void' and coalesce(paper_line, 1) = 1
+        """,
+    ).block_rollback(),
+    db_rules.on_update("paper_is_final", "paper", "false"),
+    db_rules.on_update(
+      "line_stays_on_its_paper",
+      "cost",
+      "(new.paper_id, new.paper_line) is not distinct from (old.paper_id, old.paper_line)",
+    ),
+
+    // A paper's lines add up to its total, and are one bill that counts whole or not at all.
+    db_rules.always(
+      "paper_is_whole",
+      "paper",
+      """
+        (select sum(cost.amount) = paper.total and min(cost.paper_line) = 1
+            and count(distinct (cost.status, cost.payee_key, cost.reference_key)) = 1
+            and bool_and(
+              cost.shoot_id = paper.shoot_id and cost.advance_id is not distinct from paper.advance_id)
+          from cost where cost.paper_id = paper.id)
+        """,
+    ),
   ]
 }

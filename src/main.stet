@@ -21,6 +21,7 @@ import ./estimates
 import ./jobs
 import ./orders
 import ./overruns
+import ./papers
 import ./reports
 import ./shoots
 
@@ -28,7 +29,7 @@ import ./shoots
 // transaction.
 claim before closing.set_status(_, _, job, status) inside db.change {
   status is :open
-    or last closing.papers_of(_, _, job) returned papers and closing.are_in_order(papers)
+    or last closing.papers_of(_, _, job) returned found and closing.are_in_order(found)
 }
 
 claim never uses access.editable_jobs except [jobs.add_job, closing.set_status]
@@ -42,6 +43,7 @@ fn add_routes(edit router: http.Router<Text>) {
   shoots.add_routes(edit router)
   costs.add_routes(edit router)
   orders.add_routes(edit router)
+  papers.add_routes(edit router)
   corrections.add_routes(edit router)
   advances.add_routes(edit router)
   reports.add_routes(edit router)

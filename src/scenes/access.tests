@@ -5,7 +5,8 @@ import server/request_search
 import server/scenarios { TestClient }
 import server/test_db
 import ./steps {
-  add_account, add_client, advance_cash, created, finance, move_cash, paper, with_server,
+  add_account, add_client, advance_cash, category_line, created, finance, move_cash, paper,
+  paper_of, with_server,
 }
 
 with scenarios
@@ -64,6 +65,9 @@ fn set_up(name: Str) -> (TestClient, TestClient) {
   )
   _ = created(move_cash(advance, "returns", 1))
 
+  lines = [category_line("{name} crew", 1), category_line("unapproved drone", 2)]
+  _ = created(producer.post("/shoots/{shoot}/papers", paper_of("paper no. {job}", 3, lines)))
+
   open_order = created(
     producer.post("/shoots/{shoot}/purchase-orders", paper("open order no. {job}", "set", 9))
   )
@@ -82,7 +86,7 @@ fn set_up_client(name: Str) -> Customer {
     people: [client],
     staff: [finance(), producer],
     staff_only: [
-      "/accounts/*", "/clients/*", "/shoots/*", "/costs/*", "/advances/*",
+      "/accounts/*", "/clients/*", "/shoots/*", "/costs/*", "/papers/*", "/advances/*",
       "POST /jobs/*", "/jobs/:id/actuals", "/jobs/:id/paperwork", "/jobs/:id/moves",
       "/estimates/:id/withdraw", "/overruns/:id/withdraw",
     ],

@@ -5,8 +5,8 @@ import server/scenarios
 import server/test_db
 import ../money { Egp }
 import ./steps {
-  add_account, advance_cash, close, created, move_cash, paper, reopen, with_agency,
-  with_upgraded_server,
+  add_account, advance_cash, category_line, close, created, move_cash, paper, paper_of, reopen,
+  with_agency, with_upgraded_server,
 }
 
 with scenarios
@@ -387,5 +387,45 @@ test "the database keeps an order's status and its jobs' commitments in step wit
     ]
     for change in changes { expect objection(change) == "order_follows_its_invoices" }
     expect objection("update cost set is_part = true where id = {final}") == "part_stays_a_part"
+  })
+}
+
+// Saves a paper of 30 whose lines are each a number, a reference and an amount.
+fn paper_with(lines: [(Int, Str, Egp)]) -> Sql {
+  rows: List<Sql> = lines.map(((number, reference, amount)) => {
+    "({number}::bigint, {reference}::text, {amount}::numeric)"
+  })
+
+  """
+    with sheet as (
+      insert into paper (shoot_id, payee, reference, total) values (1, 'Hassan', '', 30) returning id),
+    saved as (
+      insert into cost (shoot_id, kind, status, payee, payee_key, reference, reference_key, amount,
+        description, entered_by, paper_id, paper_line)
+      select 1, 'crew_bill', 'actual', 'Hassan', 'hassan', reference, reference, amount, '', 2,
+        sheet.id, number
+      from sheet, (values {Sql.join(rows, ",")}) line (number, reference, amount)
+      returning id, amount)
+    insert into portion select id, 1, 1, 'crew', amount from saved
+    """
+}
+
+test "the database counts a paper whole and once, or not at all" {
+  with_agency(agency => {
+    shoot = created(agency.add_shoot([(1, 1)]))
+    lines = [category_line("crew", 10), category_line("set", 20)]
+    _ = created(agency.add_paper(shoot, paper_of("1", 30, lines)))
+
+    expect objection("update cost set status = 'void', voided_by = 2 where id = 2")
+      == "paper_is_whole"
+    expect objection("update cost set paper_line = 3 where id = 2") == "line_stays_on_its_paper"
+    expect objection("update paper set reference = '2'") == "paper_is_final"
+    expect objection("delete from paper") == "cost_paper_id_fkey"
+    expect objection(copy_of(2, 1, "1")) == "entered_once"
+    expect objection(paper_with([(1, "1", 10), (2, "1", 20)])) == "entered_once"
+    expect objection(paper_with([(2, "1", 10), (3, "1", 20)])) == "paper_is_whole"
+    expect objection(paper_with([(1, "2", 10), (2, "1", 20)])) == "paper_is_whole"
+    expect objection(paper_with([(1, "2", 10), (2, "2", 20.01)])) == "paper_is_whole"
+    expect objection(paper_with([(1, "2", 10), (2, "2", 20)])) == ""
   })
 }

@@ -150,7 +150,8 @@ fn Model.line(self, job: Job, item: Item) -> Line? {
     .sum(overrun => overrun.amount)
   limit = estimate + overruns
 
-  on_line = positions(@costs.size, at => @costs[at].weights[job] > 0 and @costs[at].items[job] == item)
+  on_line =
+    positions(@costs.size, at => @costs[at].weights[job] > 0 and @costs[at].items[job] == item)
   ordered = on_line.filter(at => @costs[at].state is :ordered)
   spent = on_line.filter(at => @costs[at].state is :spent)
   if limit == 0 and ordered.is_empty() and spent.is_empty() { return none }

@@ -15,13 +15,19 @@ pub fn with_server(scene: fn()) {
 }
 
 // The database starts with just the first few migrations and these rows. The server runs the rest.
+// Each takes about 0.3 s of the scene's time, and `autostart` only waits for 10 s.
 pub fn with_upgraded_server(migrated: Size, inserts: [Sql], scene: fn()) {
   test_db.run(
     main.main,
     database.Migrations.steps[..migrated],
-    settings: ["ADMIN_TOKEN={admin_token}"],
+    autostart: false,
+    settings: ["ADMIN_TOKEN={admin_token}", "PORT=8090"],
     inserts: inserts,
-    scene,
+    () => {
+      server = scenarios.start_command("")
+      expect scenarios.becomes_true(1m, () => server.stdout().contains("ready"))
+      scene()
+    },
   )
 }
 
@@ -187,6 +193,23 @@ pub fn Agency.share_shoot(self, dairy_estimate: Str, bank_estimate: Str) -> List
 }
 
 pub fn Agency.void(self, cost: Int) -> Reply { @producer.post("/costs/{cost}/void", "") }
+
+// One of a paper's lines, under a category.
+pub fn category_line(category: Str, amount: Egp, shares: [(Int, Int)] = []) -> Text {
+  line = json.object().put("category", category).put("amount", amount)
+  if shares.is_empty() { line.finish() } else { line.put("shares", listed(shares)).finish() }
+}
+
+pub fn paper_of(reference: Str, total: Egp, lines: [Text], payee: Str = "Hassan") -> Text {
+  heading = json.object().put("payee", payee).put("reference", reference).put("total", total)
+  "{heading.finish().trim_suffix("}")},\"lines\":[{lines.join(",")}]}"
+}
+
+pub fn Agency.add_paper(self, shoot: Int, body: Str) -> Reply {
+  @producer.post("/shoots/{shoot}/papers", body)
+}
+
+pub fn Agency.void_paper(self, id: Int) -> Reply { @producer.post("/papers/{id}/void", "") }
 
 pub fn Agency.rematch(self, cost: Int, job: Commercial, category: Str) -> Reply {
   body = json.object().put("job_id", job.id).put("category", category).finish()

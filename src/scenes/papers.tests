@@ -1,0 +1,167 @@
+import tasks
+import server/scenarios { Reply }
+import server/test_db
+import ../money { Egp }
+import ./steps {
+  Agency, Commercial, advance_cash, category_line, close, created, estimate_of, one_line, paper,
+  paper_of, portions, refusal, reopen, totals_of, with_agency,
+}
+
+with scenarios
+
+fn Agency.hire_cameras(self) -> List<Commercial> {
+  dairy_estimate = estimate_of([("camera", "reimbursable", 10_000), ("lighting", "fixed", 2000)])
+  @share_shoot(dairy_estimate, one_line("camera", 3500))
+}
+
+fn rental(total: Egp = 13_000, payee: Str = "Cairo Rental") -> Text {
+  lines = [
+    category_line("camera", 9000),
+    category_line("lighting", 3000),
+    category_line("camera", 1000, [(2, 1)]),
+  ]
+  paper_of("77", total, lines, payee)
+}
+
+// One field of each of a paper's costs.
+fn by_cost(reply: Reply, field: Str) -> List<Text> {
+  List.filled_by(reply.int_at("costs.size"), i => reply.text_at("costs.{i}.{field}"))
+}
+
+fn count_costs() -> Int { test_db.rows("select id from cost").size }
+
+test "a paper's lines are costs, which count as one bill and are voided together" {
+  with_agency(agency => {
+    jobs = agency.hire_cameras()
+    entered = agency.add_paper(1, rental())
+    id = created(entered)
+    expect entered.body.starts_with(
+      `{"id":1,"shoot_id":1,"payee":"Cairo Rental","reference":"77","total":13000.00,"status":"actual",`
+    )
+    expect agency.producer.get("/papers/{id}").body == entered.body
+    expect by_cost(entered, "kind") == ["crew_bill", "crew_bill", "crew_bill"]
+    for at, expected in ["1: 6000.00, 2: 3000.00", "1: 2000.00, 2: 1000.00", "2: 1000.00"] {
+      cost = agency.producer.get("/costs/{at + 1}")
+      expect cost.body == entered.json_at("costs.{at}")
+      expect cost.int_at("paper_id") == id and portions(cost) == expected
+    }
+
+    expect totals_of(jobs, "billable") == "8000.00 3500.00"
+    expect totals_of(jobs, "absorbed") == "0.00 1500.00"
+
+    as_bill = paper("77", "camera", 5, payee: "cairo rental")
+    expect refusal(agency.add_paper(1, rental(payee: "cairo rental"))) == "409 duplicate"
+    expect refusal(agency.add_bill(1, as_bill)) == "409 duplicate"
+    expect refusal(agency.void(2)) == "409 on_paper"
+
+    voided = agency.void_paper(id)
+    expect voided.text_at("status") == "void"
+      and by_cost(voided, "status") == ["void", "void", "void"]
+    expect agency.producer.get("/papers/{id}").body == voided.body
+    expect refusal(agency.void_paper(id)) == "409 void"
+    expect totals_of(jobs, "billable") == "2000.00 0.00"
+    _ = created(agency.add_bill(1, as_bill))
+    expect refusal(agency.add_paper(1, rental())) == "409 duplicate"
+  })
+}
+
+test "a paper is the same bill as a receipt or an invoice, whichever came first, but not as an order" {
+  with_agency(agency => {
+    _ = agency.hire_cameras()
+    advance = created(advance_cash(1, 100))
+    bill = paper("77", "camera", 5, payee: "CairoRental")
+    order = created(agency.add_order(1, bill))
+    id = created(agency.add_paper(1, rental()))
+    expect refusal(agency.add_receipt(advance, bill)) == "409 duplicate"
+    expect refusal(agency.add_part(order, "٧٧", 5)) == "409 duplicate"
+
+    expect agency.void_paper(id).status() == 200
+    for is_receipt in [true, false] {
+      first = if is_receipt {
+        agency.add_receipt(advance, bill)
+      } else {
+        agency.add_part(order, "77", 5)
+      }
+
+      expect refusal(agency.add_paper(1, rental())) == "409 duplicate"
+      expect agency.void(created(first)).status() == 200
+    }
+
+    _ = created(agency.add_paper(1, rental()))
+  })
+}
+
+test "a paper that's refused adds no cost, and doesn't take its reference" {
+  with_agency(agency => {
+    _ = agency.hire_cameras()
+    own = category_line("camera", 1, [(1, 1)])
+    expect refusal(agency.add_paper(1, rental(13_000.01))) == "400 wrong_total"
+    expect refusal(agency.add_paper(1, rental(12_999.99))) == "400 wrong_total"
+    expect agency.add_paper(1, paper_of("77", 1, [])).status() == 400
+    expect agency.add_paper(1, paper_of("77", 101, List.filled(101, own))).status() == 400
+    expect agency.add_paper(1, paper_of("77", 1, [own, category_line("camera", 0)])).status() == 400
+    expect refusal(agency.add_paper(1, paper_of("77", 2, [
+      own,
+      category_line("camera", 1, [(3, 1)]),
+    ]))) == "400 not_on_shoot"
+    expect agency.add_paper(9, rental()).status() == 404
+
+    expect close(agency.bank).status() == 200
+    late = agency.add_paper(1, paper_of("77", 2, [own, category_line("camera", 1)]))
+    expect late.status() == 409 and late.contains("closed job")
+
+    expect count_costs() == 0 and test_db.rows("select id from paper").is_empty()
+    expect agency.add_paper(1, paper_of("77", 100, List.filled(100, own))).int_at("costs.size")
+      == 100
+  })
+}
+
+test "a paper with a line on a closed job isn't voided at all" {
+  with_agency(agency => {
+    _ = agency.hire_cameras()
+    lines = [category_line("camera", 1, [(1, 1)]), category_line("camera", 1)]
+    entered = agency.add_paper(1, paper_of("77", 2, lines))
+    expect close(agency.bank).status() == 200
+    expect agency.void_paper(created(entered)).status() == 409
+    expect agency.producer.get("/papers/1").body == entered.body
+    expect reopen(agency.bank).status() == 200 and agency.void_paper(1).status() == 200
+  })
+}
+
+test "a client can't enter, read or void a paper" {
+  with_agency(agency => {
+    _ = agency.hire_cameras()
+    client = agency.dairy.client
+    expect client.post("/shoots/1/papers", rental()).status() == 403
+    for id in [created(agency.add_paper(1, rental())), 9] {
+      expect client.get("/papers/{id}").status() == 403
+      expect client.post("/papers/{id}/void", "").status() == 403
+    }
+
+    expect agency.producer.get("/papers/9").status() == 404 and agency.void_paper(9).status() == 404
+  })
+}
+
+test "a paper that arrives at once with its copy, or with the same bill, counts once" {
+  is_copy = each(true, false)
+  with_agency(agency => {
+    jobs = agency.hire_cameras()
+    as_bill = paper("77", "camera", 13_000, [(1, 8), (2, 5)], "cairo rental")
+    replies = simulate(only: [], () => tasks.map_index(2, i => {
+      if i == 0 or is_copy { agency.add_paper(1, rental()) } else { agency.add_bill(1, as_bill) }
+    }))
+
+    expect replies.filter(reply => reply.status() != 201).map(refusal) == ["409 duplicate"]
+    expect totals_of(jobs, "actual") == "8000.00 5000.00"
+  })
+}
+
+test "a retry after a lost reply gets the paper that was saved" {
+  with_agency(agency => {
+    _ = agency.hire_cameras()
+    producer = agency.producer.with_header("idempotency-key", "k")
+    _ = simulate(only: [:lost_reply], () => producer.post("/shoots/1/papers", rental()))
+    expect producer.post("/shoots/1/papers", rental()).int_at("costs.size") == 3
+    expect count_costs() == 3
+  })
+}
