@@ -43,7 +43,7 @@ pub data Entry is Row {
   description: Text,
   order_id: Id<Costs>? = none,       // of an invoice
   is_final: Bool? = none,            // of an invoice. One that isn't final is a part.
-  advance_id: Id<Advances>? = none,  // of a receipt
+  advance_id: Id<Advances>? = none,  // of a receipt, or an invoice on a paper
   paper_id: Id<Papers>? = none,
 }
 

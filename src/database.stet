@@ -651,5 +651,16 @@ pub Migrations is db.Schema {
           from cost where cost.paper_id = paper.id)
         """,
     ),
+
+    // An invoice is paid from an advance if its paper is.
+    db.step(
+      "pay_invoices_from_advances",
+      """
+        alter table cost
+          drop constraint cost_check3,
+          add constraint cost_check3 check (
+            (kind = 'receipt') = (advance_id is not null) or kind = 'invoice' and paper_id is not null)
+        """,
+    ),
   ]
 }

@@ -30,24 +30,27 @@ data NewInvoice {
 
 NewInvoice is Json { is_final as "final" }
 
-// The invoice may be for more or less than the order, and is divided as that was.
 fn add_invoice(staff: Staff, edit tx: Tx, id: Id<Costs>, new: NewInvoice) -> Created<Cost> {
   order = costs.show_cost(staff, edit tx, id)
-  if not takes_invoice(order.heading.value.status, new.is_final) {
+  bill = Entry {
+    ..order.heading.value.entry.value,
+    reference: new.reference,
+    amount: new.amount,
+    description: new.description,
+  }
+
+  Created(enter_invoice(edit tx, staff, order, bill, new.is_final))
+}
+
+// Enters a bill as an order's invoice. It may be for more or less than the order, and takes its
+// payee and its weights.
+pub fn enter_invoice(edit tx: Tx, staff: Staff, order: Cost, bill: Entry, is_final: Bool) -> Cost {
+  id = order.heading.value.id
+  if not takes_invoice(order.heading.value.status, is_final) {
     fail error.conflict(
       "That isn't a purchase order that awaits its invoice.",
       code: "not_open_order",
     )
-  }
-
-  entry = Entry {
-    ..order.heading.value.entry.value,
-    kind: :invoice,
-    order_id: id,
-    is_final: new.is_final,
-    reference: new.reference,
-    amount: new.amount,
-    description: new.description,
   }
 
   // Matches move an open order, but leave an invoiced one behind.
@@ -56,14 +59,16 @@ fn add_invoice(staff: Staff, edit tx: Tx, id: Id<Costs>, new: NewInvoice) -> Cre
     else => order
   }
 
-  invoice = costs.enter(edit tx, staff, entry, divide_like(matched.portions, new.amount))
-  if new.is_final {
+  payee = order.heading.value.entry.value.payee
+  entry = Entry { ..bill, kind: :invoice, payee, order_id: id, is_final }
+  invoice = costs.enter(edit tx, staff, entry, divide_like(matched.portions, bill.amount))
+  if is_final {
     tx.must_change("update {access.costs(staff)} set status = 'invoiced' where id = {id}")
   } else {
     divide_remaining(edit tx, staff, id)
   }
 
-  Created(invoice)
+  invoice
 }
 
 // Only an order is ever committed or invoiced. An invoiced one may get a corrected deposit.

@@ -9,14 +9,16 @@ import server/http { Created }
 import server/row
 import server/row_ids { Id }
 import server/verbs { Verbs }
-import ./access { Papers, Shoots, Staff }
+import ./access { Advances, Costs, Papers, Shoots, Staff }
 import ./category { Category }
 import ./corrections
-import ./costs { Cost, CostStatus, Entry }
+import ./costs { Cost, CostStatus, Entry, Portion }
 import ./fields { Name, Note }
 import ./money { Egp, PositiveAmount }
+import ./orders
 import ./shares { Shares }
 import ./shoots
+import ./spelling
 
 pub fn add_routes(edit router: http.Router<Text>) {
   router.query("GET /papers/:id", show_paper)
@@ -30,6 +32,7 @@ data Heading is Json, Row {
   payee: Text,
   reference: Text,
   total: PositiveAmount,
+  advance_id: Id<Advances>?,
 }
 
 data Paper is Json { heading: format.Flat<Heading>, status: CostStatus, costs: List<Cost> }
@@ -48,44 +51,94 @@ fn show_paper(staff: Staff, edit tx: Tx, id: Id<Papers>) -> Paper {
   )
 }
 
-data NewLine is Json {
+data NewLine {
   amount: PositiveAmount,
   description: Note = "",
-  category: Category,
+  category: Category?,
   shares: Shares?,
+  order_id: Id<Costs>?,
+  is_final: Bool?,
 }
+
+NewLine is Json { is_final as "final" }
 
 type NewLines = List<NewLine> where 1 <= it.size <= 100, "must have 1 to 100 lines"
 
-data NewPaper is Json { payee: Name, reference: Name, total: PositiveAmount, lines: NewLines }
+data NewPaper is Json {
+  payee: Name,
+  reference: Name,
+  total: PositiveAmount,
+  advance_id: Id<Advances>?,
+  lines: NewLines,
+}
+
+// A line is divided under its own category, or else as its order is.
+type Division = own(List<Portion>) | by_order(Cost)
 
 fn add_paper(staff: Staff, edit tx: Tx, id: Id<Shoots>, new: NewPaper) -> Created<Paper> {
-  of_shoot = shoots.shares_of(edit tx, staff, id)
-  sum = new.lines.sum(line => Egp(line.amount))
-  error.check(sum == new.total, "The lines add up to {sum}.", code: "wrong_total")
-  divided = new.lines.map(line => costs.divide(line.amount, line.category, of_shoot, line.shares))
+  divisions = check_paper(edit tx, staff, id, new)
   costs.refuse_duplicate(edit tx, staff, new.payee, new.reference, is_order: false)
 
   heading = row.required(tx.execute_one<Heading>("""
-    insert into {access.papers(staff)} (shoot_id, payee, reference, total)
-    values ({id}, {new.payee}, {new.reference}, {new.total}) returning *
+    insert into {access.papers(staff)} (shoot_id, payee, reference, total, advance_id)
+    values ({id}, {new.payee}, {new.reference}, {new.total}, {new.advance_id}) returning *
     """))
   var lines = List<Cost>()
   for at, line in new.lines {
     entry = Entry {
       shoot_id: id,
-      kind: :crew_bill,
+      kind: if new.advance_id is none { :crew_bill } else { :receipt },
       payee: new.payee,
       reference: new.reference,
       amount: line.amount,
       description: line.description,
+      advance_id: new.advance_id,
       paper_id: heading.id,
     }
 
-    lines.push(costs.enter(edit tx, staff, entry, divided[at]))
+    lines.push(match divisions[at] {
+      :own(portions) => costs.enter(edit tx, staff, entry, portions)
+      :by_order(order) =>
+        orders.enter_invoice(edit tx, staff, order, entry, line.is_final else true)
+    })
   }
 
   Created(with_lines(heading, lines))
+}
+
+// Refuses a paper that could never be taken as it's written, or says how each line is divided.
+fn check_paper(edit tx: Tx, staff: Staff, id: Id<Shoots>, new: NewPaper) -> List<Division> {
+  of_shoot = shoots.shares_of(edit tx, staff, id)
+  sum = new.lines.sum(line => Egp(line.amount))
+  error.check(sum == new.total, "The lines add up to {sum}.", code: "wrong_total")
+
+  order_ids = new.lines.filter_map(line => line.order_id)
+  error.check(Set.of(order_ids).size == order_ids.size, "An order can only be named once.")
+  if new.advance_id is some(advance_id) {
+    shoot_id =
+      tx.one<Id<Shoots>>("select shoot_id from {access.advances(staff)} where id = {advance_id}")
+    error.check(shoot_id == id, "The advance has to be this shoot's.")
+  }
+
+  new.lines.map(line => match (line.category, line.order_id) {
+    (some(category), none) if line.is_final is none =>
+      Division.own(costs.divide(line.amount, category, of_shoot, line.shares))
+    (none, some(order_id)) if line.shares is none =>
+      Division.by_order(find_order(edit tx, staff, order_id, id, new.payee))
+    else => fail error.bad_request(
+      "A line has either `category` and any `shares`, or `order_id` and any `final`."
+    )
+  })
+}
+
+fn find_order(edit tx: Tx, staff: Staff, id: Id<Costs>, shoot_id: Id<Shoots>, payee: Str) -> Cost {
+  ordered_from = tx.one<Text>("""
+    select payee from {access.costs(staff)}
+    where id = {id} and shoot_id = {shoot_id} and kind = 'purchase_order'
+    """)
+    else fail error.bad_request("Cost {id} isn't one of this shoot's orders.")
+  error.check(spelling.key(ordered_from) == spelling.key(payee), "Order {id} is another payee's.")
+  costs.show_cost(staff, edit tx, id)
 }
 
 fn void_paper(staff: Staff, edit tx: Tx, id: Id<Papers>) -> Paper {

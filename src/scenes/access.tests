@@ -5,8 +5,8 @@ import server/request_search
 import server/scenarios { TestClient }
 import server/test_db
 import ./steps {
-  add_account, add_client, advance_cash, category_line, created, finance, move_cash, paper,
-  paper_of, with_server,
+  add_account, add_client, advance_cash, category_line, created, finance, move_cash, order_line,
+  paper, paper_of, with_server,
 }
 
 with scenarios
@@ -59,14 +59,15 @@ fn set_up(name: Str) -> (TestClient, TestClient) {
   _ = created(
     producer.post("/costs/{order}/invoice", "\{\"reference\":\"invoice no. {job}\",\"amount\":8}")
   )
-  advance = created(advance_cash(shoot, 3))
+  advance = created(advance_cash(shoot, 6))
   _ = created(
     producer.post("/advances/{advance}/receipts", paper("receipt no. {job}", "{name} crew", 2))
   )
   _ = created(move_cash(advance, "returns", 1))
 
-  lines = [category_line("{name} crew", 1), category_line("unapproved drone", 2)]
-  _ = created(producer.post("/shoots/{shoot}/papers", paper_of("paper no. {job}", 3, lines)))
+  lines = [category_line("{name} crew", 1), order_line(order, 2, false)]
+  on_paper = paper_of("paper no. {job}", 3, lines, advance: advance)
+  _ = created(producer.post("/shoots/{shoot}/papers", on_paper))
 
   open_order = created(
     producer.post("/shoots/{shoot}/purchase-orders", paper("open order no. {job}", "set", 9))

@@ -13,6 +13,8 @@ test "a crew bill is divided by its shoot's weights, to the piastre" {
     expect portions(cost) == "1: 333.34, 2: 333.33, 3: 333.33"
     expect cost.text_at("status") == "actual" and cost.int_at("entered_by") == 2
     expect agency.dairy.client.get("/costs/{id}").status() == 403
+    expect agency.dairy.client.post("/shoots/{shoot}/crew-bills", paper("8", "crew", 5)).status()
+      == 403
   })
 }
 

@@ -3,8 +3,8 @@ import server/scenarios { Reply }
 import server/test_db
 import ../money { Egp }
 import ./steps {
-  Agency, Commercial, advance_cash, category_line, close, created, estimate_of, one_line, paper,
-  paper_of, portions, refusal, reopen, totals_of, with_agency,
+  Agency, Commercial, advance_cash, category_line, close, created, estimate_of, one_line,
+  order_line, order_state, paper, paper_of, portions, refusal, reopen, totals_of, with_agency,
 }
 
 with scenarios
@@ -162,6 +162,127 @@ test "a retry after a lost reply gets the paper that was saved" {
     producer = agency.producer.with_header("idempotency-key", "k")
     _ = simulate(only: [:lost_reply], () => producer.post("/shoots/1/papers", rental()))
     expect producer.post("/shoots/1/papers", rental()).int_at("costs.size") == 3
+    expect count_costs() == 3
+  })
+}
+
+// ## Orders and advances
+
+test "a paper invoices two orders and is paid from an advance, until it's voided" {
+  with_agency(agency => {
+    jobs = agency.hire_cameras()
+    advance = created(advance_cash(1, 10_000))
+    props = created(agency.add_order(1, paper("PO-1", "props", 4000, payee: "أحمد")))
+    set = created(agency.add_order(1, paper("PO-2", "set", 6000, payee: "أحمد")))
+    lines = [order_line(props, 4200), order_line(set, 3000, false), category_line("transport", 300)]
+    body = paper_of("9", 7500, lines, "احمد", advance)
+
+    entered = agency.add_paper(1, body)
+    expect entered.int_at("advance_id") == advance and entered.text_at("payee") == "احمد"
+    expect by_cost(entered, "kind") == ["invoice", "invoice", "receipt"]
+    expect by_cost(entered, "payee") == ["أحمد", "أحمد", "احمد"]
+    expect by_cost(entered, "portions.1.category") == ["props", "set", "transport"]
+    expect entered.json_at("costs.0.final") == "true"
+      and entered.json_at("costs.1.final") == "false"
+    expect agency.producer.get("/advances/{advance}").json_at("balance") == "2500.00"
+    expect agency.producer.get("/costs?advance_id={advance}").int_at("items.size") == 3
+    expect order_state(props) == "invoiced 0.00" and order_state(set) == "committed 3000.00"
+    expect totals_of(jobs, "committed") == "2000.00 1000.00"
+    expect refusal(agency.add_paper(1, body)) == "409 duplicate"
+    expect refusal(agency.void(entered.int_at("costs.0.id"))) == "409 on_paper"
+
+    expect agency.void_paper(created(entered)).status() == 200
+    expect agency.producer.get("/advances/{advance}").json_at("balance") == "10000.00"
+    expect order_state(props) == "committed 4000.00" and order_state(set) == "committed 6000.00"
+    expect totals_of(jobs, "committed") == "6666.67 3333.33"
+  })
+}
+
+test "a paper names only its own shoot's and payee's orders, once each, and its shoot's advance" {
+  with_agency(agency => {
+    _ = agency.hire_cameras()
+    other_shoot = created(agency.add_shoot([(1, 2), (2, 1)]))
+    order = created(agency.add_order(1, paper("1", "set", 10)))
+    of_other_payee = created(agency.add_order(1, paper("2", "set", 10, payee: "Omar")))
+    of_other_shoot = created(agency.add_order(other_shoot, paper("3", "set", 10)))
+    bill = created(agency.add_bill(1, paper("4", "set", 10)))
+
+    first = order_line(order, 1, false)
+    for second in [
+      order_line(order, 1),
+      order_line(of_other_payee, 1),
+      order_line(of_other_shoot, 1),
+      order_line(bill, 1),
+      order_line(99, 1),
+    ] {
+      expect agency.add_paper(1, paper_of("77", 2, [first, second])).status() == 400
+    }
+
+    for line in [
+      `{"amount":1}`,
+      `{"amount":1,"category":"set","order_id":1}`,
+      `{"amount":1,"category":"set","final":true}`,
+      `{"amount":1,"order_id":1,"shares":[{"job_id":1,"weight":1}]}`,
+    ] {
+      expect agency.add_paper(1, paper_of("77", 1, [line])).status() == 400
+    }
+
+    for advance in [created(advance_cash(other_shoot, 10)), 99] {
+      expect agency.add_paper(1, paper_of("77", 1, [first], advance: advance)).status() == 400
+    }
+
+    expect agency.void(of_other_payee).status() == 200
+    on_void = [category_line("set", 1), order_line(of_other_payee, 1, false)]
+    expect refusal(agency.add_paper(1, paper_of("77", 2, on_void, "Omar"))) == "409 not_open_order"
+
+    expect count_costs() == 4 and order_state(order) == "committed 10.00"
+    _ = created(agency.add_paper(1, paper_of("77", 1, [first])))
+  })
+}
+
+test "a closed job holds its shoot's advance against a paper for another job's order" {
+  with_agency(agency => {
+    _ = agency.hire_cameras()
+    advance = created(advance_cash(1, 10))
+    order = created(agency.add_order(1, paper("1", "camera", 50, [(1, 1)])))
+    lines = [order_line(order, 10, false)]
+    id = created(agency.add_paper(1, paper_of("1", 10, lines, advance: advance)))
+    expect close(agency.bank).status() == 200
+
+    expect agency.void_paper(id).status() == 409
+    expect agency.add_paper(1, paper_of("2", 10, lines, advance: advance)).status() == 409
+    _ = created(agency.add_paper(1, paper_of("2", 10, lines)))
+    expect order_state(order) == "committed 30.00"
+  })
+}
+
+test "a match moves one line of a paper with its order, and a corrected paper keeps that" {
+  is_final = each(true, false)
+  with_agency(agency => {
+    jobs = agency.hire_cameras()
+    order = created(agency.add_order(1, paper("1", "set", 900)))
+    body = paper_of("1", 330, [order_line(order, 300, is_final), category_line("set", 30)])
+    entered = agency.add_paper(1, body)
+    expect agency.rematch(entered.int_at("costs.0.id"), agency.bank, "camera").status() == 200
+    expect by_cost(agency.producer.get("/papers/1"), "portions.1.category") == ["camera", "set"]
+
+    before = jobs.map(job => agency.producer.get("/jobs/{job.id}/actuals").body)
+    expect agency.void_paper(created(entered)).status() == 200
+    _ = created(agency.add_paper(1, body))
+    expect jobs.map(job => agency.producer.get("/jobs/{job.id}/actuals").body) == before
+  })
+}
+
+test "of two papers that end the same order at once, one is taken and the other adds nothing" {
+  with_agency(agency => {
+    _ = agency.hire_cameras()
+    order = created(agency.add_order(1, paper("1", "set", 900)))
+    lines = [category_line("camera", 30), order_line(order, 900)]
+    replies = simulate(only: [], () => {
+      tasks.map_index(2, i => agency.add_paper(1, paper_of("{i}", 930, lines)))
+    })
+
+    expect replies.filter(reply => reply.status() != 201).map(refusal) == ["409 not_open_order"]
     expect count_costs() == 3
   })
 }

@@ -2,7 +2,10 @@
 // that's added later, and has to be sent the same bytes both times.
 import server/scenarios { TestClient }
 import server/two_worlds
-import ./steps { Agency, Commercial, add_agency, advance_cash, close, created, paper, with_server }
+import ./steps {
+  Agency, Commercial, add_agency, advance_cash, close, created, order_line, paper, paper_of,
+  with_server,
+}
 
 with scenarios
 
@@ -28,6 +31,7 @@ fn start_shooting() -> Agency {
 fn try_correcting(client: TestClient, cost: Int) {
   expect client.post("/costs/{cost}/invoice", `{"reference":"9","amount":9}`).status() == 403
   expect client.post("/costs/{cost}/match", `{"job_id":1,"category":"crew"}`).status() == 403
+  expect client.post("/shoots/1/papers", paper_of("9", 9, [order_line(cost, 9)])).status() == 403
 }
 
 test "a client can't tell whether a fixed line made a saving or a loss" {

@@ -200,8 +200,23 @@ pub fn category_line(category: Str, amount: Egp, shares: [(Int, Int)] = []) -> T
   if shares.is_empty() { line.finish() } else { line.put("shares", listed(shares)).finish() }
 }
 
-pub fn paper_of(reference: Str, total: Egp, lines: [Text], payee: Str = "Hassan") -> Text {
-  heading = json.object().put("payee", payee).put("reference", reference).put("total", total)
+pub fn order_line(order: Int, amount: Egp, is_final: Bool = true) -> Text {
+  line = json.object().put("order_id", order).put("amount", amount)
+  if is_final { line.finish() } else { line.put("final", false).finish() }
+}
+
+pub fn paper_of(
+  reference: Str,
+  total: Egp,
+  lines: [Text],
+  payee: Str = "Hassan",
+  advance: Int? = none,
+) -> Text {
+  heading = json.object()
+    .put("payee", payee)
+    .put("reference", reference)
+    .put("total", total)
+    .put("advance_id", advance)
   "{heading.finish().trim_suffix("}")},\"lines\":[{lines.join(",")}]}"
 }
 
