@@ -7,7 +7,8 @@ import ./plain {
   Status, positions, shoot_weights,
 }
 import ./steps {
-  Agency, Commercial, advance_cash, close, created, move_cash, paper, portions, reopen, with_agency,
+  Agency, Commercial, advance_cash, category_line, close, created, move_cash, order_line, paper,
+  paper_of, portions, reopen, with_agency,
 }
 
 with scenarios
@@ -17,6 +18,12 @@ type Answer = approve | decline | withdraw
 
 // What's written for a cost. If its weights name no job on the shoot, it takes the shoot's.
 data Sheet { item: Item, amount: Piastres, weights: [Weight; 3]? }
+
+// A line of a paper. One for an order is left out if the shoot has none, or it's already named.
+type Row = under(Sheet) | on_order(Pick, Piastres, Bool)
+
+// A paper may be paid from one of its shoot's advances, and may repeat an earlier reference.
+data Paper { shoot: Shoot, rows: [Row; 3], advance: Pick?, repeats: Pick? }
 
 // Counts back from the latest cost, advance, estimate or overrun, and starts again at the end.
 type Pick = Int where 0 <= it < 8
@@ -32,6 +39,7 @@ type Step =
   | bill_again(Pick, Shoot, Sheet)
   | invoice(Pick, Piastres, Bool)
   | parts(Pick, Piastres, Piastres)
+  | paper(Paper)
   | void(Pick)
   | rematch(Pick, Job, Item)
   | advance(Shoot, Piastres)
@@ -80,6 +88,7 @@ fn Run.play(edit self, step: Step) {
       order = orders[picked(pick, orders.size) else return]
       for amount in [first, second] { @invoice(order, amount, false) }
     }
+    :paper(new) => @enter_paper(new)
     :void(pick) => @void(picked(pick, costs) else return)
     :rematch(pick, job, item) => @rematch(picked(pick, costs) else return, job, item)
     :advance(shoot, amount) => {
@@ -160,13 +169,17 @@ fn Run.new_reference(edit self) -> Int {
   @references
 }
 
-fn Run.enter(edit self, shoot: Shoot, kind: Kind, sheet: Sheet, reference: Int) {
-  usual = shoot_weights[shoot]
+fn Sheet.own_weights(self, shoot: Shoot) -> PerJob {
   var own: PerJob = [0; 3]
-  for job, weight in sheet.weights else [0; 3] {
-    if usual[job] > 0 { own[job] = weight }
+  for job, weight in @weights else [0; 3] {
+    if shoot_weights[shoot][job] > 0 { own[job] = weight }
   }
 
+  own
+}
+
+fn Run.enter(edit self, shoot: Shoot, kind: Kind, sheet: Sheet, reference: Int) {
+  (usual, own) = (shoot_weights[shoot], sheet.own_weights(shoot))
   weights = if own.sum() > 0 { own } else { usual }
   body = paper("{reference}", sheet.item.name, Egp.units(sheet.amount), shares(own).reversed())
   reply = match kind {
@@ -189,6 +202,7 @@ fn Run.enter(edit self, shoot: Shoot, kind: Kind, sheet: Sheet, reference: Int) 
 
   @record(reply, Cost {
     id: created(reply),
+    shoot,
     reference,
     is_order,
     amount: sheet.amount,
@@ -232,18 +246,98 @@ fn Run.invoice(edit self, at: Int, amount: Piastres, is_final: Bool) {
   })
 }
 
+// Returns what a row is sent as, and the cost that it would become.
+fn Run.line(self, row: Row, shoot: Shoot) -> (Text, Cost)? {
+  match row {
+    :under(sheet) => {
+      Sheet { item, amount, .. } = sheet
+      own = sheet.own_weights(shoot)
+      weights = if own.sum() > 0 { own } else { shoot_weights[shoot] }
+      cost = Cost {
+        id: 0,
+        shoot,
+        reference: 0,
+        is_order: false,
+        amount,
+        weights,
+        items: [item; 3],
+        state: :spent,
+      }
+
+      (category_line(item.name, Egp.units(amount), shares(own)), cost)
+    }
+    :on_order(pick, amount, is_final) => {
+      orders = positions(
+        @model.costs.size,
+        at => @model.costs[at].is_order and @model.costs[at].shoot == shoot,
+      )
+      at = orders[try picked(pick, orders.size)]
+      order = @model.costs[at]
+      cost = Cost { ..order, is_order: false, amount, state: :spent, order: at, is_final }
+      (order_line(order.id, Egp.units(amount), is_final), cost)
+    }
+  }
+}
+
+fn Run.enter_paper(edit self, new: Paper) {
+  advances = positions(@model.advances.size, at => @model.advances[at].shoot == new.shoot)
+  advance: Int? = if new.advance is some(pick) and picked(pick, advances.size) is some(at) {
+    advances[at]
+  } else {
+    none
+  }
+
+  reference = if new.repeats is some(pick) and picked(pick, @model.costs.size) is some(at) {
+    @model.costs[at].reference
+  } else {
+    @new_reference()
+  }
+
+  var sent = List<Text>(), lines = List<Cost>()
+  for row in new.rows {
+    (text, cost) = @line(row, new.shoot) else continue
+    if cost.order is not none and lines.any(line => line.order == cost.order) { continue }
+    sent.push(text)
+    lines.push(Cost { ..cost, reference, advance })
+  }
+
+  if lines.is_empty() { return }
+  total = Egp.units(lines.sum(line => line.amount))
+  body = paper_of("{reference}", total, sent, advance: advance.map(at => @model.advances[at].id))
+  reply = @agency.add_paper(new.shoot + 1, body)
+  are_taken = lines.all(line => {
+    @model.may_change(line)
+      and (line.order.map(at => @model.takes_invoice(at, line.is_final)) else true)
+  })
+
+  if not agrees(reply, are_taken and not @model.has_bill(reference)) { return }
+  for number, line in lines {
+    if line.order is some(order) and line.is_final { @model.costs[order].state = :replaced }
+    id = reply.int_at("costs.{number}.id")
+    @record(@agency.producer.get("/costs/{id}"), Cost { ..line, id, paper: created(reply) })
+  }
+}
+
+// A line is only voided along with the rest of its paper.
 fn Run.void(edit self, at: Int) {
   wrong = @model.costs[at]
-  touched = if wrong.advance is some(advance) {
-    shoot_weights[@model.advances[advance].shoot]
-  } else {
-    wrong.weights
+  var reply = @agency.void(wrong.id), voided: List<Int> = [at]
+  if wrong.paper is some(id) {
+    expect reply.status() == 409
+    reply = @agency.void_paper(id)
+    voided = positions(@model.costs.size, i => @model.costs[i].paper == id)
   }
 
   is_voidable = wrong.state is not :void and @model.standing_invoices(at).is_empty()
-  if not agrees(@agency.void(wrong.id), @model.are_open(touched) and is_voidable) { return }
-  if wrong.order is some(order) and wrong.is_final { @model.costs[order].state = :ordered }
-  @model.costs[at].state = :void
+  if not agrees(reply, is_voidable and voided.all(i => @model.may_change(@model.costs[i]))) {
+    return
+  }
+
+  for i in voided {
+    Cost { order, is_final, .. } = @model.costs[i]
+    if order is some(reopened) and is_final { @model.costs[reopened].state = :ordered }
+    @model.costs[i].state = :void
+  }
 }
 
 // The model moves an order with its invoices even while it's invoiced, and just doesn't record

@@ -24,6 +24,7 @@ pub type State = ordered | replaced | spent | void
 
 pub data Cost {
   id: Int,
+  shoot: Shoot,
   reference: Int,
   is_order: Bool,
   amount: Int,
@@ -32,6 +33,7 @@ pub data Cost {
   state: State,
   order: Int? = none,
   is_final: Bool = false,
+  paper: Int? = none,  // its id
   advance: Int? = none,
 }
 
@@ -72,6 +74,16 @@ pub fn Model.remaining(self, order: Int) -> Int {
 pub fn Model.counted(self, at: Int, job: Job) -> Int {
   cost = @costs[at]
   Cost { ..cost, amount: if cost.is_order { @remaining(at) } else { cost.amount } }.parts()[job]
+}
+
+pub fn Model.has_bill(self, reference: Int) -> Bool {
+  @costs.any(cost => cost.reference == reference and not cost.is_order and cost.state is not :void)
+}
+
+// Says that each job is open that shares this cost, or that its advance holds up.
+pub fn Model.may_change(self, cost: Cost) -> Bool {
+  advance = cost.advance else return @are_open(cost.weights)
+  @are_open(shoot_weights[@advances[advance].shoot])
 }
 
 pub fn Model.takes_invoice(self, at: Int, is_final: Bool) -> Bool {
