@@ -19,6 +19,9 @@ type Answer = approve | decline | withdraw
 // What's written for a cost. If its weights name no job on the shoot, it takes the shoot's.
 data Sheet { item: Item, amount: Piastres, weights: [Weight; 3]? }
 
+// One of several invoices on an order, which may be matched before the next arrives.
+data Instalment { amount: Piastres, is_final: Bool, moved: (Job, Item)? }
+
 // A line of a paper. One for an order is left out if the shoot has none, or it's already named.
 type Row = under(Sheet) | on_order(Pick, Piastres, Bool)
 
@@ -38,7 +41,7 @@ type Step =
   | receipt(Pick, Sheet)
   | bill_again(Pick, Shoot, Sheet)
   | invoice(Pick, Piastres, Bool)
-  | parts(Pick, Piastres, Piastres)
+  | instalments(Pick, [Instalment; 3])
   | paper(Paper)
   | void(Pick)
   | rematch(Pick, Job, Item)
@@ -83,10 +86,13 @@ fn Run.play(edit self, step: Step) {
       @enter(shoot, :bill, sheet, @model.costs[picked(pick, costs) else return].reference)
     }
     :invoice(pick, amount, is_final) => @invoice(picked(pick, costs) else return, amount, is_final)
-    :parts(pick, first, second) => {
+    :instalments(pick, instalments) => {
       orders = positions(costs, at => @model.costs[at].is_order)
       order = orders[picked(pick, orders.size) else return]
-      for amount in [first, second] { @invoice(order, amount, false) }
+      for next in instalments {
+        @invoice(order, next.amount, next.is_final)
+        if next.moved is some((job, item)) { @rematch(@model.costs.size - 1, job, item) }
+      }
     }
     :paper(new) => @enter_paper(new)
     :void(pick) => @void(picked(pick, costs) else return)
