@@ -2,11 +2,12 @@
 // any number of parts, such as a deposit, and one that's final.
 import error
 import json { Json }
+import sql
 import server/db { Tx }
 import server/http { Created }
 import server/row_ids { Id }
 import server/verbs { Verbs }
-import ./access { Costs, Shoots, Staff }
+import ./access { Costs, Portions, Shoots, Staff }
 import ./costs { Cost, CostStatus, Entry, NewCost, Portion }
 import ./fields { Name, Note }
 import ./money { Amount, PositiveAmount }
@@ -105,9 +106,10 @@ pub fn divide_remaining(edit tx: Tx, staff: Staff, id: Id<Costs>) {
   remaining = order.heading.value.remaining else panic("every order has what remains of it")
   committed = divide_like(order.portions, remaining)
   (job_ids, amounts) = (committed.map(share => share.job_id), committed.map(share => share.amount))
+  share: sql.Fragment<Portions> =
+    "({amounts}::numeric[])[array_position({job_ids}::bigint[], job_id)]"
   tx.execute("""
-    update {access.portions(staff)}
-    set remaining = ({amounts}::numeric[])[array_position({job_ids}::bigint[], job_id)]
-    where cost_id = {id}
+    update {access.portions(staff)} set remaining = {share}
+    where cost_id = {id} and coalesce(remaining, amount) <> {share}
     """)
 }
