@@ -99,6 +99,60 @@ def largest_correction():
         assert [made["to"] for made in call(f"/jobs/{job}/moves")["items"]] == [category(n)]
 
 
+def largest_papers():
+    """Two papers of 100 lines for 100 jobs: one under categories, and one of parts on 100 orders."""
+    jobs, _ = add_jobs(100)
+    shares = [{"job_id": job, "weight": 1_000_000 - job} for job in jobs]
+    shoot = call("/shoots", {"name": "The biggest set", "shares": shares})["id"]
+    advance = call(f"/shoots/{shoot}/advances", {"holder": "Karim", "amount": MOST})["id"]
+    payee, line = "𐐁" * 200, {"amount": MOST // 100, "description": "د" * 500}
+    orders = [
+        call(
+            f"/shoots/{shoot}/purchase-orders",
+            {"payee": payee, "reference": str(n), "category": category(n), "amount": MOST},
+        )["id"]
+        for n in range(100)
+    ]
+
+    for lines, committed in [
+        ([{**line, "category": category(n), "shares": shares} for n in range(100)], 100 * MOST),
+        ([{**line, "order_id": order, "final": False} for order in orders], 99 * MOST),
+    ]:
+        body = {"payee": payee, "reference": "5" * 200, "total": MOST, "advance_id": advance}
+        paper = call(f"/shoots/{shoot}/papers", {**body, "lines": lines})
+        assert sum(portion["amount"] for cost in paper["costs"] for portion in cost["portions"]) == MOST
+        assert call(f"/papers/{paper['id']}", copy=1) == paper
+        assert (total(jobs, "actual"), total(jobs, "committed")) == (MOST, committed)
+        assert call(f"/papers/{paper['id']}/void", {})["status"] == "void"
+
+    assert (total(jobs, "actual"), total(jobs, "committed")) == (0, 100 * MOST)
+
+
+def rush_of_papers(count):
+    """Each paper is sent to both servers at once, and all of them have a part on the same order."""
+    jobs, _ = add_jobs(6)
+    shares = [{"job_id": job, "weight": n + 1} for n, job in enumerate(jobs)]
+    shoot = call("/shoots", {"name": "The rental house", "shares": shares})["id"]
+    bill = {"payee": "Cairo Rental", "reference": "PO", "category": "set", "amount": 100_000}
+    order = call(f"/shoots/{shoot}/purchase-orders", bill)["id"]
+    lines = [{"category": "camera", "amount": 1}, {"order_id": order, "amount": 100, "final": False}]
+
+    def is_taken(n):
+        paper = {"payee": "Cairo Rental", "reference": str(n // 2), "total": 101, "lines": lines}
+        try:
+            return bool(call(f"/shoots/{shoot}/papers", paper, copy=n % 2))
+        except AssertionError as refusal:
+            assert " 409 " in str(refusal) and '"duplicate"' in str(refusal), refusal
+            return False
+
+    with ThreadPoolExecutor(8) as producers:
+        assert sum(producers.map(is_taken, range(2 * count))) == count
+
+    call(f"/costs/{order}/match", {"job_id": jobs[0], "category": "decor"})
+    assert total(jobs, "actual") == count * 101
+    assert total(jobs, "committed") == call(f"/costs/{order}")["remaining"] == 100_000 - count * 100
+
+
 def rush(count):
     """Eight producers enter papers for one shoot at once, half of them against one advance."""
     jobs, _ = add_jobs(6)
@@ -133,6 +187,8 @@ with open("server.log", "w") as log:
             wait_until_up(port)
         largest_inputs()
         largest_correction()
+        largest_papers()
+        rush_of_papers(100)
         rush(int(os.environ.get("PAPERS", 1000)))
     finally:
         for server in servers:
