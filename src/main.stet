@@ -32,6 +32,11 @@ claim before closing.set_status(_, _, job, status) inside db.change {
     or last closing.papers_of(_, _, job) returned found and closing.are_in_order(found)
 }
 
+// Whichever route enters a cost, the portions that it saves add up to that cost.
+claim before costs.enter(_, _, entry, portions) {
+  portions.sum(portion => portion.amount) == entry.amount
+}
+
 claim never uses access.editable_jobs except [jobs.add_job, closing.set_status]
 
 fn add_routes(edit router: http.Router<Text>) {

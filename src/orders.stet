@@ -89,6 +89,15 @@ pub fn counted_costs(edit tx: Tx, staff: Staff, id: Id<Costs>) -> List<Id<Costs>
 
 // Divides an amount among the same jobs as these portions, by their weights and onto their lines.
 fn divide_like(portions: [Portion], amount: Amount) -> List<Portion> {
+  // All of it is charged, and to no other job or line.
+  claim result.sum(portion => portion.amount) == amount
+  claim result.size == portions.size
+  claim every i in 0..portions.size {
+    result[i].job_id == portions[i].job_id
+      and result[i].category == portions[i].category
+      and result[i].amount >= 0
+  }
+
   split = Shares.of(portions.map(portion => Share {
     job_id: portion.job_id,
     weight: portion.weight,

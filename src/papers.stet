@@ -76,6 +76,12 @@ data NewPaper is Json {
 type Division = own(List<Portion>) | by_order(Cost)
 
 fn add_paper(staff: Staff, edit tx: Tx, id: Id<Shoots>, new: NewPaper) -> Created<Paper> {
+  // No line is entered unless the lines add up to the total, and the paper was found to be new.
+  claim before costs.enter(_, _, _, _) {
+    new.lines.sum(line => Egp(line.amount)) == new.total
+      and costs.refuse_duplicate(_, _, new.payee, new.reference, false) returned _
+  }
+
   divisions = check_paper(edit tx, staff, id, new)
   costs.refuse_duplicate(edit tx, staff, new.payee, new.reference, is_order: false)
 
@@ -108,6 +114,14 @@ fn add_paper(staff: Staff, edit tx: Tx, id: Id<Shoots>, new: NewPaper) -> Create
 
 // Refuses a paper that could never be taken as it's written, or says how each line is divided.
 fn check_paper(edit tx: Tx, staff: Staff, id: Id<Shoots>, new: NewPaper) -> List<Division> {
+  claim if succeeds {
+    result.size == new.lines.size and every at in 0..result.size {
+      if result[at] is :own(portions) {
+        portions.sum(portion => portion.amount) == new.lines[at].amount
+      }
+    }
+  }
+
   of_shoot = shoots.shares_of(edit tx, staff, id)
   sum = new.lines.sum(line => Egp(line.amount))
   error.check(sum == new.total, "The lines add up to {sum}.", code: "wrong_total")
