@@ -1,9 +1,7 @@
 # Notes
 
 ## Open questions
-- **Should a paper that's entered again keep the matches of its `category` lines?** Here only its order lines keep theirs, through their orders. The others start on the categories that are typed, as a corrected crew bill does.
-- **Whose spelling of the payee does a paper's order line show?** Here it's the order's, as on any invoice. The paper and its other lines show the payee as it was typed.
-- **May a paper's total be over 1,000,000,000 pounds?** Here it's an amount like any other, so it may not.
+- **Which costs does a backup show once a line has cost more than its limit?** Here the client repays them lowest id first. The cost that reaches the limit is listed for just what was left, and later ones aren't listed, since the client may not see what the agency absorbs (rule 7). So that one item is for less than the job's part of the supplier's bill.
 
 ## Rules that must always hold
 1. A shared cost's portions add up exactly to the original bill.
@@ -20,6 +18,9 @@
 12. A paper counts whole and once, or not at all, and its lines' portions add up exactly to its total.
 13. What an order's jobs have committed on it adds up exactly to what remains of it.
 14. For each job, an order's standing invoices and what remains of it are on one line.
+15. No cost is listed twice in a job's backup.
+16. The agency is shown just the backup that the client is.
+17. A backup's items on a line add up exactly to what the bill charges for that line at cost, and it has no others.
 
 ## Other rules
 - The piastres that don't divide evenly go to the jobs that rounding cost the most, and in a tie to the job with the lowest id.
@@ -31,10 +32,13 @@
 - Costs may be entered before the estimate is approved. Until it is, nothing is billable, and all of them show as absorbed.
 - An overrun needs an approved estimate, and covers its category's costs whenever they were entered. One for a category that the estimate lacks is repaid at cost, up to its amount.
 - An overrun on a fixed line is a new price, so the client pays all of it, whatever is spent. On a reimbursable line it only raises the limit. That goes for an old overrun that was spelled differently from its line too, and the upgrade doesn't stop for one.
+- In a backup, a cost keeps its place by id when it's matched to another line, and one that's voided and entered again goes last. On a line that's over its limit, either can change what the other items are for.
 - There's no VAT, withholding tax, markup or second currency. Every amount is in Egyptian pounds, and is billed as it's entered.
 - Billing isn't recorded. The service shows what can be billed so far, issues no invoices to clients, and doesn't know what they've paid.
 - A job has at most one estimate that's pending or approved. An answer or a withdrawal is final, so an approved estimate grows only by overruns.
 - Any two papers, crew bills, receipts or invoices are the same bill if they have the same payee and reference, in whatever year. The second is refused unless the first is void. Purchase orders are compared only with each other.
+- A paper that's entered again keeps the matches of its order lines, through their orders. Its other lines start on the categories that are typed, as a corrected crew bill does.
+- A paper's order line shows the order's spelling of the payee, as any invoice does. The paper and its other lines show the payee as it was typed.
 - Each line of a paper is a cost: an invoice if it names an order, else a receipt if the paper names an advance, else a crew bill. With an advance, the whole total is spent from it, order lines included.
 - A paper's orders have to be its shoot's and its payee's, each named once, and its advance has to be its shoot's. An id that names no order or no advance gets 400 too, as does `final` beside `category`, or `shares` beside `order_id`.
 - A paper is checked for what gets 400 first, then for being a duplicate, and then for orders that can't take their lines.
@@ -54,4 +58,4 @@
 - Any write that touches a closed job is refused whole, so a late shared bill is never shifted onto the other clients. Finance reopens the job to let it in.
 - Only a client's own account can approve for it. Finance hands out those accounts' tokens, and is trusted with them.
 - Ids count up across all clients, and the gaps between a client's own aren't a secret.
-- An amount is at most 1,000,000,000 pounds and a weight 1,000,000. An estimate has at most 500 lines, a paper 100, and a shoot 100 jobs. A category has at most 100 characters, a name or a reference 200, and a note 500. Except in a note, a ligature counts as the letters that it stands for.
+- An amount is at most 1,000,000,000 pounds, as is a paper's total, and a weight 1,000,000. An estimate has at most 500 lines, a paper 100, and a shoot 100 jobs. A category has at most 100 characters, a name or a reference 200, and a note 500. Except in a note, a ligature counts as the letters that it stands for.
