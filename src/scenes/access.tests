@@ -30,6 +30,10 @@ fn send_estimate(job: Int, name: Str) -> Int {
 // Leaves the client with something at each stage, and returns one of its people and a producer.
 fn set_up(name: Str) -> (TestClient, TestClient) {
   client_id = add_client(name)
+
+  // The access test replays the first request for a token to prepare other requests, and that signs
+  // its account out. So the first account is one that nobody calls with.
+  _ = add_account("{name} spare", "client", client_id)
   (client, producer) = (add_account(name, "client", client_id), add_account("producer", "producer"))
   (job, estimate) = add_job(client_id, name)
   expect client.post("/estimates/{estimate}/approve", "").status() == 200
