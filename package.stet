@@ -8,4 +8,5 @@ limits src/main.stet
   // One file says which rows a statement can reach. Plain SQL can reach any.
   only src/access may use server/tables
   only src/reports may use src/access.charges_to_settle
+  only src/backup may use src/access.spellings_to_match, src/access.repaid_costs
   nobody may use db.unchecked

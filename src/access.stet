@@ -12,6 +12,7 @@ import server/row
 import server/row_ids { Id }
 import server/tables
 import server/verbs
+import ./backup { Item, Repaid, Spelling }
 import ./settlement { Charge }
 
 // ## Callers
@@ -240,8 +241,8 @@ pub fn papers(_: Staff) -> Writable<Papers, Everyone> { Papers.rows() }
 pub fn portions(_: Staff) -> Writable<Portions, Everyone> { Portions.rows() }
 pub fn moves(_: Staff) -> Writable<Moves, Everyone> { Moves.rows() }
 
-// The one exception: a client's bill is worked out from its own job's totals. The client mustn't be
-// shown them, since they say what a fixed-price line cost.
+// There are two exceptions. A client's bill is worked out from its own job's totals. The client
+// mustn't be shown them, since they say what a fixed-price line cost.
 pub fn charges_to_settle(viewer: Viewer, job_id: Id<Jobs>) -> sql.Statement<Charge> {
   """
     select portion.category, cost.status, min(cost.id) as first_id,
@@ -251,6 +252,36 @@ pub fn charges_to_settle(viewer: Viewer, job_id: Id<Jobs>) -> sql.Statement<Char
     from {Portions.rows()} join {Costs.rows()} on cost.id = portion.cost_id
     where portion.job_id = {job_id} and portion.job_id in (select job.id from {visible_jobs(viewer)})
     group by portion.category, cost.status order by portion.category
+    """
+}
+
+// Its backup is worked out from its own job's portions. The client mustn't be shown these spellings
+// either, since they name what the agency absorbs.
+pub fn spellings_to_match(viewer: Viewer, job_id: Id<Jobs>) -> sql.Statement<Spelling> {
+  """
+    select distinct category as saved, category from {Portions.rows()}
+    where job_id = {job_id} and job_id in (select job.id from {visible_jobs(viewer)})
+    """
+}
+
+// What each of these lines bills goes to its costs, lowest id first, until none is left. The client
+// may be shown these rows, since the rest of what the line cost isn't in them.
+pub fn repaid_costs(viewer: Viewer, job_id: Id<Jobs>, repaid: [Repaid]) -> sql.Rows<Item> {
+  saved = repaid.map(row => row.spelling.saved)
+  shown = repaid.map(row => "{row.line.category}")
+  billable = repaid.map(row => row.line.billable)
+  """
+    select cost_id, category, payee, reference, least(amount, left_to_bill) as amount
+    from (
+      select portion.cost_id, line.shown as category, cost.payee, cost.reference, portion.amount,
+        line.billable + portion.amount
+          - sum(portion.amount) over (partition by line.shown order by portion.cost_id) as left_to_bill
+      from {Portions.rows()} join {Costs.rows()} on cost.id = portion.cost_id
+        join unnest({saved}::text[], {shown}::text[], {billable}::numeric[]) line (saved, shown, billable)
+          on line.saved = portion.category
+      where portion.job_id = {job_id} and portion.job_id in (select job.id from {visible_jobs(viewer)})
+        and cost.status = 'actual' and portion.amount > 0) spent
+    where left_to_bill > 0
     """
 }
 

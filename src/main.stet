@@ -12,6 +12,7 @@ import server/http
 import ./access { Role }
 import ./accounts
 import ./advances
+import ./backup
 import ./clients
 import ./closing
 import ./corrections
@@ -52,6 +53,7 @@ fn add_routes(edit router: http.Router<Text>) {
   corrections.add_routes(edit router)
   advances.add_routes(edit router)
   reports.add_routes(edit router)
+  backup.add_routes(edit router)
   closing.add_routes(edit router)
   router.health("/healthz", () => true)
 }

@@ -69,7 +69,7 @@ fn totals(lines: [Settled]) -> Figures {
 
 // ## For the client
 
-fn show_bill(viewer: Viewer, edit tx: Tx, id: Id<Jobs>) -> Bill {
+pub fn show_bill(viewer: Viewer, edit tx: Tx, id: Id<Jobs>) -> Bill {
   // Once it has read the books, it refuses nothing and replies with just their bill. So the reply
   // hides all that `bills.bill_hides_other_costs` says.
   claim fails == (jobs.show_job failed _ or books_of failed _)

@@ -1,12 +1,13 @@
 // These find each route by themselves, including any that's added later.
 import json
+import sql
 import server/access_test { Customer }
 import server/request_search
 import server/scenarios { TestClient }
 import server/test_db
 import ./steps {
-  add_account, add_client, advance_cash, category_line, created, finance, move_cash, order_line,
-  paper, paper_of, with_server,
+  add_account, add_client, advance_cash, category_line, created, estimate_of, finance, move_cash,
+  order_line, paper, paper_of, with_server,
 }
 
 with scenarios
@@ -19,12 +20,8 @@ fn add_job(client_id: Int, name: Str) -> (Int, Int) {
 }
 
 fn send_estimate(job: Int, name: Str) -> Int {
-  line = json.object()
-    .put("category", "{name} crew")
-    .put("pricing", "reimbursable")
-    .put("amount", 20)
-    .finish()
-  created(finance().post("/jobs/{job}/estimates", "\{\"lines\":[{line}]}"))
+  lines = estimate_of([("{name} crew", "reimbursable", 20), ("{name} studio", "fixed", 20)])
+  created(finance().post("/jobs/{job}/estimates", lines))
 }
 
 // Leaves the client with something at each stage, and returns one of its people and a producer.
@@ -78,12 +75,33 @@ fn set_up(name: Str) -> (TestClient, TestClient) {
   )
   rematch = json.object().put("job_id", job).put("category", "{name} crew").finish()
   expect producer.post("/costs/{open_order}/match", rematch).status() == 200
-  for list in ["/jobs", "/jobs/{other_job}/estimates", "/jobs/{job}/overruns"] {
+
+  _ = created(
+    producer.post("/shoots/{shoot}/crew-bills", paper("fixed no. {job}", "{name} studio", 9))
+  )
+  void =
+    created(producer.post("/shoots/{shoot}/crew-bills", paper("void no. {job}", "{name} crew", 1)))
+  expect producer.post("/costs/{void}/void", "").status() == 200
+
+  for list in [
+    "/jobs",
+    "/jobs/{other_job}/estimates",
+    "/jobs/{job}/overruns",
+    "/jobs/{job}/backup",
+  ] {
     expect client.get("{list}?after={client.get("{list}?limit=1").text_at("next")}").status() == 200
   }
 
   (client, producer)
 }
+
+// A backup only has the bills for the crew. One that the test voids was rightly shown until then,
+// so this goes by the set-up's own void bill, and not by status.
+const unrepaid_references: Sql = """
+  select reference from cost except
+  select reference from cost join portion on cost_id = id
+  where kind <> 'purchase_order' and category like '% crew' and reference not like 'void no. %'
+  """
 
 fn set_up_client(name: Str) -> Customer {
   (client, producer) = set_up(name)
@@ -96,7 +114,7 @@ fn set_up_client(name: Str) -> Customer {
       "/estimates/:id/withdraw", "/overruns/:id/withdraw",
     ],
     never_sees: [
-      ([client], "select reference from cost"),
+      ([client], unrepaid_references),
       ([client], "select name from shoot"),
       ([client], "select category from portion where category = 'unapproved drone'"),
     ],

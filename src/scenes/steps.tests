@@ -248,6 +248,14 @@ pub fn Agency.add_receipt(self, advance: Int, body: Str) -> Reply {
 pub fn close(job: Commercial) -> Reply { finance().post("/jobs/{job.id}/close", "") }
 pub fn reopen(job: Commercial) -> Reply { finance().post("/jobs/{job.id}/reopen", "") }
 
+// A page of a backup, with each item as in "camera, Hassan, 17, 600.00".
+pub fn backup_items(page: Reply) -> List<Text> {
+  List.filled_by(page.int_at("items.size"), i => {
+    texts = ["category", "payee", "reference"].map(field => page.text_at("items.{i}.{field}"))
+    "{texts.join(", ")}, {page.json_at("items.{i}.amount")}"
+  })
+}
+
 // One figure from each line of a bill or of actuals, as in "crew 60.00".
 pub fn by_line(report: Reply, figure: Str) -> List<Text> {
   List.filled_by(report.int_at("lines.size"), i => {

@@ -1,0 +1,138 @@
+import server/scenarios { Reply, anonymous }
+import ./steps {
+  Agency, Commercial, advance_cash, backup_items, category_line, close, created, estimate_of,
+  finance, paper, paper_of, with_agency,
+}
+
+with scenarios
+
+// The dairy and the bank each repay up to 100,000 of camera, and as much of catering.
+fn Agency.repay_at_cost(self) {
+  lines = estimate_of([("camera", "reimbursable", 100_000), ("catering", "reimbursable", 100_000)])
+  _ = @share_shoot(lines, lines)
+}
+
+// What the job's client is sent, which has to be just what a producer and finance are.
+fn Agency.backup_page(self, job: Commercial, query: Str = "") -> Reply {
+  path = "/jobs/{job.id}/backup{query}"
+  page = job.client.get(path)
+  expect @producer.get(path).body == page.body and finance().get(path).body == page.body
+  page
+}
+
+fn Agency.backup(self, job: Commercial) -> List<Text> { backup_items(@backup_page(job)) }
+
+test "each client is shown its own part of a crew bill and a receipt" {
+  with_agency(agency => {
+    agency.repay_at_cost()
+    _ = created(agency.add_bill(1, paper("17", "camera", 900)))
+    receipt = paper("882", "catering", 300, payee: "Abou Tarek")
+    _ = created(agency.add_receipt(created(advance_cash(1, 300)), receipt))
+
+    expect agency.backup_page(agency.dairy).body
+      == `{"items":[{"cost_id":1,"category":"camera","payee":"Hassan","reference":"17","amount":600.00},`
+        + `{"cost_id":2,"category":"catering","payee":"Abou Tarek","reference":"882","amount":200.00}]}`
+    expect agency.backup(agency.bank)
+      == ["camera, Hassan, 17, 300.00", "catering, Abou Tarek, 882, 100.00"]
+  })
+}
+
+test "an order isn't listed, and its invoices are until they're void" {
+  with_agency(agency => {
+    agency.repay_at_cost()
+    order = created(agency.add_order(1, paper("PO", "camera", 9000, payee: "Cairo Rental")))
+    expect agency.backup(agency.dairy).is_empty()
+
+    part = created(agency.add_part(order, "D1", 3000))
+    _ = created(agency.add_invoice(order, "F1", 6300))
+    expect agency.backup(agency.dairy)
+      == ["camera, Cairo Rental, D1, 2000.00", "camera, Cairo Rental, F1, 4200.00"]
+    expect agency.void(part).status() == 200
+    expect agency.backup(agency.dairy) == ["camera, Cairo Rental, F1, 4200.00"]
+  })
+}
+
+test "each line of a paper is an item, until the paper is void" {
+  with_agency(agency => {
+    agency.repay_at_cost()
+    lines = [
+      category_line("camera", 900),
+      category_line("catering", 600),
+      category_line("camera", 100, [(agency.bank.id, 1)]),
+    ]
+    id = created(agency.add_paper(1, paper_of("77", 1600, lines)))
+    expect agency.backup(agency.dairy)
+      == ["camera, Hassan, 77, 600.00", "catering, Hassan, 77, 400.00"]
+    expect agency.backup(agency.bank) == [
+      "camera, Hassan, 77, 300.00",
+      "catering, Hassan, 77, 200.00",
+      "camera, Hassan, 77, 100.00",
+    ]
+
+    expect agency.void_paper(id).status() == 200
+    expect agency.backup(agency.dairy).is_empty() and agency.backup(agency.bank).is_empty()
+  })
+}
+
+test "an item is spelled as on the bill, follows a match, and stays once its job is closed" {
+  with_agency(agency => {
+    agency.repay_at_cost()
+    cost = created(agency.add_bill(1, paper("17", "CAM ERA", 900)))
+    expect agency.backup(agency.dairy) == ["camera, Hassan, 17, 600.00"]
+    expect agency.backup(agency.bank) == ["camera, Hassan, 17, 300.00"]
+
+    expect agency.rematch(cost, agency.dairy, "catering").status() == 200
+    expect agency.backup(agency.dairy) == ["catering, Hassan, 17, 600.00"]
+    expect agency.backup(agency.bank) == ["camera, Hassan, 17, 300.00"]
+
+    before = agency.backup_page(agency.dairy)
+    expect close(agency.dairy).status() == 200
+    expect agency.backup_page(agency.dairy).body == before.body
+  })
+}
+
+test "a cost that comes to nothing for a client isn't listed" {
+  with_agency(agency => {
+    agency.repay_at_cost()
+    _ = created(agency.add_bill(1, paper("17", "camera", 0.01)))
+    expect agency.backup(agency.dairy) == ["camera, Hassan, 17, 0.01"]
+    expect agency.backup(agency.bank).is_empty()
+  })
+}
+
+test "a category that only an approved overrun names is listed" {
+  with_agency(agency => {
+    agency.repay_at_cost()
+    overrun = created(agency.ask_overrun(agency.dairy, "transport", 5000))
+    expect agency.dairy.client.post("/overruns/{overrun}/approve", "").status() == 200
+    _ = created(agency.add_bill(1, paper("17", "transport", 900, [(agency.dairy.id, 1)])))
+    expect agency.backup(agency.dairy) == ["transport, Hassan, 17, 900.00"]
+  })
+}
+
+test "a backup comes in pages" {
+  with_agency(agency => {
+    agency.repay_at_cost()
+    for number in 0..150 {
+      _ = created(agency.add_bill(1, paper("{number}", "camera", 3)))
+    }
+
+    all = List.filled_by(150, number => "camera, Hassan, {number}, 2.00")
+    first = agency.backup_page(agency.dairy)
+    second = agency.backup_page(agency.dairy, "?after={first.text_at("next")}")
+    expect backup_items(first) == all[..100] and backup_items(second) == all[100..]
+    expect not second.contains("next")
+  })
+}
+
+test "a backup is refused as its job's bill is" {
+  with_agency(agency => {
+    agency.repay_at_cost()
+    bank = agency.bank.client
+    expect bank.get("/jobs/1/backup").body == bank.get("/jobs/9/backup").body
+    for (caller, job, status) in [(bank, 1, 404), (bank, 9, 404), (anonymous(), 1, 401)] {
+      refused = caller.get("/jobs/{job}/backup")
+      expect refused.status() == status and refused.body == caller.get("/jobs/{job}/bill").body
+    }
+  })
+}
