@@ -1,7 +1,7 @@
 import server/scenarios { Reply, anonymous }
 import ./steps {
   Agency, Commercial, advance_cash, backup_items, category_line, close, created, estimate_of,
-  finance, paper, paper_of, with_agency,
+  finance, one_line, paper, paper_of, with_agency,
 }
 
 with scenarios
@@ -134,5 +134,59 @@ test "a backup is refused as its job's bill is" {
       refused = caller.get("/jobs/{job}/backup")
       expect refused.status() == status and refused.body == caller.get("/jobs/{job}/bill").body
     }
+  })
+}
+
+// ## What the client isn't charged for
+
+test "a line's limit goes to its costs in order, and the rest is left out" {
+  with_agency(agency => {
+    _ = agency.share_shoot(one_line("camera", 1000), one_line("camera", 600))
+    for number, category in ["camera", "cam era", "camera"] {
+      _ = created(agency.add_bill(1, paper("{number + 1}", category, 900)))
+    }
+
+    (dairy, bank) = (agency.dairy, agency.bank)
+    expect agency.backup(dairy) == ["camera, Hassan, 1, 600.00", "camera, Hassan, 2, 400.00"]
+    expect agency.backup(bank) == ["camera, Hassan, 1, 300.00", "camera, Hassan, 2, 300.00"]
+
+    // A later page counts the costs before it, and doesn't hint at those that the agency absorbs.
+    next = agency.backup_page(dairy, "?limit=1").text_at("next")
+    last = agency.backup_page(dairy, "?limit=1&after={next}")
+    expect backup_items(last) == ["camera, Hassan, 2, 400.00"] and not last.contains("next")
+
+    overrun = created(agency.ask_overrun(dairy, "camera", 200.01))
+    expect agency.backup(dairy)[1..] == ["camera, Hassan, 2, 400.00"]
+    expect dairy.client.post("/overruns/{overrun}/approve", "").status() == 200
+    expect agency.backup(dairy)[1..] == ["camera, Hassan, 2, 600.00", "camera, Hassan, 3, 0.01"]
+
+    expect agency.void(1).status() == 200
+    expect agency.backup(dairy) == ["camera, Hassan, 2, 600.00", "camera, Hassan, 3, 600.00"]
+  })
+}
+
+test "nothing is listed on a fixed line, even with an overrun, or before it's approved" {
+  with_agency(agency => {
+    (dairy, shoot) = (agency.dairy, created(agency.add_shoot([(1, 1)])))
+    estimate = created(agency.send_estimate(dairy))
+    for category in ["crew", "catering", "drone"] {
+      _ = created(agency.add_bill(shoot, paper(category, category, 60_000)))
+    }
+
+    expect agency.backup(dairy).is_empty()
+    expect dairy.client.post("/estimates/{estimate}/approve", "").status() == 200
+    _ = created(agency.ask_overrun(dairy, "drone", 500))
+    overrun = created(agency.ask_overrun(dairy, "crew", 20_000))
+    expect dairy.client.post("/overruns/{overrun}/approve", "").status() == 200
+    expect agency.backup(dairy) == ["catering, Hassan, catering, 20000.00"]
+  })
+}
+
+test "a category that looks like part of a database's list is listed as it is" {
+  category = each("null", `{"a",b}`, `it's \ 100%`)
+  with_agency(agency => {
+    _ = agency.share_shoot(one_line(category, 1000), one_line("camera", 1000))
+    _ = created(agency.add_bill(1, paper("17", category, 900)))
+    expect agency.backup(agency.dairy) == ["{category}, Hassan, 17, 600.00"]
   })
 }

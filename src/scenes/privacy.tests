@@ -66,6 +66,21 @@ test "a client can't tell what the agency absorbs, has ordered or has advanced" 
   })
 }
 
+test "a client can't tell how far a bill that it partly repays went over its limit" {
+  set_time_limit(2m)
+  two_worlds.run(with_server, worlds => {
+    agency = start_shooting()
+    _ = created(agency.add_bill(1, paper("1", "catering", 30_000)))
+    bill = worlds.secretly_either(
+      owner: agency.producer,
+      outsiders: [agency.dairy.client],
+      () => agency.add_bill(1, paper("2", "catering", 33_000)),
+      () => agency.add_bill(1, paper("2", "catering", 90_000)),
+    )
+    try_correcting(agency.dairy.client, created(bill))
+  })
+}
+
 test "a client can't tell how another's job on the same shoot is going" {
   set_time_limit(2m)
   two_worlds.run(with_server, worlds => {

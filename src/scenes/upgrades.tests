@@ -5,7 +5,7 @@ import server/scenarios { start_command }
 import server/test_db
 import ../database
 import ../main
-import ./steps { by_line, finance, order_state, paper, refusal, with_upgraded_server }
+import ./steps { backup_items, by_line, finance, order_state, paper, refusal, with_upgraded_server }
 
 with scenarios
 
@@ -162,6 +162,20 @@ test "old costs find their lines, and an old bill is found in another spelling" 
     expect bill.json_at("total") == "1200.00"
     again = finance().post("/shoots/1/crew-bills", paper("41", "crew", 10, payee: "احمد مصطفي"))
     expect refusal(again) == "409 duplicate"
+  })
+}
+
+test "old costs are each in the backup once, whatever spelling they were saved in" {
+  rows = old_jobs()
+    + old_estimate([("crew \u{200f}", "reimbursable"), ("crew", "reimbursable")])
+    + [
+      old_bill(1, "حسن", "1", "crew\u{200f}", 90),
+      old_bill(1, "حسن", "2", "crew", 80),
+      old_bill(1, "حسن", "3", "\u{ff43}rew", 70),
+    ]
+  with_upgraded_server(before_plain, rows, () => {
+    expect backup_items(finance().get("/jobs/1/backup"))
+      == ["crew, حسن, 1, 90.00", "crew, حسن, 2, 80.00", "crew, حسن, 3, 30.00"]
   })
 }
 
