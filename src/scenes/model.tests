@@ -450,6 +450,7 @@ fn Run.compare(self, job: Job) {
     "estimate", "overruns", "billable",
   ])
   expect bill.json_at("total") == total(lines, "billable")
+  @compare_backup(job, lines)
 
   expect listed(@agency.producer.get("{path}/moves"), "items", ["cost_id", "from", "to", "amount"])
     == @model.moves.filter(move => move.job == job).map(move => {
@@ -467,6 +468,34 @@ fn Run.compare(self, job: Job) {
     == waiting.overruns.map(at => "{@model.overruns[at].id}")
   expect paperwork.json_at("pending_estimate_id")
     == if waiting.estimates is [at] { "{@model.estimates[at].id}" } else { "null" }
+}
+
+// Reads it in small pages, as the client and as the agency.
+fn Run.compare_backup(self, job: Job, lines: [Line]) {
+  var items = List<Text>(), ids = Set<Int>(), charged = Map<Text, Egp>(), after = ""
+  loop {
+    path = "/jobs/{@jobs[job].id}/backup?limit=3&after={after}"
+    page = @jobs[job].client.get(path)
+    expect @agency.producer.get(path).body == page.body
+    items += listed(page, "items", ["cost_id", "category", "reference", "amount"])
+    for i in 0..page.int_at("items.size") {
+      expect ids.add(page.int_at("items.{i}.cost_id"))
+      charged.get_or_insert(page.text_at("items.{i}.category"), 0) += json.decode<Egp>(
+        page.json_at("items.{i}.amount")
+      )
+    }
+
+    if not page.contains("next") { break }
+    after = page.text_at("next")
+  }
+
+  expect items == @model.backup(job).map(repaid => {
+    "{repaid.cost.id} \"{repaid.item}\" \"{repaid.cost.reference}\" {Egp.units(repaid.amount)}"
+  })
+
+  // However a limit is shared out, the items come to just what's billed at cost.
+  at_cost = lines.filter(line => line.treatment == "reimbursable" and line.figures["billable"] > 0)
+  expect charged == Map.of(at_cost, line => ("{line.item}", Egp.units(line.figures["billable"])))
 }
 
 // A job with first prices starts with an approved estimate.

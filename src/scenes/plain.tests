@@ -191,3 +191,23 @@ fn Model.line(self, job: Job, item: Item) -> Line? {
     ]),
   }
 }
+
+// ## What a job's client repays
+
+pub data Repayment { cost: Cost, item: Item, amount: Int }
+
+// A cost is repaid for as much as it adds to a line at cost, once the earlier ones are on the bill.
+pub fn Model.backup(self, job: Job) -> List<Repayment> {
+  var repaid = List<Repayment>()
+  for cost in @costs {
+    item = cost.items[job]
+    line = @line(job, item) else continue
+    if cost.state is not :spent or line.treatment != "reimbursable" { continue }
+
+    earlier = repaid.filter(other => other.item == item).sum(other => other.amount)
+    amount = min(cost.parts()[job], line.figures["estimate"] + line.figures["overruns"] - earlier)
+    if amount > 0 { repaid.push(Repayment { cost, item, amount }) }
+  }
+
+  repaid
+}
