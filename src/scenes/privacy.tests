@@ -78,6 +78,7 @@ test "a client can't tell how far a bill that it partly repays went over its lim
       () => agency.add_bill(1, paper("2", "catering", 90_000)),
     )
     try_correcting(agency.dairy.client, created(bill))
+    expect agency.dairy.client.post("/estimates/4/withdraw", "").status() == 403
   })
 }
 
