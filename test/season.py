@@ -6,6 +6,7 @@ import subprocess
 import time
 import urllib.error
 import urllib.request
+from collections import Counter
 from concurrent.futures import ThreadPoolExecutor
 from decimal import Decimal
 
@@ -128,6 +129,42 @@ def largest_papers():
     assert (total(jobs, "actual"), total(jobs, "committed")) == (0, 100 * MOST)
 
 
+def backup(job, token=ADMIN):
+    """Every item, with each page from the other server."""
+    items, after = [], ""
+    while after is not None:
+        page = call(f"/jobs/{job}/backup?after={after}", token=token, copy=len(items) // 100 % 2)
+        items += page["items"]
+        after = page.get("next")
+    return items
+
+
+def largest_backup(papers):
+    """Papers of 100 lines take each of 500 lines at cost over its limit, in two spellings."""
+    (job,), token = add_jobs(1)
+    limit = papers // 5 * 10_000_000 - 15_000_000
+    lines = [{"category": category(n), "pricing": "reimbursable", "amount": limit} for n in range(500)]
+    estimate = call(f"/jobs/{job}/estimates", {"lines": lines})["id"]
+    call(f"/estimates/{estimate}/approve", {}, token)
+    shoot = call("/shoots", {"name": "The long shoot", "shares": [{"job_id": job, "weight": 1}]})["id"]
+    for number in range(papers):
+        names = [category(number % 5 * 100 + n).replace("0", "0٠"[number % 2]) for n in range(100)]
+        paper = {"payee": "𐐂" * 200, "reference": str(number).rjust(200, "6"), "total": MOST}
+        lines = [{"category": name, "amount": MOST // 100} for name in names]
+        call(f"/shoots/{shoot}/papers", {**paper, "lines": lines})
+
+    items = backup(job, token)
+    assert items == backup(job)
+    ids = [item["cost_id"] for item in items]
+    assert ids == sorted(set(ids)) and len(ids) == (papers - 5) * 100
+
+    charged = Counter()
+    for item in items:
+        charged[item["category"]] += item["amount"]
+    bill = call(f"/jobs/{job}/bill", token=token)
+    assert charged == {line["category"]: line["billable"] for line in bill["lines"]}
+
+
 def rush_of_papers(count):
     """Each paper is sent to both servers at once, and all of them have a part on the same order."""
     jobs, _ = add_jobs(6)
@@ -188,6 +225,7 @@ with open("server.log", "w") as log:
         largest_inputs()
         largest_correction()
         largest_papers()
+        largest_backup(25)
         rush_of_papers(100)
         rush(int(os.environ.get("PAPERS", 1000)))
     finally:
