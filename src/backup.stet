@@ -41,6 +41,21 @@ fn list_backup(viewer: Viewer, edit tx: Tx, id: Id<Jobs>, paging: Paging) -> Pag
 }
 
 fn repaid_at_cost(lines: [BillLine], spellings: [Spelling]) -> List<Repaid> {
+  // A spelling only goes to a line of its own category, and one that the client repays at cost.
+  claim every repaid in result {
+    lines.has(repaid.line)
+      and repaid.line.treatment is :reimbursable
+      and repaid.line.category.key == repaid.spelling.category.key
+  }
+
+  // No spelling is missed. A bill has only one line for each category.
+  claim every spelling in spellings {
+    key = spelling.category.key
+    result.any(repaid => repaid.spelling == spelling)
+      or lines.all(line => line.category.key != key)
+      or lines.any(line => line.category.key == key and line.treatment is not :reimbursable)
+  }
+
   spellings.filter_map(spelling => {
     line = try lines.first_where(line => line.category.key == spelling.category.key)
     if line.treatment is :reimbursable { Repaid { spelling, line } } else { none }
