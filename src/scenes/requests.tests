@@ -1,9 +1,9 @@
 // A request that says more than its route takes is refused, and isn't carried out without that
 // part.
-import server/scenarios { as_user }
+import server/scenarios { Reply }
 import server/test_db
 import ./steps {
-  Agency, add_account, category_line, close, created, finance, one_line, paper, paper_of, totals_of,
+  Agency, advance_cash, category_line, created, finance, one_line, paper, paper_of, totals_of,
   with_agency,
 }
 
@@ -45,5 +45,80 @@ test "a shared cost isn't voided for every job when one job is named" {
 
     expect agency.producer.post("/costs/1/void", `{}`).status() == 200
     expect totals_of(jobs, "billable") == "0.00 0.00"
+  })
+}
+
+// ## Every route
+// These find each route by themselves, including any that's added later.
+
+// Gives each kind of row one whose id is 1.
+fn Agency.fill_books(self) {
+  @overrun_camera()
+  _ = created(@add_paper(1, paper_of("2", 10, [category_line("camera", 10)])))
+  _ = created(advance_cash(1, 100))
+}
+
+// Calls a route for id 1, as finance, or as the client if only the client may.
+fn Agency.try_route(self, method: Str, pattern: Str, query: Str = "", body: Str = "") -> Reply {
+  is_answer = pattern.ends_with("/approve") or pattern.ends_with("/decline")
+  caller = if is_answer { @dairy.client } else { finance() }
+  caller.call(method, pattern.replace(":id", "1") + query, body)
+}
+
+test "no write takes a field that it doesn't know, or a body that isn't an object" {
+  with_agency(agency => {
+    agency.fill_books()
+    before = test_db.read_rows()
+    writes = scenarios.served_routes().filter(((method, _)) => method != "GET")
+    expect writes.has(("DELETE", "/accounts/:id/token"))
+
+    var taken = Set<Text>()
+    for (method, pattern) in writes {
+      for body in [
+        `{"x": 1}`,
+        `{"x": null}`,
+        `{"": {}}`,
+        `{}{}`,
+        "[]",
+        "null",
+        "0",
+        `""`,
+        " ",
+        "x=1",
+      ] {
+        if agency.try_route(method, pattern, body: body).status() != 400 {
+          taken.add("{method} {pattern}")
+        }
+      }
+    }
+
+    expect taken.keys() == []
+    expect test_db.read_rows() == before
+  })
+}
+
+test "a write that has no fields takes an empty body or an empty object" {
+  body = each("", `{}`, " \{\n}\n")
+  with_agency(agency => {
+    agency.fill_books()
+    (producer, bank) = (agency.producer, agency.bank)
+    for (caller, verb) in [
+      (producer, "withdraw"),
+      (bank.client, "decline"),
+      (bank.client, "approve"),
+    ] {
+      estimate = created(agency.send_estimate(bank))
+      expect caller.post("/estimates/{estimate}/{verb}", body).status() == 200
+      overrun = created(agency.ask_overrun(agency.dairy, "camera", 1))
+      answerer = if verb == "withdraw" { producer } else { agency.dairy.client }
+      expect answerer.post("/overruns/{overrun}/{verb}", body).status() == 200
+    }
+
+    for path in ["/costs/1/void", "/papers/1/void", "/jobs/2/close", "/jobs/2/reopen"] {
+      expect finance().post(path, body).status() == 200
+    }
+
+    expect finance().post("/accounts/2/token", body).status() == 201
+    expect finance().call("DELETE", "/accounts/2/token", body).status() == 204
   })
 }
