@@ -21,6 +21,7 @@
 15. No cost is listed twice in a job's backup.
 16. The agency is shown just the backup that the client is.
 17. A backup's items on a line add up exactly to what the bill charges for that line at cost, and it has no others.
+18. A request that has a field that its route doesn't take changes nothing.
 
 ## Other rules
 - The piastres that don't divide evenly go to the jobs that rounding cost the most, and in a tie to the job with the lowest id.

@@ -10,6 +10,7 @@ import server/row_ids { Id }
 import server/verbs { Verbs }
 import ./access { Accounts, Clients, Finance, Role }
 import ./fields { Name, Paging }
+import ./requests { NoBody }
 
 pub fn add_routes(edit router: http.Router<Text>) {
   router.query("GET /accounts", list_accounts)
@@ -46,14 +47,14 @@ fn add_account(finance: Finance, edit tx: Tx, new: NewAccount) -> Created<Accoun
 }
 
 // The account's last token stops working.
-fn replace_token(finance: Finance, edit tx: Tx, id: Id<Accounts>) -> http.Response {
+fn replace_token(finance: Finance, edit tx: Tx, id: Id<Accounts>, _: NoBody) -> http.Response {
   refuse_admin(id)
   token = auth.new_token()
   tx.must_change("update {access.accounts(finance)} set token_hash = {token.hash} where id = {id}")
   http.json_with_token(201, "token", token)
 }
 
-fn revoke_token(finance: Finance, edit tx: Tx, id: Id<Accounts>) {
+fn revoke_token(finance: Finance, edit tx: Tx, id: Id<Accounts>, _: NoBody) {
   refuse_admin(id)
   tx.must_change("update {access.accounts(finance)} set token_hash = null where id = {id}")
 }

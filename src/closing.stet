@@ -10,6 +10,7 @@ import ./advances { Advance, Standing }
 import ./costs
 import ./jobs { Job }
 import ./overruns { Overrun }
+import ./requests { NoBody }
 
 pub fn add_routes(edit router: http.Router<Text>) {
   router.query("GET /jobs/:id/paperwork", show_paperwork)
@@ -94,7 +95,7 @@ fn show_paperwork(staff: Staff, edit tx: Tx, id: Id<Jobs>) -> Paperwork {
   }
 }
 
-fn close(finance: Finance, edit tx: Tx, id: Id<Jobs>) -> Job {
+fn close(finance: Finance, edit tx: Tx, id: Id<Jobs>, _: NoBody) -> Job {
   // It closes the job that was asked for. main.stet claims that its papers were in order.
   claim before set_status(_, _, job, status) {
     status is :closed and last jobs.find(_, _, id) returned found and found == job
@@ -116,7 +117,7 @@ fn close(finance: Finance, edit tx: Tx, id: Id<Jobs>) -> Job {
 }
 
 // This is how a late bill gets in.
-fn reopen(finance: Finance, edit tx: Tx, id: Id<Jobs>) -> Job {
+fn reopen(finance: Finance, edit tx: Tx, id: Id<Jobs>, _: NoBody) -> Job {
   set_status(edit tx, finance, jobs.find(edit tx, finance.staff, id), :open)
 }
 

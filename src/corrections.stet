@@ -13,6 +13,7 @@ import ./fields { Paging }
 import ./jobs
 import ./money { Egp }
 import ./orders
+import ./requests { NoBody }
 
 pub fn add_routes(edit router: http.Router<Text>) {
   router.query("GET /jobs/:id/moves", list_moves)
@@ -29,7 +30,7 @@ fn check_correctable(status: CostStatus) {
   }
 }
 
-fn void_cost(staff: Staff, edit tx: Tx, id: Id<Costs>) -> Cost {
+fn void_cost(staff: Staff, edit tx: Tx, id: Id<Costs>, _: NoBody) -> Cost {
   heading = costs.show_cost(staff, edit tx, id).heading.value
   entry = heading.entry.value
   if entry.paper_id is some(paper_id) {

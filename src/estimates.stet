@@ -15,6 +15,7 @@ import ./category { Category }
 import ./fields { Note, Paging }
 import ./jobs
 import ./money { Amount }
+import ./requests { NoBody }
 
 pub fn add_routes(edit router: http.Router<Text>) {
   router.query("GET /jobs/:id/estimates", list_estimates)
@@ -99,11 +100,11 @@ fn add_estimate(staff: Staff, edit tx: Tx, id: Id<Jobs>, new: NewEstimate) -> Cr
   Created(Estimate { heading: format.Flat(heading), lines: new.lines })
 }
 
-fn approve(approver: Approver, edit tx: Tx, id: Id<Estimates>) -> Estimate {
+fn approve(approver: Approver, edit tx: Tx, id: Id<Estimates>, _: NoBody) -> Estimate {
   answer(approver, edit tx, id, :approved)
 }
 
-fn decline(approver: Approver, edit tx: Tx, id: Id<Estimates>) -> Estimate {
+fn decline(approver: Approver, edit tx: Tx, id: Id<Estimates>, _: NoBody) -> Estimate {
   answer(approver, edit tx, id, :declined)
 }
 
@@ -113,7 +114,7 @@ fn answer(approver: Approver, edit tx: Tx, id: Id<Estimates>, outcome: Approval)
   show_estimate(approver.viewer, edit tx, id)
 }
 
-fn withdraw(staff: Staff, edit tx: Tx, id: Id<Estimates>) -> Estimate {
+fn withdraw(staff: Staff, edit tx: Tx, id: Id<Estimates>, _: NoBody) -> Estimate {
   approvals.decide(
     edit tx,
     access.estimates(staff),

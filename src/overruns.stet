@@ -14,6 +14,7 @@ import ./estimates
 import ./fields { Note, Paging }
 import ./jobs
 import ./money { PositiveAmount }
+import ./requests { NoBody }
 
 pub fn add_routes(edit router: http.Router<Text>) {
   router.query("GET /jobs/:id/overruns", list_overruns)
@@ -53,11 +54,11 @@ fn add_overrun(staff: Staff, edit tx: Tx, id: Id<Jobs>, new: NewOverrun) -> Crea
     """)))
 }
 
-fn approve(approver: Approver, edit tx: Tx, id: Id<Overruns>) -> Overrun {
+fn approve(approver: Approver, edit tx: Tx, id: Id<Overruns>, _: NoBody) -> Overrun {
   answer(approver, edit tx, id, :approved)
 }
 
-fn decline(approver: Approver, edit tx: Tx, id: Id<Overruns>) -> Overrun {
+fn decline(approver: Approver, edit tx: Tx, id: Id<Overruns>, _: NoBody) -> Overrun {
   answer(approver, edit tx, id, :declined)
 }
 
@@ -67,7 +68,7 @@ fn answer(approver: Approver, edit tx: Tx, id: Id<Overruns>, outcome: Approval) 
   row.required(tx.find<Overrun>(overruns, id))
 }
 
-fn withdraw(staff: Staff, edit tx: Tx, id: Id<Overruns>) -> Overrun {
+fn withdraw(staff: Staff, edit tx: Tx, id: Id<Overruns>, _: NoBody) -> Overrun {
   overruns = access.overruns(staff)
   approvals.decide(edit tx, overruns, id.value, :withdrawn, access.account_id(staff.id))
   row.required(tx.find<Overrun>(overruns, id))

@@ -16,6 +16,7 @@ import ./costs { Cost, CostStatus, Entry, Portion }
 import ./fields { Name, Note }
 import ./money { Egp, PositiveAmount }
 import ./orders
+import ./requests { NoBody }
 import ./shares { Shares }
 import ./shoots
 import ./spelling
@@ -155,7 +156,7 @@ fn find_order(edit tx: Tx, staff: Staff, id: Id<Costs>, shoot_id: Id<Shoots>, pa
   costs.show_cost(staff, edit tx, id)
 }
 
-fn void_paper(staff: Staff, edit tx: Tx, id: Id<Papers>) -> Paper {
+fn void_paper(staff: Staff, edit tx: Tx, id: Id<Papers>, _: NoBody) -> Paper {
   paper = show_paper(staff, edit tx, id)
   if paper.status is :void { fail error.conflict("That paper is void.", code: "void") }
   for line in paper.costs { corrections.void(edit tx, staff, line.heading.value) }
