@@ -2,10 +2,11 @@
 import sql
 import server/db { Schema }
 import server/scenarios { start_command }
-import server/test_db
 import ../database
-import ../main
-import ./steps { backup_items, by_line, finance, order_state, paper, refusal, with_upgraded_server }
+import ./steps {
+  backup_items, by_line, finance, order_state, paper, refusal, with_old_database,
+  with_upgraded_server,
+}
 
 with scenarios
 
@@ -24,12 +25,22 @@ fn old_jobs() -> List<Sql> {
 
 // A crew bill on the job's own shoot.
 fn old_bill(job: Int, payee: Str, reference: Str, category: Str = "crew", amount: Int = 10) -> Sql {
-  key = payee.replace(" ", "")
+  keyed_bill(job, payee, reference, (payee.replace(" ", ""), reference), category, amount)
+}
+
+fn keyed_bill(
+  job: Int,
+  payee: Str,
+  reference: Str,
+  keys: (Str, Str),
+  category: Str = "crew",
+  amount: Int = 10,
+) -> Sql {
   """
     with bill as (
       insert into cost (shoot_id, kind, status, payee, payee_key, reference, reference_key, amount,
         description, entered_by)
-      values ({job}, 'crew_bill', 'actual', {payee}, {key}, {reference}, {reference}, {amount}, '', 1)
+      values ({job}, 'crew_bill', 'actual', {payee}, {keys.0}, {reference}, {keys.1}, {amount}, '', 1)
       returning id)
     insert into portion select id, {job}, 1, {category}, {amount} from bill
     """
@@ -39,18 +50,11 @@ const close_first_job: Sql = "update job set status = 'closed' where id = 1"
 
 // Expects the server not to start on these rows, and to name the migration that stopped it.
 fn expect_no_start(inserts: [Sql], step: Str, migrated: Size = before_plain) {
-  test_db.run(
-    main.main,
-    database.Migrations.steps[..migrated],
-    autostart: false,
-    settings: ["ADMIN_TOKEN=the-admin's-token-for-tests"],
-    inserts: inserts,
-    () => {
-      since = scenarios.checkpoint()
-      expect start_command("").wait_for_exit(1m) == 2
-      expect since.was_logged("Migration step {step} was rejected with P0001")
-    },
-  )
+  with_old_database(migrated, inserts, () => {
+    since = scenarios.checkpoint()
+    expect start_command("").wait_for_exit(1m) == 2
+    expect since.was_logged("Migration step {step} was rejected with P0001")
+  })
 }
 
 test "an old bill is found in its saved spelling and its plain one, even on a closed job" {
@@ -237,6 +241,54 @@ test "an old portion's move is on record, however its category was saved" {
 
     moves = finance().get("/jobs/1/moves")
     expect moves.int_at("items.size") == 1 and moves.text_at("items.0.from") == "crew"
+  })
+}
+
+// ## Bills that the migrations gave the wrong keys
+
+const fully_migrated: Size = database.Migrations.steps.size
+
+fn send_again(payee: Str, reference: Str) -> Text {
+  reply = finance().post("/shoots/1/crew-bills", paper(reference, "crew", 900, payee: payee))
+  if reply.status() == 201 { "201" } else { refusal(reply) }
+}
+
+fn crew_at_cost() -> List<Sql> {
+  old_jobs() + old_estimate([("crew", "reimbursable")], 50_000)
+}
+
+// The refusal came after `key_papers_by_plain_spelling`, which doesn't run again.
+test "a bill that the oldest build took after a refused upgrade is found" {
+  (payee, reference) =
+    each(("حسن", "\u{6f1}\u{6f9}"), ("حسن\u{200f}", "19"), ("\u{fea3}\u{feb4}\u{fee6}", "19"))
+  void: Sql = "update cost set status = 'void', voided_by = 1 where id = 2"
+  bills = [
+    old_bill(1, "أحمد", "41", amount: 900),
+    old_bill(1, "احمد", "41", amount: 900),
+    void,
+    old_bill(1, payee, reference, amount: 900),
+  ]
+  with_upgraded_server(before_everyday, crew_at_cost() + bills, () => {
+    expect send_again(payee, reference) == "409 duplicate"
+    expect finance().get("/jobs/1/bill").json_at("total") == "1800.00"
+  })
+}
+
+test "the server doesn't start on a copy that the oldest build took after a refused upgrade" {
+  bills = [
+    keyed_bill(1, "حسن", "\u{6f1}\u{6f9}", ("حسن", "19")),
+    old_bill(1, "حسن", "\u{6f1}\u{6f9}"),
+  ]
+  with_old_database(each(before_everyday, fully_migrated), crew_at_cost() + bills, () => {
+    expect start_command("").wait_for_exit(1m) == 2
+  })
+}
+
+test "an old bill in Devanagari digits is found, even if the database was already upgraded" {
+  rows = crew_at_cost() + [old_bill(1, "१२", "7", amount: 900)]
+  with_upgraded_server(each(before_plain, fully_migrated), rows, () => {
+    expect send_again("१२", "7") == "409 duplicate"
+    expect finance().get("/jobs/1/bill").json_at("total") == "900.00"
   })
 }
 
