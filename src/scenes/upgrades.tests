@@ -1,16 +1,19 @@
 // The server starts on rows that older builds saved.
 import sql
-import server/db { Schema }
+import server/db { Db, Schema }
 import server/scenarios { start_command }
+import server/test_db
 import ../database
+import ../spelling
 import ./steps {
-  backup_items, by_line, finance, order_state, paper, refusal, with_old_database,
+  backup_items, by_line, finance, order_state, paper, refusal, start_upgraded, with_old_database,
   with_upgraded_server,
 }
 
 with scenarios
 
 // How many migrations had run before each change of the rule.
+const oldest: Size = 26
 const before_plain: Size = 52
 const before_everyday: Size = 55
 
@@ -44,6 +47,12 @@ fn keyed_bill(
       returning id)
     insert into portion select id, {job}, 1, {category}, {amount} from bill
     """
+}
+
+fn run_sql(statement: Sql) {
+  with db.Pool = db.new_pool(), Db = test_db.of_scene() {
+    db.transaction(tx => tx.execute(db.unchecked(statement)))
+  }
 }
 
 const close_first_job: Sql = "update job set status = 'closed' where id = 1"
@@ -289,6 +298,77 @@ test "an old bill in Devanagari digits is found, even if the database was alread
   with_upgraded_server(each(before_plain, fully_migrated), rows, () => {
     expect send_again("१२", "7") == "409 duplicate"
     expect finance().get("/jobs/1/bill").json_at("total") == "900.00"
+  })
+}
+
+// An upgrade can stop after any migration, and an old build can then save more bills. So these
+// tests take nothing for granted about a saved key, and go by what was typed.
+const stages: List<Size> = [
+  oldest,
+  before_plain,
+  before_plain + 2,
+  before_everyday,
+  before_parts,
+  fully_migrated,
+]
+
+// Each pair is one word, and no two pairs are the same word.
+const same_words: List<(Text, Text)> = [
+  ("حسن\u{200f}", "\u{fea3}\u{feb4}\u{fee6}"),
+  ("أحمد", "احمد"),
+  ("\u{6f1}\u{6f9}", "19"),
+  ("१२", "12"),
+  ("\u{3d2}", "υ"),
+  ("\u{33c0}", "kω"),
+  ("Straße", "STRASSE"),
+  ("a\u{2028}b", "A B"),
+]
+
+test "each old bill is found in any spelling, whatever key it was saved with" {
+  // Each has the keys that the next one should have, or else ones that nothing should.
+  has_others_keys = each(true, false)
+  bills = List.filled_by(same_words.size, i => {
+    key = if has_others_keys {
+      spelling.key(same_words[(i + 1) % same_words.size].0)
+    } else {
+      "?{i}"
+    }
+
+    keyed_bill(1, same_words[i].0, same_words[i].0, (key, key))
+  })
+
+  with_upgraded_server(each(stages), old_jobs() + bills + [close_first_job], () => {
+    for i, (saved, other) in same_words {
+      for word in [saved, other] {
+        again = finance().post("/shoots/2/crew-bills", paper(word, "crew", 10, payee: word))
+        expect again.body.contains("That's already cost {i + 1}.")
+      }
+    }
+
+    expect test_db.rows("select tgname from pg_trigger where tgenabled <> 'O'") == []
+  })
+}
+
+// With no migration run, the old build can still start, and void them.
+test "two copies of a bill stop the server before it changes anything, whatever their keys" {
+  bills = List.filled_by(2 * same_words.size, i => {
+    (one, other) = same_words[i / 2]
+    word = if i % 2 == 0 { one } else { other }
+    keyed_bill(1 + i % 2, word, word, ("?{i}", "?{i}"))
+  })
+
+  with_old_database(each(stages), old_jobs() + bills, () => {
+    before = (test_db.read_rows(), test_db.rows("select count(*) from st_step"))
+    since = scenarios.checkpoint()
+    expect start_command("").wait_for_exit(1m) == 2
+    expect since.was_logged(
+      "1 and 2; 3 and 4; 5 and 6; 7 and 8; 9 and 10; 11 and 12; 13 and 14; 15 and 16"
+    )
+    expect (test_db.read_rows(), test_db.rows("select count(*) from st_step")) == before
+
+    run_sql("update cost set status = 'void', voided_by = 1 where id % 2 = 1")
+    start_upgraded()
+    expect finance().get("/jobs/2/actuals").json_at("totals.actual") == "80.00"
   })
 }
 
