@@ -9,7 +9,7 @@
 3. A reimbursable line never bills more than was spent, or beyond its approved limit.
 4. A job can't close while a cash advance is unaccounted for, and its figures don't move while it's closed.
 5. A client is billed only for what that client approved.
-6. No bill is counted twice.
+6. No bill is counted twice, whichever build saved it.
 7. A client never sees another client's work, what a fixed-price line cost, or what the agency absorbs.
 8. Spellings that count as the same never count a bill twice or split a line, by any route.
 9. A client is never shown a misspelling that the comparison made.

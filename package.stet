@@ -9,4 +9,6 @@ limits src/main.stet
   only src/access may use server/tables
   only src/reports may use src/access.charges_to_settle
   only src/backup may use src/access.spellings_to_match, src/access.repaid_costs
+  only src/upgrade may use src/access.bills_to_key, src/access.copies_under
+  only src/main may use src/upgrade.refuse_copies, src/upgrade.correct_keys
   nobody may use db.unchecked

@@ -14,6 +14,7 @@ import server/tables
 import server/verbs
 import ./backup { Item, Repaid, Spelling }
 import ./settlement { Charge }
+import ./upgrade { CostKeys, SavedBill }
 
 // ## Callers
 
@@ -282,6 +283,27 @@ pub fn repaid_costs(viewer: Viewer, job_id: Id<Jobs>, repaid: [Repaid]) -> sql.R
       where portion.job_id = {job_id} and portion.job_id in (select job.id from {visible_jobs(viewer)})
         and cost.status = 'actual' and portion.amount > 0) spent
     where left_to_bill > 0
+    """
+}
+
+// These two run at startup, for no caller, and on the table as any older build left it.
+pub fn bills_to_key() -> sql.Statement<SavedBill> {
+  "select id, payee, payee_key, reference, reference_key from {Costs.rows()} where status <> 'void'"
+}
+
+// The ids of each set of costs that would be one bill with these keys. A paper is named by its
+// first line, and a table from before papers has no `paper_line`.
+pub fn copies_under(corrected: [CostKeys]) -> sql.Statement<Text> {
+  (ids, payee_keys, reference_keys) = upgrade.columns(corrected)
+  """
+    select coalesce(string_agg(cost.id::text, ' and ' order by cost.id), '')
+    from {Costs.rows()}
+      left join unnest({ids}::bigint[], {payee_keys}::text[], {reference_keys}::text[])
+        corrected (id, payee_key, reference_key) on corrected.id = cost.id
+    where status <> 'void' and coalesce(to_jsonb(cost) ->> 'paper_line', '1') = '1'
+    group by coalesce(corrected.payee_key, cost.payee_key),
+      coalesce(corrected.reference_key, cost.reference_key), kind = 'purchase_order'
+    having count(*) > 1 order by min(cost.id)
     """
 }
 

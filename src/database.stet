@@ -1,4 +1,5 @@
 // The tables, and the rules that the database checks before each commit.
+import sql
 import server/db
 import server/db_rules
 import server/idempotency_sql
@@ -662,5 +663,23 @@ pub Migrations is db.Schema {
             (kind = 'receipt') = (advance_id is not null) or kind = 'invoice' and paper_id is not null)
         """,
     ),
+    db.step("create_set_cost_keys", create_set_cost_keys).ignorable(),
   ]
 }
+
+// For upgrade.stet. No figure changes, so the rules are off while it runs, which only the table's
+// owner can do. One cost's new key may be another's old one, so each first gets a key with a space,
+// which no other has.
+pub const create_set_cost_keys: Sql = """
+  create function set_cost_keys(ids bigint[], payee_keys text[], reference_keys text[])
+  returns void language plpgsql as $$
+    begin
+      alter table cost disable trigger user;
+      update cost set payee_key = ' ' || id where id = any(ids);
+      update cost set payee_key = corrected.payee_key, reference_key = corrected.reference_key
+      from unnest(ids, payee_keys, reference_keys) corrected (id, payee_key, reference_key)
+      where corrected.id = cost.id;
+      alter table cost enable trigger user;
+    end
+  $$
+  """

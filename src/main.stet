@@ -25,6 +25,7 @@ import ./overruns
 import ./papers
 import ./reports
 import ./shoots
+import ./upgrade
 
 // Whichever route closes a job, it has just found that job's papers in order, in the same
 // transaction.
@@ -77,7 +78,10 @@ fn main() {
   // Transactions behave as if they ran one at a time, across all copies of the server. So what a
   // handler has checked is still true when it commits.
   var opened = db.open_from_settings(db.all_serializable())
+  upgrade.wait_for_database(edit opened)
+  with Db = opened { upgrade.refuse_copies() }
   opened.migrate<database.Migrations>()
+  with Db = opened { upgrade.correct_keys() }
 
   // Up to four cores serve requests. They share what's created above, and the database's
   // connections. Each has its own copy of anything that's created inside this call.

@@ -16,8 +16,9 @@ pub fn plain(typed: Str) -> Text {
 expect plain("\u{200f}\u{fea3}\u{feb4}\u{fee6} Ali") == "حسن Ali"
 
 // Two payees, references or categories are the same if their keys are, and one whose key is empty
-// is blank. A key is often a misspelling, so never show one. Papers' keys are saved, so a change
-// here needs a migration that brings the old ones up to date.
+// is blank. A key is often a misspelling, so never show one. Bills' keys are saved, and
+// upgrade.stet brings them up to date. A change here still needs a migration, to block older builds
+// and to check the saved categories.
 pub fn key(typed: Str) -> Text {
   var text = unicode.name_key(plain(typed))
 

@@ -1,10 +1,9 @@
 // A request that says more than its route takes is refused, and isn't carried out without that
 // part.
 import server/scenarios { Reply }
-import server/test_db
 import ./steps {
-  Agency, advance_cash, category_line, created, finance, one_line, paper, paper_of, totals_of,
-  with_agency,
+  Agency, advance_cash, all_rows, category_line, created, finance, one_line, paper, paper_of,
+  totals_of, with_agency,
 }
 
 with scenarios
@@ -68,7 +67,7 @@ fn Agency.try_route(self, method: Str, pattern: Str, query: Str = "", body: Str 
 test "no write takes a field that it doesn't know, or a body that isn't an object" {
   with_agency(agency => {
     agency.fill_books()
-    before = test_db.read_rows()
+    before = all_rows()
     writes = scenarios.served_routes().filter(((method, _)) => method != "GET")
     expect writes.has(("DELETE", "/accounts/:id/token"))
 
@@ -93,7 +92,7 @@ test "no write takes a field that it doesn't know, or a body that isn't an objec
     }
 
     expect taken.keys() == []
-    expect test_db.read_rows() == before
+    expect all_rows() == before
   })
 }
 

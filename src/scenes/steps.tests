@@ -39,6 +39,18 @@ pub fn with_upgraded_server(migrated: Size, inserts: [Sql], scene: fn()) {
   })
 }
 
+// Every row of every table but the library's. A scene can't call `test_db.read_rows`, since its
+// database may then refuse connections.
+pub fn all_rows() -> List<List<Text?>> {
+  tables = test_db.rows(
+    "select tablename from pg_tables where schemaname = 'public' and tablename !~ '^st_' order by 1"
+  )
+  tables.flat_map(found => {
+    table = sql.any_name(found[0] else panic("a table has a name"))
+    test_db.rows("select saved::text from {table} saved order by 1")
+  })
+}
+
 fn with_token(name: Str, token: Str) -> TestClient {
   as_user(name).with_header("authorization", "Bearer {token}")
 }

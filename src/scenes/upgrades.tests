@@ -6,8 +6,8 @@ import server/test_db
 import ../database
 import ../spelling
 import ./steps {
-  backup_items, by_line, finance, order_state, paper, refusal, start_upgraded, with_old_database,
-  with_upgraded_server,
+  all_rows, backup_items, by_line, category_line, created, finance, order_line, order_state, paper,
+  paper_of, refusal, start_upgraded, with_agency, with_old_database, with_upgraded_server,
 }
 
 with scenarios
@@ -57,14 +57,17 @@ fn run_sql(statement: Sql) {
 
 const close_first_job: Sql = "update job set status = 'closed' where id = 1"
 
-// Expects the server not to start on these rows, and to name the migration that stopped it.
-fn expect_no_start(inserts: [Sql], step: Str, migrated: Size = before_plain) {
+// Expects the server not to start on these rows, and to log why.
+fn expect_no_start(inserts: [Sql], why: Str, migrated: Size = before_plain) {
   with_old_database(migrated, inserts, () => {
     since = scenarios.checkpoint()
     expect start_command("").wait_for_exit(1m) == 2
-    expect since.was_logged("Migration step {step} was rejected with P0001")
+    expect since.was_logged(why)
   })
 }
+
+fn rejected(step: Str) -> Text { "Migration step {step} was rejected with P0001" }
+fn one_bill(one: Int, other: Int) -> Text { "These costs are one bill: \"{one} and {other}\"" }
 
 test "an old bill is found in its saved spelling and its plain one, even on a closed job" {
   (payee, reference) = ("\u{fea3}\u{feb4}\u{fee6}\u{200f}", "\u{202a}№\u{6f1}\u{6f9}\u{202c}")
@@ -84,7 +87,7 @@ test "an old bill is found in its saved spelling and its plain one, even on a cl
 
 test "the server doesn't start while a bill is counted twice" {
   bills = [old_bill(1, "حسن", "19"), old_bill(1, "حسن", "20"), old_bill(2, "حسن\u{200f}", "19")]
-  expect_no_start(old_jobs() + bills, "key_papers_by_plain_spelling")
+  expect_no_start(old_jobs() + bills, one_bill(1, 3))
 }
 
 test "the server starts once the second copy is void" {
@@ -121,7 +124,7 @@ test "the server doesn't start if that would move a closed job's figures" {
   estimate = old_estimate([("crew \u{200f}", "reimbursable")])
   expect_no_start(
     old_jobs() + estimate + [old_bill(1, "حسن", "19"), close_first_job],
-    "check_categories_by_plain_spelling",
+    rejected("check_categories_by_plain_spelling"),
   )
 }
 
@@ -135,13 +138,13 @@ test "a closed job that spells each category in one way keeps its bill" {
 
 test "the server doesn't start if a line at cost would become a fixed price" {
   estimate = old_estimate([("crew", "fixed"), ("crew\u{200f}", "reimbursable")])
-  expect_no_start(old_jobs() + estimate, "check_categories_by_plain_spelling")
+  expect_no_start(old_jobs() + estimate, rejected("check_categories_by_plain_spelling"))
 }
 
 // ## Rows from before everyday spellings counted as the same
 
 fn expect_a_clash(inserts: [Sql]) {
-  expect_no_start(old_jobs() + inserts, "compare_everyday_spellings", before_everyday)
+  expect_no_start(old_jobs() + inserts, rejected("compare_everyday_spellings"), before_everyday)
 }
 
 // Both of each pair are as the old build saved them, and it took them to differ.
@@ -206,7 +209,8 @@ test "an old bill on a closed job gets the key that a new one would" {
 
 test "the server doesn't start while a bill is there in two everyday spellings" {
   (one, other) = each(newly_same)
-  expect_a_clash([old_bill(1, one, "41"), old_bill(2, other, "41")])
+  bills = [old_bill(1, one, "41"), old_bill(2, other, "41")]
+  expect_no_start(old_jobs() + bills, one_bill(1, 2), before_everyday)
 }
 
 test "the server doesn't start if two of a closed job's lines would become one" {
@@ -288,9 +292,7 @@ test "the server doesn't start on a copy that the oldest build took after a refu
     keyed_bill(1, "حسن", "\u{6f1}\u{6f9}", ("حسن", "19")),
     old_bill(1, "حسن", "\u{6f1}\u{6f9}"),
   ]
-  with_old_database(each(before_everyday, fully_migrated), crew_at_cost() + bills, () => {
-    expect start_command("").wait_for_exit(1m) == 2
-  })
+  expect_no_start(crew_at_cost() + bills, one_bill(1, 2), each(before_everyday, fully_migrated))
 }
 
 test "an old bill in Devanagari digits is found, even if the database was already upgraded" {
@@ -349,6 +351,10 @@ test "each old bill is found in any spelling, whatever key it was saved with" {
   })
 }
 
+fn rows_and_migrations() -> List<List<Text?>> {
+  all_rows() + test_db.rows("select count(*) from st_step")
+}
+
 // With no migration run, the old build can still start, and void them.
 test "two copies of a bill stop the server before it changes anything, whatever their keys" {
   bills = List.filled_by(2 * same_words.size, i => {
@@ -358,17 +364,61 @@ test "two copies of a bill stop the server before it changes anything, whatever 
   })
 
   with_old_database(each(stages), old_jobs() + bills, () => {
-    before = (test_db.read_rows(), test_db.rows("select count(*) from st_step"))
+    before = rows_and_migrations()
     since = scenarios.checkpoint()
     expect start_command("").wait_for_exit(1m) == 2
-    expect since.was_logged(
-      "1 and 2; 3 and 4; 5 and 6; 7 and 8; 9 and 10; 11 and 12; 13 and 14; 15 and 16"
-    )
-    expect (test_db.read_rows(), test_db.rows("select count(*) from st_step")) == before
+    for i in 0..same_words.size { expect since.was_logged(one_bill(2 * i + 1, 2 * i + 2)) }
+    expect rows_and_migrations() == before
 
     run_sql("update cost set status = 'void', voided_by = 1 where id % 2 = 1")
     start_upgraded()
     expect finance().get("/jobs/2/actuals").json_at("totals.actual") == "80.00"
+  })
+}
+
+// Gives every cost keys that no text has, but keeps a paper's lines together.
+const spoil_keys: Sql = """
+  do $$ begin
+    alter table cost disable trigger user;
+    update cost set payee_key = '?' || payee_key;
+    alter table cost enable trigger user;
+  end $$
+  """
+
+test "a paper's lines aren't copies of each other or of their order, but a bill can be one" {
+  with_agency(agency => {
+    shoot = created(agency.add_shoot([(1, 1)]))
+    order = created(agency.add_order(shoot, paper("7", "set", 10)))
+    body = paper_of("7", 20, [category_line("crew", 10), order_line(order, 10)])
+    _ = created(agency.add_paper(shoot, body))
+    run_sql(spoil_keys)
+    copied = created(agency.add_bill(shoot, paper("7", "crew", 20)))
+
+    since = scenarios.checkpoint()
+    expect start_command("PORT=9001").wait_for_exit(1m) == 2
+    expect since.was_logged(one_bill(2, copied))
+
+    expect agency.void(copied).status() == 200
+    scenarios.kill()
+    scenarios.start([])
+    expect agency.add_paper(shoot, body).text_at("error") == "That's already paper 1."
+    expect refusal(agency.add_order(shoot, paper("7", "set", 10))) == "409 duplicate"
+    expect agency.void_paper(1).status() == 200
+  })
+}
+
+test "copies of the server that start together wait for the database, and correct its keys" {
+  rows = crew_at_cost() + [old_bill(1, "१२", "7")]
+  with_old_database(each(before_plain, fully_migrated), rows, () => {
+    scenarios.set_peer("sql", :down)
+    servers = [8090, 9001, 9002].map(port => start_command("PORT={port}"))
+    scenarios.wait(2m)
+    scenarios.set_peer("sql", :ok)
+    expect scenarios.becomes_true(
+      2m,
+      () => servers.all(server => server.stdout().contains("ready")),
+    )
+    expect send_again("12", "7") == "409 duplicate"
   })
 }
 
