@@ -47,6 +47,34 @@ test "a shared cost isn't voided for every job when one job is named" {
   })
 }
 
+test "a mistyped filter lists nothing" {
+  with_agency(agency => {
+    agency.overrun_camera()
+    for reference in ["2", "3"] {
+      _ = created(agency.add_bill(1, paper(reference, "camera", 10)))
+    }
+
+    for (path, name) in [
+      ("/costs?job=1", "job"),
+      ("/costs?paper_id=9", "paper_id"),
+      ("/jobs?client_id=1", "client_id"),
+      ("/jobs/1/backup?category=camera", "category"),
+    ] {
+      reply = finance().get(path)
+      expect reply.status() == 400
+      expect reply.text_at("field") == name and reply.text_at("error").contains(name)
+    }
+
+    expect agency.dairy.client.post("/overruns/1/approve?amount=400", "").status() == 400
+    expect finance().get("/jobs/1/overruns").text_at("items.0.status") == "pending"
+
+    first = finance().get("/costs?job_id=1&limit=2")
+    second = finance().get("/costs?job_id=1&limit=2&after={first.text_at("next")}")
+    expect first.int_at("items.size") == 2 and second.int_at("items.0.id") == 3
+    expect scenarios.anonymous().get("/healthz?x=1").status() == 200
+  })
+}
+
 // ## Every route
 // These find each route by themselves, including any that's added later.
 
