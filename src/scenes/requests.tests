@@ -149,3 +149,50 @@ test "a write that has no fields takes an empty body or an empty object" {
     expect finance().call("DELETE", "/accounts/2/token", body).status() == 204
   })
 }
+
+const filters: List<Text> = ["shoot_id=1", "job_id=1", "advance_id=1", "status=actual"]
+
+// A route is a list if it replies with `items`.
+test "a list takes its pages and its filters, and any other query parameter is refused by name" {
+  with_agency(agency => {
+    agency.fill_books()
+    before = all_rows()
+    var mistakes = List<Text>()
+    for (method, pattern) in scenarios.served_routes() {
+      if pattern == "/healthz" { continue }
+
+      is_list = method == "GET" and agency.try_route(method, pattern).body.starts_with(`{"items":`)
+      for pair in ["after=", "limit=1", "id=1", "x", "Limit=1", "limit[]=1"] + filters {
+        is_taken =
+          is_list and (pair is "after=" | "limit=1" or (pattern == "/costs" and filters.has(pair)))
+        reply = agency.try_route(method, pattern, "?{pair}")
+        is_right = if is_taken {
+          reply.status() == 200
+        } else {
+          reply.status() == 400 and reply.body.contains("\"field\":\"{pair.cut('=').0}\"")
+        }
+
+        if not is_right { mistakes.push("{method} {pattern}?{pair}") }
+      }
+    }
+
+    expect mistakes == []
+    expect all_rows() == before
+  })
+}
+
+test "a parameter's name is read as the route reads it, and only once the caller is let in" {
+  with_agency(agency => {
+    for query in ["?", "?&limit=1&", "?lim%69t=1"] {
+      expect finance().get("/clients{query}").status() == 200
+    }
+
+    for query in ["?=1", "?%ff=1", "?limit+=1", "?limit=1&x", "?x=1;limit=1", "??limit=1"] {
+      expect finance().get("/clients{query}").status() == 400
+    }
+
+    expect scenarios.anonymous().get("/clients?x=1").status() == 401
+    expect agency.dairy.client.get("/clients?x=1").status() == 403
+    expect finance().get("/nothing?x=1").status() == 404
+  })
+}
