@@ -21,7 +21,7 @@
 15. No cost is listed twice in a job's backup.
 16. The agency is shown just the backup that the client is.
 17. A backup's items on a line add up exactly to what the bill charges for that line at cost, and it has no others.
-18. A request that has a field that its route doesn't take changes nothing.
+18. A request that has a field or a query parameter that its route doesn't take changes nothing.
 
 ## Other rules
 - The piastres that don't divide evenly go to the jobs that rounding cost the most, and in a tie to the job with the lowest id.
@@ -58,5 +58,6 @@
 - A job can close with no approved estimate, and the agency then absorbs all of its costs.
 - Any write that touches a closed job is refused whole, so a late shared bill is never shifted onto the other clients. Finance reopens the job to let it in.
 - Only a client's own account can approve for it. Finance hands out those accounts' tokens, and is trusted with them.
+- An unknown query parameter, or a body that doesn't fit, gets 400 before any row is looked up. So the reply is the same whether the row is missing or another client's. The body of a `GET` isn't read.
 - Ids count up across all clients, and the gaps between a client's own aren't a secret.
 - An amount is at most 1,000,000,000 pounds, as is a paper's total, and a weight 1,000,000. An estimate has at most 500 lines, a paper 100, and a shoot 100 jobs. A category has at most 100 characters, a name or a reference 200, and a note 500. Except in a note, a ligature counts as the letters that it stands for.

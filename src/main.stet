@@ -24,6 +24,7 @@ import ./orders
 import ./overruns
 import ./papers
 import ./reports
+import ./requests
 import ./shoots
 import ./upgrade
 
@@ -94,6 +95,7 @@ fn main() {
         request => access.sign_in(request, admin_token),
         http.json_errors,
         add_routes,
+        order: requests.KnownParameters {},
       )
     }
   })
