@@ -1,4 +1,5 @@
 // The server starts on rows that older builds saved.
+import error
 import sql
 import server/db { Db, Schema }
 import server/scenarios { start_command }
@@ -419,6 +420,32 @@ test "copies of the server that start together wait for the database, and correc
       () => servers.all(server => server.stdout().contains("ready")),
     )
     expect send_again("12", "7") == "409 duplicate"
+  })
+}
+
+// ## README.md's way to rename an approved line
+
+const readme: Str = embed "../../README.md"
+
+// As it's written, it gives line 2 of estimate 1 the name `lamps`.
+fn rename_as_readme_says() {
+  (_, rest) = readme.cut_text("```sql\n")
+  (statement, _) = (rest else panic("README.md gives no statement")).cut_text("```")
+  run_sql(sql.any_sql(statement))
+}
+
+test "the server starts once an approved line is renamed, and the line is final again" {
+  lines = [("إضاءة", "fixed"), ("اضاءه", "reimbursable")]
+  with_old_database(oldest, old_jobs() + old_estimate(lines, 1000), () => {
+    expect start_command("").wait_for_exit(1m) == 2
+    rename_as_readme_says()
+    start_upgraded()
+
+    _ = created(finance().post("/shoots/1/crew-bills", paper("1", "lamps", 200)))
+    expect finance().get("/jobs/1/bill").json_at("total") == "1200.00"
+    expect run_sql(
+      "update estimate_line set category = 'set' where category = 'lamps'"
+    ) fails error.Error { cause: :rejected, .. }
   })
 }
 
