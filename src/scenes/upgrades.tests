@@ -449,6 +449,47 @@ test "the server starts once an approved line is renamed, and the line is final 
   })
 }
 
+fn old_overrun(job: Int, category: Str, amount: Int) -> List<Sql> {
+  [
+    "insert into overrun (job_id, category, amount, reason) values ({job}, {category}, {amount}, '')",
+    "update overrun set status = 'approved', decided_by = 2 where status = 'pending'",
+  ]
+}
+
+// What stayed behind would join the other line, where an overrun raises a fixed price.
+test "renaming a line changes no figure and no other job, and leaves every rule in force" {
+  (kept, renamed) = each(("إضاءة", "اضاءه"), ("art dept", "artdept"), ("crew", "crew\u{200f}"))
+  is_fixed = each(true, false)
+  pricings = if is_fixed { ["reimbursable", "fixed"] } else { ["fixed", "reimbursable"] }
+  rows = old_jobs()
+    + old_estimate([(kept, pricings[0]), (renamed, pricings[1])])
+    + old_overrun(1, kept, 1)
+    + old_overrun(1, renamed, 2)
+    + old_overrun(2, renamed, 4)
+    + [
+      old_bill(1, "حسن", "1", kept, 10),
+      old_bill(1, "حسن", "2", renamed, 20),
+      old_bill(2, "حسن", "3", renamed, 40),
+    ]
+  with_old_database(oldest, rows, () => {
+    expect start_command("").wait_for_exit(1m) == 2
+    rename_as_readme_says()
+    expect test_db.rows("select tgname from pg_trigger where tgenabled <> 'O'") == []
+
+    start_upgraded()
+    billed = if is_fixed {
+      ["{kept} 10.00", "lamps 102.00"]
+    } else {
+      ["{kept} 101.00", "lamps 20.00"]
+    }
+
+    expect by_line(finance().get("/jobs/1/bill"), "billable") == billed
+    expect by_line(finance().get("/jobs/1/actuals"), "actual") == ["{kept} 10.00", "lamps 20.00"]
+    expect by_line(finance().get("/jobs/2/actuals"), "actual")
+      == ["{spelling.plain(renamed)} 40.00"]
+  })
+}
+
 // ## Rows from before orders were invoiced in parts
 
 const before_parts: Size = 60
