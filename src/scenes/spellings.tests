@@ -3,7 +3,10 @@
 // generated values of a type are too plain to show anything.
 import random { Rng }
 import server/scenarios { Reply }
-import ./steps { Agency, advance_cash, by_line, created, one_line, paper, with_agency }
+import ../money { Egp }
+import ./steps {
+  Agency, advance_cash, backup_items, by_line, created, estimate_of, one_line, paper, with_agency,
+}
 
 with scenarios
 
@@ -191,5 +194,29 @@ test "each word is one line, and is spelled as it was first approved or spent on
     expect by_line(dairy.client.get("/jobs/1/bill"), "billable").sorted() == billed.sorted()
     expect by_line(agency.producer.get("/jobs/1/actuals"), "actual").sorted()
       == (billed + absorbed).sorted()
+  })
+}
+
+test "a category is shown in lower case, and not as it's compared" {
+  with_agency(agency => {
+    client = agency.dairy.client
+    lines = ["Außendreh", "οδος", "ΦΩΣ"].map(category => (category, "reimbursable", Egp(1000)))
+    agency.agree_estimate(agency.dairy, estimate_of(lines))
+    shoot = created(agency.add_shoot([(1, 1)]))
+    for category in ["AUSSENDREH", "ΟΔΟΣ", "φωσ"] {
+      _ = created(agency.add_bill(shoot, paper(category, category, 100)))
+    }
+
+    billed: List<Text> = ["außendreh 100.00", "οδος 100.00", "φως 100.00"]
+    expect by_line(client.get("/jobs/1/bill"), "billable") == billed
+    expect by_line(agency.producer.get("/jobs/1/actuals"), "billable") == billed
+    expect by_line(client.get("/estimates/1"), "amount")
+      == ["außendreh 1000.00", "οδος 1000.00", "φως 1000.00"]
+    expect backup_items(client.get("/jobs/1/backup")) == [
+      "außendreh, Hassan, AUSSENDREH, 100.00",
+      "οδος, Hassan, ΟΔΟΣ, 100.00",
+      "φως, Hassan, φωσ, 100.00",
+    ]
+    expect agency.ask_overrun(agency.dairy, "Straße", 1).text_at("category") == "straße"
   })
 }
