@@ -27,7 +27,7 @@
 - The piastres that don't divide evenly go to the jobs that rounding cost the most, and in a tie to the job with the lowest id.
 - Text's plain spelling has no invisible characters, such as marks of direction, and has ordinary letters in place of joined shapes, ligatures and wide forms.
 - Payees, references and categories are all compared in their plain spelling, ignoring capitals, spaces, the digits' script, the kashida and vowel marks (U+064B to U+0652, and U+0670). أ, إ, آ and ٱ count as ا, ى counts as ي, and ة counts as ه. A name, a reference or a category with nothing left is refused as blank.
-- A category is shown in its plain spelling and lower case. A line of a bill or of actuals is spelled as in the approved estimate, else as in its first approved overrun, else as on its lowest-numbered cost. The first overrun is the lowest-numbered of those that are approved, and a void cost or an invoiced order spells nothing.
+- A category is shown in its plain spelling and lower case. One that an older build saved as it's compared, such as `aussendreh` for `Außendreh`, stays so. A line of a bill or of actuals is spelled as in the approved estimate, else as in its first approved overrun, else as on its lowest-numbered cost. The first overrun is the lowest-numbered of those that are approved, and a void cost or an invoiced order spells nothing.
 - A new estimate has one line for each category. If an old one has two, of the same pricing, they settle as one.
 - Room on one line never pays for another.
 - Costs may be entered before the estimate is approved. Until it is, nothing is billable, and all of them show as absorbed.

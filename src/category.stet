@@ -29,7 +29,7 @@ pub Category is FromText {
 }
 
 fn to_show(typed: Str) -> Text? {
-  shown = unicode.name_key(spelling.plain(typed))
+  shown = unicode.nfc(unicode.lower(unicode.trim(spelling.plain(typed))))
   if 1 <= shown.char_count() <= 100 { shown } else { none }
 }
 
@@ -40,4 +40,17 @@ expect Category.read("\u{200f}") is none
 
 test "a category reads back as itself" (typed: Text) {
   if Category.read(typed) is some(category) { expect Category.read("{category}") == category }
+}
+
+// An older build saved each category by `name_key`, and those have to match what's typed today.
+test "lower case makes no two spellings the same, and splits none" {
+  for code in 0..0x20000 {
+    letter = "{Char.of(u32(code)) else continue}"
+    if unicode.fold_full(letter) == letter { continue }
+    for typed in [letter, "α{letter}", "{letter}α", "{letter}\u{301}"] {
+      category = Category.read(typed) else panic("it isn't blank")
+      expect category.key == Category(unicode.name_key(spelling.plain(typed))).key
+      expect Category.read_saved("{category}") == category
+    }
+  }
 }
