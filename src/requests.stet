@@ -7,13 +7,17 @@ import server/http
 
 data NoFields is Json {}
 
-// Each write that has no fields takes this.
-pub type NoBody = http.Body
-  where it.bytes.is_empty() or is_empty_object(it.bytes), "must be empty, or an empty object"
+// Each write that has no fields takes this. Only an empty body or an empty object fits it.
+pub data NoBody {}
 
-fn is_empty_object(body: [u8]) -> Bool {
-  _ = json.decode_strict<NoFields>(body) catch _ { return false }
-  true
+pub NoBody is http.Input {
+  source = :body
+
+  fn read(request: http.Request, _name: Str) -> NoBody {
+    sent = request.any_sent()
+    if not sent.body().is_empty() { _ = sent.read<NoFields>() }
+    NoBody {}
+  }
 }
 
 const paging: List<Text> = ["after", "limit"]

@@ -23,6 +23,8 @@ test "a client who approves part of an overrun approves none of it" {
       expect client.post("/overruns/1/approve", body).status() == 400
     }
 
+    expect client.post("/overruns/1/approve", `{"amount": 400}`).text_at("field") == "amount"
+    expect agency.producer.post("/overruns/1/approve", `{"amount": 400}`).status() == 403
     expect client.get("/jobs/1/overruns").text_at("items.0.status") == "pending"
     expect client.get("/jobs/1/bill").json_at("total") == "1000.00"
 
