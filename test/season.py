@@ -76,6 +76,17 @@ def largest_inputs():
     assert call(f"/jobs/{jobs[0]}/close", {})["status"] == "closed"
 
 
+def largest_refusals():
+    """A body of nearly 2 MB, or a query of nearly 32 KB, is refused and doesn't close the job."""
+    (job,), _ = add_jobs(1)
+    for query, body in [("", {str(n): 1 for n in range(150_000)}), ("?" + "0&" * 15_000, {})]:
+        try:
+            call(f"/jobs/{job}/close{query}", body)
+        except AssertionError as refusal:
+            assert " 400 " in str(refusal) and '"field":"0"' in str(refusal), str(refusal)[-200:]
+        assert call(f"/jobs/{job}")["status"] == "open"
+
+
 def largest_correction():
     """Every portion of an invoice is moved, by two producers at once, and then it's corrected."""
     jobs, _ = add_jobs(100)
@@ -223,6 +234,7 @@ with open("server.log", "w") as log:
         for port in PORTS:
             wait_until_up(port)
         largest_inputs()
+        largest_refusals()
         largest_correction()
         largest_papers()
         largest_backup(25)
