@@ -1,7 +1,7 @@
 # Notes
 
 ## Open questions
-- **Which costs does a backup show once a line has cost more than its limit?** Here the client repays them lowest id first. The cost that reaches the limit is listed for just what was left, and later ones aren't listed, since the client may not see what the agency absorbs (rule 7). So that one item is for less than the job's part of the supplier's bill.
+None.
 
 ## Rules that must always hold
 1. A shared cost's portions add up exactly to the original bill.
@@ -33,6 +33,7 @@
 - Costs may be entered before the estimate is approved. Until it is, nothing is billable, and all of them show as absorbed.
 - An overrun needs an approved estimate, and covers its category's costs whenever they were entered. One for a category that the estimate lacks is repaid at cost, up to its amount.
 - An overrun on a fixed line is a new price, so the client pays all of it, whatever is spent. On a reimbursable line it only raises the limit. That goes for an old overrun that was spelled differently from its line too, and the upgrade doesn't stop for one.
+- On a line that's past its limit, the client repays its costs lowest id first, and the backup stops at the limit. Nothing marks the item that's cut short.
 - In a backup, a cost keeps its place by id when it's matched to another line, and one that's voided and entered again goes last. On a line that's over its limit, either can change what the other items are for.
 - There's no VAT, withholding tax, markup or second currency. Every amount is in Egyptian pounds, and is billed as it's entered.
 - Billing isn't recorded. The service shows what can be billed so far, issues no invoices to clients, and doesn't know what they've paid.
