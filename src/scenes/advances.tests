@@ -32,6 +32,27 @@ test "a holder who spent their own money is owed a top-up" {
   })
 }
 
+test "an advance lists its cash in order, each with its note, and shows its totals" {
+  with_agency(agency => {
+    _ = agency.share_cameras()
+    advance = created(advance_cash(1, 500))
+    top_up = `{"amount":200,"note":"Second night"}`
+    _ = created(finance().post("/advances/{advance}/top-ups", top_up))
+    _ = created(move_cash(advance, "returns", 700))
+
+    cash = agency.producer.get("/advances/{advance}/cash")
+    expect cash.int_at("items.size") == 2
+    for at, expected in [`"top_up" 200.00 "Second night"`, `"cash_return" 700.00 ""`] {
+      expect ["kind", "amount", "note"].map(field => cash.json_at("items.{at}.{field}")).join(" ")
+        == expected
+    }
+
+    shown = agency.producer.get("/advances/{advance}")
+    expect ["amount", "topped_up", "spent", "returned", "balance"].map(name => shown.json_at(name))
+      == ["500.00", "200.00", "0.00", "700.00", "0.00"]
+  })
+}
+
 test "a producer can't record that cash changed hands" {
   with_agency(agency => {
     shoot = created(agency.add_shoot([(1, 1)]))

@@ -94,6 +94,25 @@ test "a job also waits for its invoices, and for its client's answers" {
   })
 }
 
+test "a job with no estimate closes with its costs absorbed, and then takes no match at all" {
+  with_agency(agency => {
+    _ = agency.share_cameras()
+    phone = agency.phone
+    shoot = created(agency.add_shoot([(phone.id, 1)]))
+    cost = created(agency.add_bill(shoot, paper("1", "camera", 900)))
+    expect reopen(phone).status() == 200
+    expect agency.producer.get("/jobs/3/paperwork").json_at("is_complete") == "true"
+    expect close(phone).text_at("status") == "closed"
+    expect agency.producer.get("/jobs/3/actuals").json_at("totals.absorbed") == "900.00"
+
+    bill = phone.client.get("/jobs/3/bill")
+    expect bill.json_at("lines") == "[]" and bill.json_at("total") == "0.00"
+    expect phone.client.get("/jobs/3/backup").json_at("items") == "[]"
+    expect agency.rematch(cost, phone, "camera").status() == 409
+    expect agency.producer.get("/jobs/3/moves").json_at("items") == "[]"
+  })
+}
+
 test "a closed job's advance stays accounted for, even where only another job paid from it" {
   with_agency(agency => {
     shoot = created(agency.add_shoot([(1, 1), (2, 1)]))

@@ -1,3 +1,4 @@
+import json
 import tasks
 import server/scenarios
 import server/test_db
@@ -115,6 +116,43 @@ test "a payee or a reference that shows nothing is blank" {
     shoot = created(agency.add_shoot([(1, 1)]))
     expect agency.add_bill(shoot, paper("\u{200f}", "crew", 900)).status() == 400
     expect agency.add_bill(shoot, paper("7", "crew", 900, payee: " \u{200b} ")).status() == 400
+  })
+}
+
+test "a ligature counts as its letters in a category or a payee, but not in a description" {
+  with_agency(agency => {
+    _ = agency.share_cameras()
+    for (letter, most) in [("ß", 100), ("\u{fb01}", 50)] {
+      _ = created(agency.add_bill(1, paper("{most}", letter.repeat(most), 900)))
+      expect agency.add_bill(1, paper("1", letter.repeat(most + 1), 900)).status() == 400
+    }
+
+    for (size, status) in [(100, 201), (101, 400)] {
+      body = paper("1", "camera", 900, payee: "\u{fb01}".repeat(size))
+      expect agency.add_bill(1, body).status() == status
+    }
+
+    for (description, status) in [("\u{fb01}".repeat(500), 201), ("x".repeat(501), 400)] {
+      body = json.object()
+        .put("payee", "Hassan")
+        .put("reference", "{status}")
+        .put("category", "camera")
+        .put("amount", 900)
+        .put("description", description)
+      expect agency.add_bill(1, body.finish()).status() == status
+    }
+  })
+}
+
+test "a key that's sent again gets the first bill, and can't be used for another" {
+  with_agency(agency => {
+    _ = agency.share_cameras()
+    producer = agency.producer.with_header("idempotency-key", "k")
+    (path, body) = ("/shoots/1/crew-bills", paper("7", "camera", 900, [(1, 1)]))
+    first = created(producer.post(path, body))
+    expect created(producer.post(path, body)) == first
+    expect refusal(producer.post(path, paper("8", "camera", 900, [(1, 1)]))) == "409 key_reused"
+    expect agency.dairy.client.get("/jobs/1/bill").json_at("total") == "900.00"
   })
 }
 

@@ -1,6 +1,6 @@
 import tasks
 import server/scenarios
-import ./steps { created, paper, portions, refusal, with_agency }
+import ./steps { created, field_names, paper, portions, refusal, with_agency }
 
 with scenarios
 
@@ -39,5 +39,28 @@ test "of two invoices that arrive at once for an order, only one is taken" {
     })
 
     expect statuses.sorted() == [201, 409]
+  })
+}
+
+test "an order shows the same fields everywhere, and its invoice doesn't take its description" {
+  with_agency(agency => {
+    _ = agency.share_cameras()
+    order = agency.add_order(
+      1,
+      `{"payee":"Hassan","reference":"1","category":"camera","amount":900,"description":"Two cameras"}`,
+    )
+    expect field_names(order.body)
+      == "id shoot_id kind payee reference amount description status remaining entered_by "
+        + "entered_at portions"
+    expect order.text_at("description") == "Two cameras"
+    expect order.json_at("portions")
+      == `[{"job_id":1,"weight":2,"category":"camera","amount":600.00},`
+        + `{"job_id":2,"weight":1,"category":"camera","amount":300.00}]`
+
+    without_portions = order.body.cut_text(`,"portions":`).0 + "}"
+    expect agency.producer.get("/costs").json_at("items") == "[{without_portions}]"
+    expect agency.producer.get("/jobs/1/paperwork").json_at("uninvoiced_orders")
+      == "[{without_portions}]"
+    expect agency.add_part(created(order), "2", 300).text_at("description") == ""
   })
 }

@@ -3,8 +3,9 @@ import server/scenarios { Reply }
 import server/test_db
 import ../money { Egp }
 import ./steps {
-  Agency, Commercial, advance_cash, category_line, close, created, estimate_of, one_line,
-  order_line, order_state, paper, paper_of, portions, refusal, reopen, totals_of, with_agency,
+  Agency, Commercial, advance_cash, category_line, close, created, estimate_of, field_names,
+  one_line, order_line, order_state, paper, paper_of, portions, refusal, reopen, totals_of,
+  with_agency,
 }
 
 with scenarios
@@ -116,6 +117,20 @@ test "a paper that's refused adds no cost, and doesn't take its reference" {
   })
 }
 
+test "a paper's total is checked before its reference, and even its only line isn't voided alone" {
+  with_agency(agency => {
+    _ = agency.share_cameras()
+    lines = [category_line("camera", 300)]
+    id = created(agency.add_paper(1, paper_of("77", 300, lines)))
+    expect refusal(agency.add_paper(1, paper_of("77", 301, lines))) == "400 wrong_total"
+    expect refusal(agency.add_paper(1, paper_of("77", 300, lines))) == "409 duplicate"
+
+    expect refusal(agency.void(1)) == "409 on_paper"
+    expect agency.void_paper(id).status() == 200
+    expect refusal(agency.void(1)) == "409 on_paper"
+  })
+}
+
 test "a paper with a line on a closed job isn't voided at all" {
   with_agency(agency => {
     _ = agency.hire_cameras()
@@ -195,6 +210,21 @@ test "a paper invoices two orders and is paid from an advance, until it's voided
     expect agency.producer.get("/advances/{advance}").json_at("balance") == "10000.00"
     expect order_state(props) == "committed 4000.00" and order_state(set) == "committed 6000.00"
     expect totals_of(jobs, "committed") == "6666.67 3333.33"
+  })
+}
+
+test "a void paper and its line show their fields in order" {
+  with_agency(agency => {
+    _ = agency.share_cameras()
+    advance = created(advance_cash(1, 500))
+    order = created(agency.add_order(1, paper("1", "camera", 900)))
+    body = paper_of("77", 300, [order_line(order, 300, false)], advance: advance)
+    voided = agency.void_paper(created(agency.add_paper(1, body)))
+
+    expect field_names(voided.body) == "id shoot_id payee reference total advance_id status costs"
+    expect field_names(voided.json_at("costs.0"))
+      == "id shoot_id kind payee reference amount description order_id final advance_id paper_id "
+        + "status entered_by entered_at voided_by voided_at portions"
   })
 }
 

@@ -39,7 +39,7 @@ test "a client who approves part of an overrun approves none of it" {
 
 test "a shared cost isn't voided for every job when one job is named" {
   with_agency(agency => {
-    jobs = agency.share_shoot(one_line("camera", 100_000), one_line("camera", 100_000))
+    jobs = agency.share_cameras()
     _ = created(agency.add_bill(1, paper("1", "camera", 900)))
     expect agency.producer.post("/costs/1/void", `{"job_id": 1}`).status() == 400
     expect totals_of(jobs, "billable") == "600.00 300.00"
@@ -74,6 +74,17 @@ test "a mistyped filter lists nothing" {
     second = finance().get("/costs?job_id=1&limit=2&after={first.text_at("next")}")
     expect first.int_at("items.size") == 2 and second.int_at("items.0.id") == 3
     expect scenarios.anonymous().get("/healthz?x=1").status() == 200
+  })
+}
+
+test "a limit or a filter that doesn't fit is refused by name" {
+  with_agency(agency => {
+    _ = agency.share_cameras()
+    expect agency.producer.get("/costs?limit=100").status() == 200
+    for query in ["limit=0", "limit=101", "job_id=x", "job_id=1&job_id=2", "status=paid"] {
+      reply = agency.producer.get("/costs?{query}")
+      expect reply.status() == 400 and reply.text_at("field") == query.cut('=').0
+    }
   })
 }
 

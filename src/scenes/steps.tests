@@ -212,6 +212,16 @@ pub fn Agency.share_shoot(self, dairy_estimate: Str, bank_estimate: Str) -> List
   [@dairy, @bank]
 }
 
+// They share it as above, and each repays up to 100,000 of camera.
+pub fn Agency.share_cameras(self) -> List<Commercial> {
+  @share_shoot(one_line("camera", 100_000), one_line("camera", 100_000))
+}
+
+// The names of a JSON object's fields in their order, as in "id name".
+pub fn field_names(object: Str) -> Text {
+  json.parse(object).root().entries().map(member => member.name).join(" ")
+}
+
 pub fn Agency.void(self, cost: Int) -> Reply { @producer.post("/costs/{cost}/void", "") }
 
 // One of a paper's lines, under a category.
