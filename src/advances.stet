@@ -9,7 +9,7 @@ import server/row
 import server/row_ids { Id }
 import server/verbs { Verbs }
 import ./access { Accounts, Advances, CashMoves, Finance, Shoots, Staff }
-import ./costs { Cost, Entry, NewCost }
+import ./costs { CostReply, NewCost }
 import ./fields { Name, Note, Paging }
 import ./money { Egp, PositiveAmount }
 import ./shoots
@@ -90,11 +90,10 @@ fn add_advance(
   Created(show_advance(finance.staff, edit tx, added))
 }
 
-fn add_receipt(staff: Staff, edit tx: Tx, id: Id<Advances>, new: NewCost) -> Created<Cost> {
+fn add_receipt(staff: Staff, edit tx: Tx, id: Id<Advances>, new: NewCost) -> Created<CostReply> {
   shoot_id =
     error.found(tx.one<Id<Shoots>>("select shoot_id from {access.advances(staff)} where id = {id}"))
-  entry = Entry { ..new.entry(shoot_id, :receipt), advance_id: id }
-  Created(costs.divide_and_enter(edit tx, staff, new, entry))
+  Created(costs.divide_and_enter(edit tx, staff, shoot_id, :receipt, new, advance_id: id))
 }
 
 // ## Cash that changes hands after the advance

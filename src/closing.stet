@@ -7,7 +7,7 @@ import server/row_ids { Id }
 import server/verbs { Verbs }
 import ./access { Estimates, Finance, Jobs, Staff }
 import ./advances { Advance, Standing }
-import ./costs
+import ./costs { Cost }
 import ./jobs { Job }
 import ./overruns { Overrun }
 import ./requests { NoBody }
@@ -20,7 +20,7 @@ pub fn add_routes(edit router: http.Router<Text>) {
 
 pub data Papers {
   advances: List<Advance>,  // for each of the job's shoots, whether or not they're accounted for
-  uninvoiced_orders: List<costs.Heading>,
+  uninvoiced_orders: List<Cost>,
   pending_estimate_id: Id<Estimates>?,
   pending_overruns: List<Overrun>,
 }
@@ -59,8 +59,8 @@ fn papers_of(edit tx: Tx, staff: Staff, job: Job) -> Papers {
         select shoot_share.shoot_id from {access.shoot_shares(staff)} where job_id = {job.id})
       order by id
       """),
-    uninvoiced_orders: tx.all<costs.Heading>("""
-      select cost.* from {costs.headings(staff)} cost
+    uninvoiced_orders: tx.all<Cost>("""
+      select cost.* from {costs.with_remaining(staff)} cost
         join {access.portions(staff)} on portion.cost_id = cost.id
       where portion.job_id = {job.id} and cost.status = 'committed' order by cost.id
       """),
@@ -77,7 +77,7 @@ fn papers_of(edit tx: Tx, staff: Staff, job: Job) -> Papers {
 data Paperwork {
   is_complete: Bool,
   unaccounted_advances: List<Standing>,
-  uninvoiced_orders: List<costs.Heading>,
+  uninvoiced_orders: List<Cost>,
   pending_estimate_id: Id<Estimates>?,
   pending_overruns: List<Overrun>,
 }

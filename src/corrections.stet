@@ -8,7 +8,7 @@ import server/row_ids { Id }
 import server/verbs { Verbs }
 import ./access { Accounts, Costs, Jobs, Moves, Staff }
 import ./category { Category }
-import ./costs { Cost, CostStatus }
+import ./costs { Cost, CostReply, CostStatus }
 import ./fields { Paging }
 import ./jobs
 import ./money { Egp }
@@ -30,31 +30,30 @@ fn check_correctable(status: CostStatus) {
   }
 }
 
-fn void_cost(staff: Staff, edit tx: Tx, id: Id<Costs>, _: NoBody) -> Cost {
-  heading = costs.show_cost(staff, edit tx, id).heading.value
-  entry = heading.entry.value
-  if entry.paper_id is some(paper_id) {
+fn void_cost(staff: Staff, edit tx: Tx, id: Id<Costs>, _: NoBody) -> CostReply {
+  cost = costs.find(edit tx, staff, id)
+  if cost.paper_id is some(paper_id) {
     fail error.conflict("That's a line of paper {paper_id}, so void all of it.", code: "on_paper")
   }
 
-  check_correctable(heading.status)
-  if entry.kind is :purchase_order and orders.counted_costs(edit tx, staff, id) != [id] {
+  check_correctable(cost.status)
+  if cost.kind is :purchase_order and orders.counted_costs(edit tx, staff, id) != [id] {
     fail error.conflict("That order is partly invoiced, so void its parts first.", code: "invoiced")
   }
 
-  void(edit tx, staff, heading)
+  void(edit tx, staff, cost)
   costs.show_cost(staff, edit tx, id)
 }
 
 // Voiding a final invoice leaves its order waiting for another.
-pub fn void(edit tx: Tx, staff: Staff, cost: costs.Heading) {
+pub fn void(edit tx: Tx, staff: Staff, cost: Cost) {
   tx.must_change("""
     update {access.costs(staff)}
     set status = 'void', voided_by = {access.account_id(staff.id)}, voided_at = now()
     where id = {cost.id}
     """)
-  if cost.entry.value.order_id is some(order_id) {
-    if cost.entry.value.is_final == true { reopen_order(edit tx, staff, order_id, cost.id) }
+  if cost.order_id is some(order_id) {
+    if cost.is_final == true { reopen_order(edit tx, staff, order_id, cost.id) }
     orders.divide_remaining(edit tx, staff, order_id)
   }
 }
@@ -76,13 +75,13 @@ data Match is Json { job_id: Id<Jobs>, category: Category }
 
 // Clients' estimates may call the same thing by different names, so each portion has its own
 // category. An order and its invoices move together.
-fn match_portion(staff: Staff, edit tx: Tx, id: Id<Costs>, wanted: Match) -> Cost {
-  cost = costs.show_cost(staff, edit tx, id)
-  check_correctable(cost.heading.value.status)
-  portion = error.found(cost.portions.first_where(portion => portion.job_id == wanted.job_id))
+fn match_portion(staff: Staff, edit tx: Tx, id: Id<Costs>, wanted: Match) -> CostReply {
+  cost = costs.find(edit tx, staff, id)
+  check_correctable(cost.status)
+  shared = costs.portions_of(edit tx, staff, id)
+  portion = error.found(shared.first_where(portion => portion.job_id == wanted.job_id))
   is_move = portion.category.key != wanted.category.key
-  entry = cost.heading.value.entry.value
-  order_id = if entry.kind is :purchase_order { id } else { entry.order_id }
+  order_id = if cost.kind is :purchase_order { id } else { cost.order_id }
   moved: List<Id<Costs>> = if order_id is some(order) {
     orders.counted_costs(edit tx, staff, order)
   } else {

@@ -33,25 +33,19 @@ pub type CostStatus = committed | invoiced | actual | void
 pub CostStatus is Json
 pub CostStatus is Row
 
-// What a producer enters.
-pub data Entry is Row {
+pub data Cost is Row {
+  id: Id<Costs>,
   shoot_id: Id<Shoots>,
   kind: Kind,
   payee: Text,
   reference: Text,
   amount: PositiveAmount,
   description: Text,
-  order_id: Id<Costs>? = none,       // of an invoice
-  is_final: Bool? = none,            // of an invoice. One that isn't final is a part.
-  advance_id: Id<Advances>? = none,  // of a receipt, or an invoice on a paper
-  paper_id: Id<Papers>? = none,
-}
-
-pub Entry is Json { is_final as "final" }
-
-pub data Heading is Json, Row {
-  id: Id<Costs>,
-  entry: format.Flat<Entry>,
+  order_id: Id<Costs>?,       // of an invoice
+  is_final: Bool?,            // of an invoice. One that isn't final is a part.
+  advance_id: Id<Advances>?,  // of a receipt, or an invoice on a paper
+  paper_id: Id<Papers>?,
+  paper_line: Int?,
   status: CostStatus,
   remaining: Amount?,  // of an order
   entered_by: Id<Accounts>,
@@ -60,12 +54,22 @@ pub data Heading is Json, Row {
   voided_at: Moment?,
 }
 
+pub Cost is Json {
+  is_final as "final"
+  skip paper_line
+}
+
+pub Cost is row_ids.Searchable
+
 pub data Portion is Json, Row { job_id: Id<Jobs>, weight: Weight, category: Category, amount: Egp }
 
-pub data Cost is Json { heading: format.Flat<Heading>, portions: List<Portion> }
-pub Cost is row_ids.Searchable { skip portions }
+// Only for replying. Other code works with a `Cost`, and reads its portions if it needs them.
+pub data CostReply is Json { cost: format.Flat<Cost>, portions: List<Portion> }
+pub CostReply is row_ids.Searchable { skip portions }
 
-pub fn headings(staff: Staff) -> sql.Rows<Heading> {
+// ## Reading
+
+pub fn with_remaining(staff: Staff) -> sql.Rows<Cost> {
   costs = access.costs(staff)
   """
     select cost.*,
@@ -80,6 +84,22 @@ pub fn headings(staff: Staff) -> sql.Rows<Heading> {
     """
 }
 
+pub fn find(edit tx: Tx, staff: Staff, id: Id<Costs>) -> Cost {
+  error.found(tx.find<Cost>(with_remaining(staff), id))
+}
+
+pub fn portions_of(edit tx: Tx, staff: Staff, id: Id<Costs>) -> List<Portion> {
+  tx.all<Portion>("select * from {access.portions(staff)} where cost_id = {id} order by job_id")
+}
+
+pub fn reply_for(edit tx: Tx, staff: Staff, cost: Cost) -> CostReply {
+  CostReply { cost: format.Flat(cost), portions: portions_of(edit tx, staff, cost.id) }
+}
+
+pub fn show_cost(staff: Staff, edit tx: Tx, id: Id<Costs>) -> CostReply {
+  reply_for(edit tx, staff, find(edit tx, staff, id))
+}
+
 data Filter is http.Query {
   shoot_id: Id<Shoots>?,
   job_id: Id<Jobs>?,
@@ -87,8 +107,8 @@ data Filter is http.Query {
   status: CostStatus?,
 }
 
-fn list_costs(staff: Staff, edit tx: Tx, filter: Filter, paging: Paging) -> Page<Heading> {
-  var rows = headings(staff)
+fn list_costs(staff: Staff, edit tx: Tx, filter: Filter, paging: Paging) -> Page<Cost> {
+  var rows = with_remaining(staff)
   if filter.shoot_id is some(id) { rows = rows.where("shoot_id = {id}") }
   if filter.advance_id is some(id) { rows = rows.where("advance_id = {id}") }
   if filter.status is some(status) { rows = rows.where("status = {status}") }
@@ -98,15 +118,27 @@ fn list_costs(staff: Staff, edit tx: Tx, filter: Filter, paging: Paging) -> Page
     )
   }
 
-  tx.page<Heading>(rows, "id", paging.page())
+  tx.page<Cost>(rows, "id", paging.page())
 }
 
-pub fn show_cost(staff: Staff, edit tx: Tx, id: Id<Costs>) -> Cost {
-  heading = error.found(tx.find<Heading>(headings(staff), id))
-  portions =
-    tx.all<Portion>("select * from {access.portions(staff)} where cost_id = {id} order by job_id")
-  Cost { heading: format.Flat(heading), portions }
+// ## Entering
+
+// A cost that's about to be saved. Its optional fields are for the same kinds as a `Cost`'s.
+pub data Entry {
+  shoot_id: Id<Shoots>,
+  kind: Kind,
+  payee: Text,
+  reference: Text,
+  amount: PositiveAmount,
+  description: Text,
+  order_id: Id<Costs>? = none,
+  is_final: Bool? = none,
+  advance_id: Id<Advances>? = none,
+  on_paper: OnPaper? = none,
 }
+
+// Lines count from 1.
+pub data OnPaper { paper_id: Id<Papers>, line: Int }
 
 // With no shares of its own, a cost is divided by its shoot's.
 pub data NewCost is Json {
@@ -118,24 +150,23 @@ pub data NewCost is Json {
   shares: Shares?,
 }
 
-fn add_crew_bill(staff: Staff, edit tx: Tx, id: Id<Shoots>, new: NewCost) -> Created<Cost> {
-  Created(divide_and_enter(edit tx, staff, new, new.entry(id, :crew_bill)))
+fn add_crew_bill(staff: Staff, edit tx: Tx, id: Id<Shoots>, new: NewCost) -> Created<CostReply> {
+  Created(divide_and_enter(edit tx, staff, id, :crew_bill, new))
 }
 
-pub fn NewCost.entry(self, shoot_id: Id<Shoots>, kind: Kind) -> Entry {
-  Entry {
-    shoot_id,
-    kind,
-    payee: @payee,
-    reference: @reference,
-    amount: @amount,
-    description: @description,
-  }
-}
-
-pub fn divide_and_enter(edit tx: Tx, staff: Staff, new: NewCost, entry: Entry) -> Cost {
-  of_shoot = shoots.shares_of(edit tx, staff, entry.shoot_id)
-  enter(edit tx, staff, entry, divide(new.amount, new.category, of_shoot, new.shares))
+// Enters a purchase order, a crew bill, or a receipt for its advance.
+pub fn divide_and_enter(
+  edit tx: Tx,
+  staff: Staff,
+  shoot_id: Id<Shoots>,
+  kind: Kind,
+  new: NewCost,
+  advance_id: Id<Advances>? = none,
+) -> CostReply {
+  NewCost { payee, reference, category, amount, description, shares: own } = new
+  entry = Entry { shoot_id, kind, payee, reference, amount, description, advance_id }
+  portions = divide(amount, category, shoots.shares_of(edit tx, staff, shoot_id), own)
+  show_cost(staff, edit tx, enter(edit tx, staff, entry, portions))
 }
 
 pub fn divide(amount: Amount, category: Category, of_shoot: Shares, own: Shares?) -> List<Portion> {
@@ -166,21 +197,15 @@ pub fn refuse_duplicate(edit tx: Tx, staff: Staff, payee: Str, reference: Str, i
 data PortionRow is Row { cost_id: Id<Costs>, portion: Portion }
 
 // A paper is checked for being a duplicate once, before its lines are entered in their order.
-pub fn enter(edit tx: Tx, staff: Staff, entry: Entry, portions: [Portion]) -> Cost {
+pub fn enter(edit tx: Tx, staff: Staff, entry: Entry, portions: [Portion]) -> Id<Costs> {
   is_order = entry.kind is :purchase_order
-  if entry.paper_id is none {
+  if entry.on_paper is none {
     refuse_duplicate(edit tx, staff, entry.payee, entry.reference, is_order)
   }
 
   costs = access.costs(staff)
   (payee_key, reference_key) = (spelling.key(entry.payee), spelling.key(entry.reference))
   status: CostStatus = if is_order { :committed } else { :actual }
-  paper_line: Int? = if entry.paper_id is some(paper_id) {
-    lines_of(edit tx, staff, paper_id).size + 1
-  } else {
-    none
-  }
-
   id = row.required(tx.execute_one<Id<Costs>>("""
     insert into {costs}
       (shoot_id, kind, status, payee, payee_key, reference, reference_key, amount, description,
@@ -188,19 +213,13 @@ pub fn enter(edit tx: Tx, staff: Staff, entry: Entry, portions: [Portion]) -> Co
     values
       ({entry.shoot_id}, {entry.kind}, {status}, {entry.payee}, {payee_key}, {entry.reference},
        {reference_key}, {entry.amount}, {entry.description}, {entry.order_id},
-       {entry.is_final == false}, {entry.advance_id}, {entry.paper_id}, {paper_line},
-       {access.account_id(staff.id)})
+       {entry.is_final == false}, {entry.advance_id}, {entry.on_paper?.paper_id},
+       {entry.on_paper?.line}, {access.account_id(staff.id)})
     returning id
     """))
   _ = tx.insert_all(
     access.portions(staff),
     portions.map(portion => PortionRow { cost_id: id, portion }),
   )
-  show_cost(staff, edit tx, id)
-}
-
-pub fn lines_of(edit tx: Tx, staff: Staff, paper_id: Id<Papers>) -> List<Id<Costs>> {
-  tx.all<Id<Costs>>(
-    "select id from {access.costs(staff)} where paper_id = {paper_id} order by paper_line"
-  )
+  id
 }

@@ -7,8 +7,8 @@ import server/db { Tx }
 import server/http { Created }
 import server/row_ids { Id }
 import server/verbs { Verbs }
-import ./access { Costs, Portions, Shoots, Staff }
-import ./costs { Cost, CostStatus, Entry, NewCost, Portion }
+import ./access { Advances, Costs, Portions, Shoots, Staff }
+import ./costs { Cost, CostReply, CostStatus, Entry, NewCost, OnPaper, Portion }
 import ./fields { Name, Note }
 import ./money { Amount, PositiveAmount }
 import ./shares { Share, Shares }
@@ -18,11 +18,11 @@ pub fn add_routes(edit router: http.Router<Text>) {
   router.change("POST /costs/:id/invoice", add_invoice)
 }
 
-fn add_order(staff: Staff, edit tx: Tx, id: Id<Shoots>, new: NewCost) -> Created<Cost> {
-  Created(costs.divide_and_enter(edit tx, staff, new, new.entry(id, :purchase_order)))
+fn add_order(staff: Staff, edit tx: Tx, id: Id<Shoots>, new: NewCost) -> Created<CostReply> {
+  Created(costs.divide_and_enter(edit tx, staff, id, :purchase_order, new))
 }
 
-data NewInvoice {
+pub data NewInvoice {
   reference: Name,
   amount: PositiveAmount,
   description: Note = "",
@@ -31,45 +31,52 @@ data NewInvoice {
 
 NewInvoice is Json { is_final as "final" }
 
-fn add_invoice(staff: Staff, edit tx: Tx, id: Id<Costs>, new: NewInvoice) -> Created<Cost> {
-  order = costs.show_cost(staff, edit tx, id)
-  bill = Entry {
-    ..order.heading.value.entry.value,
-    reference: new.reference,
-    amount: new.amount,
-    description: new.description,
-  }
-
-  Created(enter_invoice(edit tx, staff, order, bill, new.is_final))
+fn add_invoice(staff: Staff, edit tx: Tx, id: Id<Costs>, new: NewInvoice) -> Created<CostReply> {
+  invoice_id = enter_invoice(edit tx, staff, costs.find(edit tx, staff, id), new)
+  Created(costs.show_cost(staff, edit tx, invoice_id))
 }
 
-// Enters a bill as an order's invoice. It may be for more or less than the order, and takes its
-// payee and its weights.
-pub fn enter_invoice(edit tx: Tx, staff: Staff, order: Cost, bill: Entry, is_final: Bool) -> Cost {
-  id = order.heading.value.id
-  if not takes_invoice(order.heading.value.status, is_final) {
+// An invoice may be for more or less than its order, and takes that order's payee and weights. Only
+// one that's on a paper can be paid from an advance.
+pub fn enter_invoice(
+  edit tx: Tx,
+  staff: Staff,
+  order: Cost,
+  new: NewInvoice,
+  on_paper: OnPaper? = none,
+  advance_id: Id<Advances>? = none,
+) -> Id<Costs> {
+  if not takes_invoice(order.status, new.is_final) {
     fail error.conflict(
       "That isn't a purchase order that awaits its invoice.",
       code: "not_open_order",
     )
   }
 
+  entry = Entry {
+    shoot_id: order.shoot_id,
+    kind: :invoice,
+    payee: order.payee,
+    reference: new.reference,
+    amount: new.amount,
+    description: new.description,
+    order_id: order.id,
+    is_final: new.is_final,
+    advance_id,
+    on_paper,
+  }
+
   // Matches move an open order, but leave an invoiced one behind.
-  matched = match counted_costs(edit tx, staff, id) {
-    [first, ..] if first != id => costs.show_cost(staff, edit tx, first)
-    else => order
-  }
-
-  payee = order.heading.value.entry.value.payee
-  entry = Entry { ..bill, kind: :invoice, payee, order_id: id, is_final }
-  invoice = costs.enter(edit tx, staff, entry, divide_like(matched.portions, bill.amount))
-  if is_final {
-    tx.must_change("update {access.costs(staff)} set status = 'invoiced' where id = {id}")
+  matched_id = counted_costs(edit tx, staff, order.id).first() else order.id
+  portions = divide_like(costs.portions_of(edit tx, staff, matched_id), new.amount)
+  invoice_id = costs.enter(edit tx, staff, entry, portions)
+  if new.is_final {
+    tx.must_change("update {access.costs(staff)} set status = 'invoiced' where id = {order.id}")
   } else {
-    divide_remaining(edit tx, staff, id)
+    divide_remaining(edit tx, staff, order.id)
   }
 
-  invoice
+  invoice_id
 }
 
 // Only an order is ever committed or invoiced. An invoiced one may get a corrected deposit.
@@ -109,11 +116,11 @@ fn divide_like(portions: [Portion], amount: Amount) -> List<Portion> {
 
 // Saves what each job has committed on an order, if it's open. Call it once its invoices change.
 pub fn divide_remaining(edit tx: Tx, staff: Staff, id: Id<Costs>) {
-  order = costs.show_cost(staff, edit tx, id)
-  if order.heading.value.status is not :committed { return }
+  order = costs.find(edit tx, staff, id)
+  if order.status is not :committed { return }
 
-  remaining = order.heading.value.remaining else panic("every order has what remains of it")
-  committed = divide_like(order.portions, remaining)
+  remaining = order.remaining else panic("every order has what remains of it")
+  committed = divide_like(costs.portions_of(edit tx, staff, id), remaining)
   (job_ids, amounts) = (committed.map(share => share.job_id), committed.map(share => share.amount))
   share: sql.Fragment<Portions> =
     "({amounts}::numeric[])[array_position({job_ids}::bigint[], job_id)]"

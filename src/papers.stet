@@ -12,10 +12,10 @@ import server/verbs { Verbs }
 import ./access { Advances, Costs, Papers, Shoots, Staff }
 import ./category { Category }
 import ./corrections
-import ./costs { Cost, CostStatus, Entry, Portion }
+import ./costs { Cost, CostReply, CostStatus, Entry, OnPaper, Portion }
 import ./fields { Name, Note }
 import ./money { Egp, PositiveAmount }
-import ./orders
+import ./orders { NewInvoice }
 import ./requests { NoBody }
 import ./shares { Shares }
 import ./shoots
@@ -27,7 +27,7 @@ pub fn add_routes(edit router: http.Router<Text>) {
   router.change("POST /papers/:id/void", void_paper)
 }
 
-data Heading is Json, Row {
+data Paper is Json, Row {
   id: Id<Papers>,
   shoot_id: Id<Shoots>,
   payee: Text,
@@ -36,20 +36,35 @@ data Heading is Json, Row {
   advance_id: Id<Advances>?,
 }
 
-data Paper is Json { heading: format.Flat<Heading>, status: CostStatus, costs: List<Cost> }
+data PaperReply is Json { paper: format.Flat<Paper>, status: CostStatus, costs: List<CostReply> }
 
-// A paper's status is that of its lines, which the database keeps the same.
-fn with_lines(heading: Heading, lines: List<Cost>) -> Paper {
-  first = lines.first() else panic("a paper's lines add up to its total, which isn't 0")
-  Paper { heading: format.Flat(heading), status: first.heading.value.status, costs: lines }
+fn find(edit tx: Tx, staff: Staff, id: Id<Papers>) -> Paper {
+  error.found(tx.find<Paper>(access.papers(staff), id))
 }
 
-fn show_paper(staff: Staff, edit tx: Tx, id: Id<Papers>) -> Paper {
-  heading = error.found(tx.find<Heading>(access.papers(staff), id))
-  with_lines(
-    heading,
-    costs.lines_of(edit tx, staff, id).map(line => costs.show_cost(staff, edit tx, line)),
+fn lines_of(edit tx: Tx, staff: Staff, paper: Paper) -> List<Cost> {
+  tx.all<Cost>(
+    "select * from {costs.with_remaining(staff)} where paper_id = {paper.id} order by paper_line"
   )
+}
+
+// A paper's status is that of its lines, which the database keeps the same.
+fn status_of(lines: [Cost]) -> CostStatus {
+  first = lines.first() else panic("a paper's lines add up to its total, which isn't 0")
+  first.status
+}
+
+fn reply_for(edit tx: Tx, staff: Staff, paper: Paper) -> PaperReply {
+  lines = lines_of(edit tx, staff, paper)
+  PaperReply {
+    paper: format.Flat(paper),
+    status: status_of(lines),
+    costs: lines.map(line => costs.reply_for(edit tx, staff, line)),
+  }
+}
+
+fn show_paper(staff: Staff, edit tx: Tx, id: Id<Papers>) -> PaperReply {
+  reply_for(edit tx, staff, find(edit tx, staff, id))
 }
 
 data NewLine {
@@ -76,7 +91,7 @@ data NewPaper is Json {
 // A line is divided under its own category, or else as its order is.
 type Division = own(List<Portion>) | by_order(Cost)
 
-fn add_paper(staff: Staff, edit tx: Tx, id: Id<Shoots>, new: NewPaper) -> Created<Paper> {
+fn add_paper(staff: Staff, edit tx: Tx, id: Id<Shoots>, new: NewPaper) -> Created<PaperReply> {
   // No line is entered unless the lines add up to the total, and the paper was found to be new.
   claim before costs.enter(_, _, _, _) {
     new.lines.sum(line => Egp(line.amount)) == new.total
@@ -86,31 +101,37 @@ fn add_paper(staff: Staff, edit tx: Tx, id: Id<Shoots>, new: NewPaper) -> Create
   divisions = check_paper(edit tx, staff, id, new)
   costs.refuse_duplicate(edit tx, staff, new.payee, new.reference, is_order: false)
 
-  heading = row.required(tx.execute_one<Heading>("""
+  paper = row.required(tx.execute_one<Paper>("""
     insert into {access.papers(staff)} (shoot_id, payee, reference, total, advance_id)
     values ({id}, {new.payee}, {new.reference}, {new.total}, {new.advance_id}) returning *
     """))
-  var lines = List<Cost>()
   for at, line in new.lines {
-    entry = Entry {
-      shoot_id: id,
-      kind: if new.advance_id is none { :crew_bill } else { :receipt },
-      payee: new.payee,
-      reference: new.reference,
-      amount: line.amount,
-      description: line.description,
-      advance_id: new.advance_id,
-      paper_id: heading.id,
-    }
+    NewLine { amount, description, .. } = line
+    on_paper = OnPaper { paper_id: paper.id, line: at + 1 }
+    match divisions[at] {
+      :own(portions) => {
+        entry = Entry {
+          shoot_id: id,
+          kind: if new.advance_id is none { :crew_bill } else { :receipt },
+          payee: new.payee,
+          reference: new.reference,
+          amount,
+          description,
+          advance_id: new.advance_id,
+          on_paper,
+        }
 
-    lines.push(match divisions[at] {
-      :own(portions) => costs.enter(edit tx, staff, entry, portions)
-      :by_order(order) =>
-        orders.enter_invoice(edit tx, staff, order, entry, line.is_final else true)
-    })
+        _ = costs.enter(edit tx, staff, entry, portions)
+      }
+      :by_order(order) => {
+        is_final = line.is_final else true
+        invoice = NewInvoice { reference: new.reference, amount, description, is_final }
+        _ = orders.enter_invoice(edit tx, staff, order, invoice, on_paper, new.advance_id)
+      }
+    }
   }
 
-  Created(with_lines(heading, lines))
+  Created(reply_for(edit tx, staff, paper))
 }
 
 // Refuses a paper that could never be taken as it's written, or says how each line is divided.
@@ -153,12 +174,13 @@ fn find_order(edit tx: Tx, staff: Staff, id: Id<Costs>, shoot_id: Id<Shoots>, pa
     """)
     else fail error.bad_request("Cost {id} isn't one of this shoot's orders.")
   error.check(spelling.key(ordered_from) == spelling.key(payee), "Order {id} is another payee's.")
-  costs.show_cost(staff, edit tx, id)
+  costs.find(edit tx, staff, id)
 }
 
-fn void_paper(staff: Staff, edit tx: Tx, id: Id<Papers>, _: NoBody) -> Paper {
-  paper = show_paper(staff, edit tx, id)
-  if paper.status is :void { fail error.conflict("That paper is void.", code: "void") }
-  for line in paper.costs { corrections.void(edit tx, staff, line.heading.value) }
-  show_paper(staff, edit tx, id)
+fn void_paper(staff: Staff, edit tx: Tx, id: Id<Papers>, _: NoBody) -> PaperReply {
+  paper = find(edit tx, staff, id)
+  lines = lines_of(edit tx, staff, paper)
+  if status_of(lines) is :void { fail error.conflict("That paper is void.", code: "void") }
+  for line in lines { corrections.void(edit tx, staff, line) }
+  reply_for(edit tx, staff, paper)
 }
