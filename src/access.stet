@@ -318,15 +318,15 @@ pub Advances is row_ids.Table {
   fn column() -> row_ids.Column { Advances.whole().ids_in("id") }
 }
 
-pub type CashMoves {}
-CashMoves is tables.Shared { name = "cash_move" }
+pub type CashRecords {}
+CashRecords is tables.Shared { name = "cash_move" }
 
-pub CashMoves is row_ids.Table {
+pub CashRecords is row_ids.Table {
   Key = Int
-  fn column() -> row_ids.Column { CashMoves.whole().ids_in("id") }
+  fn column() -> row_ids.Column { CashRecords.whole().ids_in("id") }
 }
 
 pub fn advances(_: Staff) -> Rows<Advances> { Advances.rows().read_only() }
-pub fn cash_moves(_: Staff) -> Rows<CashMoves> { CashMoves.rows().read_only() }
+pub fn cash_records(_: Staff) -> Rows<CashRecords> { CashRecords.rows().read_only() }
 pub fn editable_advances(_: Finance) -> Writable<Advances, Everyone> { Advances.rows() }
-pub fn editable_cash_moves(_: Finance) -> Writable<CashMoves, Everyone> { CashMoves.rows() }
+pub fn editable_cash_records(_: Finance) -> Writable<CashRecords, Everyone> { CashRecords.rows() }

@@ -8,7 +8,7 @@ import server/http { Created }
 import server/row
 import server/row_ids { Id }
 import server/verbs { Verbs }
-import ./access { Accounts, Advances, CashMoves, Finance, Shoots, Staff }
+import ./access { Accounts, Advances, CashRecords, Finance, Shoots, Staff }
 import ./costs { CostReply, NewCost }
 import ./fields { Name, Note, Paging }
 import ./money { Egp, PositiveAmount }
@@ -17,7 +17,7 @@ import ./shoots
 pub fn add_routes(edit router: http.Router<Text>) {
   router.query("GET /shoots/:id/advances", list_advances)
   router.query("GET /advances/:id", show_advance)
-  router.query("GET /advances/:id/cash", list_cash_moves)
+  router.query("GET /advances/:id/cash", list_cash)
   router.change("POST /shoots/:id/advances", add_advance)
   router.change("POST /advances/:id/receipts", add_receipt)
   router.change("POST /advances/:id/returns", return_cash)
@@ -47,14 +47,14 @@ pub fn Advance.standing(self) -> Standing {
 }
 
 pub fn with_totals(staff: Staff) -> sql.Rows<Advance> {
-  moves = access.cash_moves(staff)
+  cash = access.cash_records(staff)
   """
     select advance.*,
-      (select coalesce(sum(cash_move.amount), 0) from {moves}
+      (select coalesce(sum(cash_move.amount), 0) from {cash}
         where cash_move.advance_id = advance.id and cash_move.kind = 'top_up') as topped_up,
       (select coalesce(sum(cost.amount), 0) from {access.costs(staff)}
         where cost.advance_id = advance.id and cost.status = 'actual') as spent,
-      (select coalesce(sum(cash_move.amount), 0) from {moves}
+      (select coalesce(sum(cash_move.amount), 0) from {cash}
         where cash_move.advance_id = advance.id and cash_move.kind = 'cash_return') as returned
     from {access.advances(staff)}
     """
@@ -98,53 +98,63 @@ fn add_receipt(staff: Staff, edit tx: Tx, id: Id<Advances>, new: NewCost) -> Cre
 
 // ## Cash that changes hands after the advance
 
-type MoveKind = cash_return | top_up
-MoveKind is Json
-MoveKind is Row
+type CashKind = cash_return | top_up
+CashKind is Json
+CashKind is Row
 
-data NewMove is Json { amount: PositiveAmount, note: Note = "" }
+data NewCashRecord is Json { amount: PositiveAmount, note: Note = "" }
 
-data CashMove is Json, Row {
-  id: Id<CashMoves>,
-  kind: MoveKind,
+data CashRecord is Json, Row {
+  id: Id<CashRecords>,
+  kind: CashKind,
   amount: Egp,
   note: Text,
   recorded_by: Id<Accounts>,
   recorded_at: Moment,
 }
 
-fn list_cash_moves(staff: Staff, edit tx: Tx, id: Id<Advances>, paging: Paging) -> Page<CashMove> {
+fn list_cash(staff: Staff, edit tx: Tx, id: Id<Advances>, paging: Paging) -> Page<CashRecord> {
   advance = find(edit tx, staff, id)
-  tx.page<CashMove>(
-    access.cash_moves(staff).where("advance_id = {advance.id}"),
+  tx.page<CashRecord>(
+    access.cash_records(staff).where("advance_id = {advance.id}"),
     "id",
     paging.page(),
   )
 }
 
-fn return_cash(finance: Finance, edit tx: Tx, id: Id<Advances>, new: NewMove) -> Created<Standing> {
+fn return_cash(
+  finance: Finance,
+  edit tx: Tx,
+  id: Id<Advances>,
+  new: NewCashRecord,
+) -> Created<Standing> {
   advance = find(edit tx, finance.staff, id)
   if new.amount > advance.balance() {
     fail error.conflict("The advance's balance is {advance.balance()}.", code: "more_than_held")
   }
 
-  Created(record_move(edit tx, finance, advance, :cash_return, new))
+  Created(record_cash(edit tx, finance, advance, :cash_return, new))
 }
 
-fn top_up(finance: Finance, edit tx: Tx, id: Id<Advances>, new: NewMove) -> Created<Standing> {
+fn top_up(
+  finance: Finance,
+  edit tx: Tx,
+  id: Id<Advances>,
+  new: NewCashRecord,
+) -> Created<Standing> {
   advance = find(edit tx, finance.staff, id)
-  Created(record_move(edit tx, finance, advance, :top_up, new))
+  Created(record_cash(edit tx, finance, advance, :top_up, new))
 }
 
-fn record_move(
+fn record_cash(
   edit tx: Tx,
   finance: Finance,
   advance: Advance,
-  kind: MoveKind,
-  new: NewMove,
+  kind: CashKind,
+  new: NewCashRecord,
 ) -> Standing {
   tx.execute("""
-    insert into {access.editable_cash_moves(finance)} (advance_id, kind, amount, note, recorded_by)
+    insert into {access.editable_cash_records(finance)} (advance_id, kind, amount, note, recorded_by)
     values ({advance.id}, {kind}, {new.amount}, {new.note}, {finance.account_id})
     """)
   show_advance(finance.staff, edit tx, advance.id)

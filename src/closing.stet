@@ -18,7 +18,7 @@ pub fn add_routes(edit router: http.Router<Text>) {
   router.change("POST /jobs/:id/reopen", reopen)
 }
 
-pub data Papers {
+pub data Paperwork {
   advances: List<Advance>,  // for each of the job's shoots, whether or not they're accounted for
   uninvoiced_orders: List<Cost>,
   pending_estimate_id: Id<Estimates>?,
@@ -33,15 +33,17 @@ table Obstacle        | message: Literal {
 }
 
 // Each advance has to come out even by itself, so one's shortfall can't hide behind another's.
-pub spec fn are_in_order(papers: Papers) -> Bool {
-  papers.advances.all(cash => cash.spent + cash.returned == cash.amount + cash.topped_up)
-    and papers.uninvoiced_orders.is_empty()
-    and papers.pending_estimate_id is none
-    and papers.pending_overruns.is_empty()
+pub spec fn is_in_order(paperwork: Paperwork) -> Bool {
+  paperwork.advances.all(advance => {
+    advance.spent + advance.returned == advance.amount + advance.topped_up
+  })
+    and paperwork.uninvoiced_orders.is_empty()
+    and paperwork.pending_estimate_id is none
+    and paperwork.pending_overruns.is_empty()
 }
 
-fn Papers.obstacle(self) -> Obstacle? {
-  claim (result is none) == are_in_order(self)
+fn Paperwork.obstacle(self) -> Obstacle? {
+  claim (result is none) == is_in_order(self)
 
   if @advances.any(is_unaccounted) { return :unaccounted_advance }
   if not @uninvoiced_orders.is_empty() { return :uninvoiced_order }
@@ -52,8 +54,8 @@ fn Papers.obstacle(self) -> Obstacle? {
 
 fn is_unaccounted(advance: Advance) -> Bool { advance.balance() != 0 }
 
-fn papers_of(edit tx: Tx, staff: Staff, job: Job) -> Papers {
-  Papers {
+fn paperwork_of(edit tx: Tx, staff: Staff, job: Job) -> Paperwork {
+  Paperwork {
     advances: tx.all<Advance>("""
       select * from {advances.with_totals(staff)} where shoot_id in (
         select shoot_share.shoot_id from {access.shoot_shares(staff)} where job_id = {job.id})
@@ -74,7 +76,7 @@ fn papers_of(edit tx: Tx, staff: Staff, job: Job) -> Papers {
   }
 }
 
-data Paperwork {
+data PaperworkReply {
   is_complete: Bool,
   unaccounted_advances: List<Standing>,
   uninvoiced_orders: List<Cost>,
@@ -82,34 +84,35 @@ data Paperwork {
   pending_overruns: List<Overrun>,
 }
 
-Paperwork is Json { writes_null = true }
+PaperworkReply is Json { writes_null = true }
 
-fn show_paperwork(staff: Staff, edit tx: Tx, id: Id<Jobs>) -> Paperwork {
-  papers = papers_of(edit tx, staff, jobs.find(edit tx, staff, id))
-  Paperwork {
-    is_complete: papers.obstacle() is none,
-    unaccounted_advances: papers.advances.filter(is_unaccounted).map(cash => cash.standing()),
-    uninvoiced_orders: papers.uninvoiced_orders,
-    pending_estimate_id: papers.pending_estimate_id,
-    pending_overruns: papers.pending_overruns,
+fn show_paperwork(staff: Staff, edit tx: Tx, id: Id<Jobs>) -> PaperworkReply {
+  paperwork = paperwork_of(edit tx, staff, jobs.find(edit tx, staff, id))
+  PaperworkReply {
+    is_complete: paperwork.obstacle() is none,
+    unaccounted_advances: paperwork.advances.filter(is_unaccounted)
+      .map(advance => advance.standing()),
+    uninvoiced_orders: paperwork.uninvoiced_orders,
+    pending_estimate_id: paperwork.pending_estimate_id,
+    pending_overruns: paperwork.pending_overruns,
   }
 }
 
 fn close(finance: Finance, edit tx: Tx, id: Id<Jobs>, _: NoBody) -> Job {
-  // It closes the job that was asked for. main.stet claims that its papers were in order.
+  // It closes the job that was asked for. main.stet claims that its paperwork was in order.
   claim before set_status(_, _, job, status) {
     status is :closed and last jobs.find(_, _, id) returned found and found == job
   }
 
   claim if succeeds { set_status returned _ }
 
-  // Papers that are in order never hold it up.
-  claim after papers_of(_, _, _) returned papers {
-    if are_in_order(papers) { set_status called }
+  // Paperwork that's in order never holds it up.
+  claim after paperwork_of(_, _, _) returned paperwork {
+    if is_in_order(paperwork) { set_status called }
   }
 
   job = jobs.find(edit tx, finance.staff, id)
-  if papers_of(edit tx, finance.staff, job).obstacle() is some(obstacle) {
+  if paperwork_of(edit tx, finance.staff, job).obstacle() is some(obstacle) {
     fail error.conflict("{obstacle.message}", code: "{obstacle}")
   }
 

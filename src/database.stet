@@ -1,4 +1,7 @@
 // The tables, and the rules that the database checks before each commit.
+//
+// A step that has run keeps its words. So the table `cash_move` holds what the code calls cash
+// records, and a step from before `create_paper` says "paper" for any bill.
 import sql
 import server/db
 import server/db_rules
@@ -223,7 +226,7 @@ pub Migrations is db.Schema {
       message: "A job on that shoot is closed, so its cash advances can't change.",
     ),
 
-    // A closed job's figures don't move, whichever route tries.
+    // A closed job's figures don't change, whichever route tries.
     db_rules.on_insert("estimate_needs_open_job", "estimate", job_is_open, message: job_is_closed),
     db_rules.on_insert("overrun_needs_open_job", "overrun", job_is_open, message: job_is_closed),
     db_rules.on_insert("shoot_needs_open_jobs", "shoot_share", job_is_open, message: job_is_closed),
@@ -357,7 +360,7 @@ pub Migrations is db.Schema {
         """,
     ).ignorable(),
 
-    // Saved papers get the keys that `paper_key` now gives them. No figure changes, so the rules
+    // Saved bills get keys in their plain spelling. No figure changes, so the rules
     // are off while it runs. If a bill turns out to be there twice, one has to be voided first,
     // and Postgres's own log says which.
     db.step(
@@ -388,7 +391,8 @@ pub Migrations is db.Schema {
     ),
 
     // Saved categories are read in their plain spelling, so two may turn out to be one. That
-    // mustn't move a closed job's figures, or make a fixed price of a line that was agreed at cost.
+    // mustn't change a closed job's figures, or make a fixed price of a line that was agreed at
+    // cost.
     db.step(
       "check_categories_by_plain_spelling",
       """
@@ -421,7 +425,7 @@ pub Migrations is db.Schema {
         """,
     ),
 
-    // Brings saved rows under `spelling.key`. Papers get new keys, and categories get theirs as
+    // Brings saved rows under `spelling.key`. Bills get new keys, and categories get theirs as
     // they're read. It's all one step, so that if it stops, the old build has its rows as it left
     // them, and every check is made again after they're mended. Once it has run, an older build
     // would miss the new keys and count bills twice.

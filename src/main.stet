@@ -28,11 +28,11 @@ import ./requests
 import ./shoots
 import ./upgrade
 
-// Whichever route closes a job, it has just found that job's papers in order, in the same
+// Whichever route closes a job, it has just found that job's paperwork in order, in the same
 // transaction.
 claim before closing.set_status(_, _, job, status) inside db.change {
   status is :open
-    or last closing.papers_of(_, _, job) returned found and closing.are_in_order(found)
+    or last closing.paperwork_of(_, _, job) returned found and closing.is_in_order(found)
 }
 
 // Whichever route enters a cost, the portions that it saves add up to that cost.

@@ -10,7 +10,7 @@ import ./bills { Bill }
 import ./category { Category }
 import ./estimates { Line }
 import ./jobs { Job }
-import ./settlement { Books, Charge, Figures, Request, Settled, Treatment }
+import ./settlement { Books, Charge, Figures, OverrunSum, Settled, Treatment }
 
 pub fn add_routes(edit router: http.Router<Text>) {
   router.query("GET /jobs/:id/actuals", show_actuals)
@@ -28,7 +28,7 @@ fn books_of(edit tx: Tx, viewer: Viewer, job: Job) -> Books {
     none => List<Line>()
   }
 
-  overruns = tx.all<Request>("""
+  overruns = tx.all<OverrunSum>("""
     select category, status, sum(amount) as amount, min(id) as first_id
     from {access.visible_overruns(viewer)}
     where job_id = {job.id} group by category, status order by category

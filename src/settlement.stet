@@ -9,11 +9,11 @@ import ./money { Egp, Total }
 
 // Each adds up a job's overruns or costs that have one spelling and status. `first_id` is the
 // lowest of their ids. An open order counts for the job's share of what remains of it.
-pub data Request is Row { category: Category, status: Approval, amount: Total, first_id: Int }
+pub data OverrunSum is Row { category: Category, status: Approval, amount: Total, first_id: Int }
 pub data Charge is Row { category: Category, status: CostStatus, amount: Total, first_id: Int }
 
 // All that a job's settlement depends on. Until an estimate is approved, there are no lines.
-pub data Books { lines: List<Line>, overruns: List<Request>, charges: List<Charge> }
+pub data Books { lines: List<Line>, overruns: List<OverrunSum>, charges: List<Charge> }
 
 // A category is unmatched if the client has approved nothing for it.
 pub type Treatment = fixed | reimbursable | unmatched
@@ -42,7 +42,7 @@ pub spec fn estimated(lines: [Line], key: CategoryKey) -> Egp {
   lines.sum(line => if line.category.key == key { line.amount } else { 0 })
 }
 
-pub spec fn authorized(overruns: [Request], key: CategoryKey) -> Egp {
+pub spec fn authorized(overruns: [OverrunSum], key: CategoryKey) -> Egp {
   overruns.sum(overrun => if overrun.category.key == key and overrun.status is :approved {
     overrun.amount
   } else {
@@ -67,7 +67,7 @@ spec fn ordered(charges: [Charge], key: CategoryKey) -> Egp {
 }
 
 // Says that the client has approved a line or an overrun in this category.
-spec fn is_agreed(lines: [Line], overruns: [Request], key: CategoryKey) -> Bool {
+spec fn is_agreed(lines: [Line], overruns: [OverrunSum], key: CategoryKey) -> Bool {
   lines.any(line => line.category.key == key)
     or overruns.any(overrun => overrun.category.key == key and overrun.status is :approved)
 }
@@ -77,7 +77,7 @@ spec fn with_key(keys: [CategoryKey], key: CategoryKey) -> [CategoryKey] {
 }
 
 // The estimate's categories in their order, and then those that only an approved overrun names.
-pub spec fn agreed(lines: [Line], overruns: [Request]) -> [CategoryKey] {
+pub spec fn agreed(lines: [Line], overruns: [OverrunSum]) -> [CategoryKey] {
   decreases lines.size + overruns.size
   claim every key: CategoryKey { result.has(key) == is_agreed(lines, overruns, key) }
 
@@ -98,7 +98,7 @@ spec fn is_charged(charges: [Charge], key: CategoryKey) -> Bool {
   charges.any(charge => charge.category.key == key and charge.status is :actual | :committed)
 }
 
-pub spec fn treatment_of(lines: [Line], overruns: [Request], key: CategoryKey) -> Treatment {
+pub spec fn treatment_of(lines: [Line], overruns: [OverrunSum], key: CategoryKey) -> Treatment {
   if is_fixed(lines, key) { return :fixed }
   if is_agreed(lines, overruns, key) { :reimbursable } else { :unmatched }
 }
@@ -107,7 +107,7 @@ pub spec fn approved(books: Books, key: CategoryKey) -> Egp {
   estimated(books.lines, key) + authorized(books.overruns, key)
 }
 
-pub spec fn all_approved(lines: [Line], overruns: [Request]) -> Egp {
+pub spec fn all_approved(lines: [Line], overruns: [OverrunSum]) -> Egp {
   lines.sum(line => line.amount)
     + overruns.sum(overrun => if overrun.status is :approved { overrun.amount } else { 0 })
 }
@@ -118,7 +118,7 @@ spec fn all_spent(charges: [Charge]) -> Egp {
 
 spec fn first_spelling(
   lines: [Line],
-  overruns: [Request],
+  overruns: [OverrunSum],
   charges: [Charge],
   key: CategoryKey,
 ) -> Category? {
@@ -248,7 +248,7 @@ fn first_spellings(books: Books) -> Map<CategoryKey, Category> {
   spellings
 }
 
-fn overruns_by_id(rows: [Request]) -> List<Request> {
+fn overruns_by_id(rows: [OverrunSum]) -> List<OverrunSum> {
   claim is_permutation(result, rows) and result.sorted((a, b) => a.first_id < b.first_id)
 
   rows.sorted_by(row => row.first_id)
@@ -276,7 +276,7 @@ spec fn tally_of(tallies: Map<CategoryKey, Tally>, key: CategoryKey) -> Tally {
 spec fn has_counted(
   tallies: Map<CategoryKey, Tally>,
   lines: [Line],
-  overruns: [Request],
+  overruns: [OverrunSum],
   charges: [Charge],
 ) -> Bool {
   every key: CategoryKey {

@@ -6,7 +6,7 @@ const crew = Category("crew")
 fn one_line(pricing: Pricing, actual: Total, overruns: [(Approval, Total)] = []) -> Figures {
   books = Books {
     lines: [Line { category: crew, pricing, amount: 1000 }],
-    overruns: overruns.map(((status, amount)) => Request {
+    overruns: overruns.map(((status, amount)) => OverrunSum {
       category: crew,
       status,
       amount,
@@ -51,7 +51,7 @@ test "room on one line doesn't pay for another, and an order isn't billed" {
   (drone, set) = (Category("drone"), Category("set"))
   settled = settle(Books {
     lines: [Line { category: crew, pricing: :reimbursable, amount: 1000 }],
-    overruns: [Request { category: set, status: :approved, amount: 50, first_id: 1 }],
+    overruns: [OverrunSum { category: set, status: :approved, amount: 50, first_id: 1 }],
     charges: [
       Charge { category: drone, status: :actual, amount: 300, first_id: 1 },
       Charge { category: set, status: :actual, amount: 40, first_id: 1 },
