@@ -62,12 +62,12 @@ def largest_inputs():
     shares = [{"job_id": job, "weight": 1_000_000 - job} for job in jobs]
     shoot = call("/shoots", {"name": "د" * 200, "shares": shares})["id"]
     advance = call(f"/shoots/{shoot}/advances", {"holder": "Karim", "amount": MOST})["id"]
-    paper = {"payee": "𐐀" * 200, "category": category(0), "amount": MOST, "description": "د" * 500}
-    order = call(f"/shoots/{shoot}/purchase-orders", {**paper, "reference": "1" * 200})["id"]
+    body = {"payee": "𐐀" * 200, "category": category(0), "amount": MOST, "description": "د" * 500}
+    order = call(f"/shoots/{shoot}/purchase-orders", {**body, "reference": "1" * 200})["id"]
     for cost in [
         call(f"/costs/{order}/invoice", {"reference": "2" * 200, "amount": MOST}),
-        call(f"/shoots/{shoot}/crew-bills", {**paper, "reference": "3" * 200}),
-        call(f"/advances/{advance}/receipts", {**paper, "reference": "4" * 200}),
+        call(f"/shoots/{shoot}/crew-bills", {**body, "reference": "3" * 200}),
+        call(f"/advances/{advance}/receipts", {**body, "reference": "4" * 200}),
     ]:
         assert sum(portion["amount"] for portion in cost["portions"]) == MOST
 
@@ -92,8 +92,8 @@ def largest_correction():
     jobs, _ = add_jobs(100)
     shares = [{"job_id": job, "weight": 1_000_000 - job} for job in jobs]
     shoot = call("/shoots", {"name": "The big set", "shares": shares})["id"]
-    paper = {"payee": "أ" + "\u0654" * 199, "reference": "1", "category": "set", "amount": MOST}
-    order = call(f"/shoots/{shoot}/purchase-orders", paper)["id"]
+    ordered = {"payee": "أ" + "\u0654" * 199, "reference": "1", "category": "set", "amount": MOST}
+    order = call(f"/shoots/{shoot}/purchase-orders", ordered)["id"]
     bill = {"reference": "1", "amount": MOST}
     invoice = call(f"/costs/{order}/invoice", bill)["id"]
 
@@ -181,8 +181,8 @@ def rush_of_papers(count):
     jobs, _ = add_jobs(6)
     shares = [{"job_id": job, "weight": n + 1} for n, job in enumerate(jobs)]
     shoot = call("/shoots", {"name": "The rental house", "shares": shares})["id"]
-    bill = {"payee": "Cairo Rental", "reference": "PO", "category": "set", "amount": 100_000}
-    order = call(f"/shoots/{shoot}/purchase-orders", bill)["id"]
+    ordered = {"payee": "Cairo Rental", "reference": "PO", "category": "set", "amount": 100_000}
+    order = call(f"/shoots/{shoot}/purchase-orders", ordered)["id"]
     lines = [{"category": "camera", "amount": 1}, {"order_id": order, "amount": 100, "final": False}]
 
     def is_taken(n):
@@ -201,8 +201,8 @@ def rush_of_papers(count):
     assert total(jobs, "committed") == call(f"/costs/{order}")["remaining"] == 100_000 - count * 100
 
 
-def rush(count):
-    """Eight producers enter papers for one shoot at once, half of them against one advance."""
+def rush_of_bills(count):
+    """Eight producers enter bills for one shoot at once, half of them against one advance."""
     jobs, _ = add_jobs(6)
     shares = [{"job_id": job, "weight": n + 1} for n, job in enumerate(jobs)]
     shoot = call("/shoots", {"name": "The last night", "shares": shares})["id"]
@@ -210,8 +210,8 @@ def rush(count):
 
     def enter(n):
         path = f"/advances/{advance}/receipts" if n % 2 else f"/shoots/{shoot}/crew-bills"
-        paper = {"payee": "Hassan", "reference": str(n), "category": category(n), "amount": 101}
-        call(path, paper, copy=n // 2 % 2)
+        bill = {"payee": "Hassan", "reference": str(n), "category": category(n), "amount": 101}
+        call(path, bill, copy=n // 2 % 2)
 
     with ThreadPoolExecutor(8) as producers:
         list(producers.map(enter, range(count)))
@@ -239,7 +239,7 @@ with open("server.log", "w") as log:
         largest_papers()
         largest_backup(25)
         rush_of_papers(100)
-        rush(int(os.environ.get("PAPERS", 1000)))
+        rush_of_bills(int(os.environ.get("BILLS", 1000)))
     finally:
         for server in servers:
             server.terminate()

@@ -6,8 +6,8 @@ import server/request_search
 import server/scenarios { TestClient }
 import server/test_db
 import ./steps {
-  add_account, add_client, advance_cash, category_line, created, estimate_of, finance, move_cash,
-  order_line, paper, paper_of, with_server,
+  add_account, add_client, advance_cash, category_line, created, estimate_of, finance, record_cash,
+  order_line, cost_of, paper_of, with_server,
 }
 
 with scenarios
@@ -49,12 +49,12 @@ fn set_up(name: Str) -> (TestClient, TestClient) {
     )
   )
   _ = created(
-    producer.post("/shoots/{shoot}/crew-bills", paper("bill no. {job}", "{name} crew", 9))
+    producer.post("/shoots/{shoot}/crew-bills", cost_of("bill no. {job}", "{name} crew", 9))
   )
   order = created(
     producer.post(
       "/shoots/{shoot}/purchase-orders",
-      paper("order no. {job}", "unapproved drone", 9),
+      cost_of("order no. {job}", "unapproved drone", 9),
     )
   )
   _ = created(
@@ -62,25 +62,26 @@ fn set_up(name: Str) -> (TestClient, TestClient) {
   )
   advance = created(advance_cash(shoot, 6))
   _ = created(
-    producer.post("/advances/{advance}/receipts", paper("receipt no. {job}", "{name} crew", 2))
+    producer.post("/advances/{advance}/receipts", cost_of("receipt no. {job}", "{name} crew", 2))
   )
-  _ = created(move_cash(advance, "returns", 1))
+  _ = created(record_cash(advance, "returns", 1))
 
   lines = [category_line("{name} crew", 1), order_line(order, 2, false)]
   on_paper = paper_of("paper no. {job}", 3, lines, advance: advance)
   _ = created(producer.post("/shoots/{shoot}/papers", on_paper))
 
   open_order = created(
-    producer.post("/shoots/{shoot}/purchase-orders", paper("open order no. {job}", "set", 9))
+    producer.post("/shoots/{shoot}/purchase-orders", cost_of("open order no. {job}", "set", 9))
   )
   rematch = json.object().put("job_id", job).put("category", "{name} crew").finish()
   expect producer.post("/costs/{open_order}/match", rematch).status() == 200
 
   _ = created(
-    producer.post("/shoots/{shoot}/crew-bills", paper("fixed no. {job}", "{name} studio", 9))
+    producer.post("/shoots/{shoot}/crew-bills", cost_of("fixed no. {job}", "{name} studio", 9))
   )
-  void =
-    created(producer.post("/shoots/{shoot}/crew-bills", paper("void no. {job}", "{name} crew", 1)))
+  void = created(
+    producer.post("/shoots/{shoot}/crew-bills", cost_of("void no. {job}", "{name} crew", 1))
+  )
   expect producer.post("/costs/{void}/void", "").status() == 200
 
   for list in [

@@ -1,6 +1,8 @@
 import tasks
 import server/scenarios
-import ./steps { advance_cash, created, finance, move_cash, paper, portions, refusal, with_agency }
+import ./steps {
+  advance_cash, created, finance, record_cash, cost_of, portions, refusal, with_agency,
+}
 
 with scenarios
 
@@ -10,11 +12,11 @@ test "receipts and returned cash account for an advance" {
   with_agency(agency => {
     shoot = created(agency.add_shoot([(1, 3), (2, 1)]))
     (advance, other) = (created(advance_cash(shoot, 5000)), created(advance_cash(shoot, 70)))
-    receipt = agency.add_receipt(advance, paper("1", "catering", 4000))
+    receipt = agency.add_receipt(advance, cost_of("1", "catering", 4000))
     expect portions(receipt) == "1: 3000.00, 2: 1000.00" and balance(advance) == "1000.00"
 
-    expect refusal(move_cash(advance, "returns", 1000.01)) == "409 more_than_held"
-    expect move_cash(advance, "returns", 1000).json_at("balance") == "0.00"
+    expect refusal(record_cash(advance, "returns", 1000.01)) == "409 more_than_held"
+    expect record_cash(advance, "returns", 1000).json_at("balance") == "0.00"
     expect agency.void(created(receipt)).status() == 200
     expect balance(advance) == "4000.00" and balance(other) == "70.00"
     expect agency.producer.get("/shoots/{shoot}/advances").json_at("items.1.balance") == "70.00"
@@ -25,10 +27,10 @@ test "receipts and returned cash account for an advance" {
 test "a holder who spent their own money is owed a top-up" {
   with_agency(agency => {
     advance = created(advance_cash(created(agency.add_shoot([(1, 1)])), 500))
-    _ = created(agency.add_receipt(advance, paper("1", "transport", 620.50)))
+    _ = created(agency.add_receipt(advance, cost_of("1", "transport", 620.50)))
     expect balance(advance) == "-120.50"
-    expect refusal(move_cash(advance, "returns", 1)) == "409 more_than_held"
-    expect move_cash(advance, "top-ups", 120.50).json_at("balance") == "0.00"
+    expect refusal(record_cash(advance, "returns", 1)) == "409 more_than_held"
+    expect record_cash(advance, "top-ups", 120.50).json_at("balance") == "0.00"
   })
 }
 
@@ -38,7 +40,7 @@ test "an advance lists its cash in order, each with its note, and shows its tota
     advance = created(advance_cash(1, 500))
     top_up = `{"amount":200,"note":"Second night"}`
     _ = created(finance().post("/advances/{advance}/top-ups", top_up))
-    _ = created(move_cash(advance, "returns", 700))
+    _ = created(record_cash(advance, "returns", 700))
 
     cash = agency.producer.get("/advances/{advance}/cash")
     expect cash.int_at("items.size") == 2
@@ -68,7 +70,7 @@ test "the same cash isn't returned twice at once" {
   with_agency(agency => {
     advance = created(advance_cash(created(agency.add_shoot([(1, 1)])), 500))
     statuses = simulate(only: [], () => {
-      tasks.map_index(2, _ => move_cash(advance, "returns", 500).status())
+      tasks.map_index(2, _ => record_cash(advance, "returns", 500).status())
     })
 
     expect statuses.sorted() == [201, 409] and balance(advance) == "0.00"

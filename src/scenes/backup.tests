@@ -1,7 +1,7 @@
 import server/scenarios { Reply, anonymous }
 import ./steps {
   Agency, Commercial, advance_cash, backup_items, category_line, close, created, estimate_of,
-  finance, one_line, paper, paper_of, with_agency,
+  finance, one_line, cost_of, paper_of, with_agency,
 }
 
 with scenarios
@@ -25,8 +25,8 @@ fn Agency.backup(self, job: Commercial) -> List<Text> { backup_items(@backup_pag
 test "each client is shown its own part of a crew bill and a receipt" {
   with_agency(agency => {
     agency.repay_at_cost()
-    _ = created(agency.add_bill(1, paper("17", "camera", 900)))
-    receipt = paper("882", "catering", 300, payee: "Abou Tarek")
+    _ = created(agency.add_bill(1, cost_of("17", "camera", 900)))
+    receipt = cost_of("882", "catering", 300, payee: "Abou Tarek")
     _ = created(agency.add_receipt(created(advance_cash(1, 300)), receipt))
 
     expect agency.backup_page(agency.dairy).body
@@ -40,7 +40,7 @@ test "each client is shown its own part of a crew bill and a receipt" {
 test "an order isn't listed, and its invoices are until they're void" {
   with_agency(agency => {
     agency.repay_at_cost()
-    order = created(agency.add_order(1, paper("PO", "camera", 9000, payee: "Cairo Rental")))
+    order = created(agency.add_order(1, cost_of("PO", "camera", 9000, payee: "Cairo Rental")))
     expect agency.backup(agency.dairy).is_empty()
 
     part = created(agency.add_part(order, "D1", 3000))
@@ -77,7 +77,7 @@ test "each line of a paper is an item, until the paper is void" {
 test "an item is spelled as on the bill, follows a match, and stays once its job is closed" {
   with_agency(agency => {
     agency.repay_at_cost()
-    cost = created(agency.add_bill(1, paper("17", "CAM ERA", 900)))
+    cost = created(agency.add_bill(1, cost_of("17", "CAM ERA", 900)))
     expect agency.backup(agency.dairy) == ["camera, Hassan, 17, 600.00"]
     expect agency.backup(agency.bank) == ["camera, Hassan, 17, 300.00"]
 
@@ -94,7 +94,7 @@ test "an item is spelled as on the bill, follows a match, and stays once its job
 test "a cost that comes to nothing for a client isn't listed" {
   with_agency(agency => {
     agency.repay_at_cost()
-    _ = created(agency.add_bill(1, paper("17", "camera", 0.01)))
+    _ = created(agency.add_bill(1, cost_of("17", "camera", 0.01)))
     expect agency.backup(agency.dairy) == ["camera, Hassan, 17, 0.01"]
     expect agency.backup(agency.bank).is_empty()
   })
@@ -105,7 +105,7 @@ test "a category that only an approved overrun names is listed" {
     agency.repay_at_cost()
     overrun = created(agency.ask_overrun(agency.dairy, "transport", 5000))
     expect agency.dairy.client.post("/overruns/{overrun}/approve", "").status() == 200
-    _ = created(agency.add_bill(1, paper("17", "transport", 900, [(agency.dairy.id, 1)])))
+    _ = created(agency.add_bill(1, cost_of("17", "transport", 900, [(agency.dairy.id, 1)])))
     expect agency.backup(agency.dairy) == ["transport, Hassan, 17, 900.00"]
   })
 }
@@ -114,7 +114,7 @@ test "a backup comes in pages" {
   with_agency(agency => {
     agency.repay_at_cost()
     for number in 0..150 {
-      _ = created(agency.add_bill(1, paper("{number}", "camera", 3)))
+      _ = created(agency.add_bill(1, cost_of("{number}", "camera", 3)))
     }
 
     all = List.filled_by(150, number => "camera, Hassan, {number}, 2.00")
@@ -143,7 +143,7 @@ test "a line's limit goes to its costs in order, and the rest is left out" {
   with_agency(agency => {
     _ = agency.share_shoot(one_line("camera", 1000), one_line("camera", 600))
     for number, category in ["camera", "cam era", "camera"] {
-      _ = created(agency.add_bill(1, paper("{number + 1}", category, 900)))
+      _ = created(agency.add_bill(1, cost_of("{number + 1}", category, 900)))
     }
 
     (dairy, bank) = (agency.dairy, agency.bank)
@@ -170,7 +170,7 @@ test "nothing is listed on a fixed line, even with an overrun, or before it's ap
     (dairy, shoot) = (agency.dairy, created(agency.add_shoot([(1, 1)])))
     estimate = created(agency.send_estimate(dairy))
     for category in ["crew", "catering", "drone"] {
-      _ = created(agency.add_bill(shoot, paper(category, category, 60_000)))
+      _ = created(agency.add_bill(shoot, cost_of(category, category, 60_000)))
     }
 
     expect agency.backup(dairy).is_empty()
@@ -186,7 +186,7 @@ test "a category that looks like part of a database's list is listed as it is" {
   category = each("null", `{"a",b}`, `it's \ 100%`)
   with_agency(agency => {
     _ = agency.share_shoot(one_line(category, 1000), one_line("camera", 1000))
-    _ = created(agency.add_bill(1, paper("17", category, 900)))
+    _ = created(agency.add_bill(1, cost_of("17", category, 900)))
     expect agency.backup(agency.dairy) == ["{category}, Hassan, 17, 600.00"]
   })
 }

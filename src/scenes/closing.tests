@@ -1,13 +1,13 @@
 import tasks
 import server/scenarios
-import ./steps { advance_cash, close, created, move_cash, paper, refusal, reopen, with_agency }
+import ./steps { advance_cash, close, created, record_cash, cost_of, refusal, reopen, with_agency }
 
 with scenarios
 
 test "an advance holds up each job on its shoot, to the last piastre, and no other job" {
   with_agency(agency => {
     advance = created(advance_cash(created(agency.add_shoot([(1, 1), (2, 1)])), 500))
-    _ = created(agency.add_receipt(advance, paper("1", "catering", 499.99, [(1, 1)])))
+    _ = created(agency.add_receipt(advance, cost_of("1", "catering", 499.99, [(1, 1)])))
     paperwork = agency.producer.get("/jobs/2/paperwork")
     expect paperwork.json_at("unaccounted_advances.0.balance") == "0.01"
     expect paperwork.json_at("is_complete") == "false"
@@ -15,7 +15,7 @@ test "an advance holds up each job on its shoot, to the last piastre, and no oth
     expect refusal(close(agency.bank)) == "409 unaccounted_advance"
     expect close(agency.phone).status() == 200
 
-    _ = created(move_cash(advance, "returns", 0.01))
+    _ = created(record_cash(advance, "returns", 0.01))
     expect agency.producer.get("/jobs/2/paperwork").body
       == `{"is_complete":true,"unaccounted_advances":[],"uninvoiced_orders":[],`
         + `"pending_estimate_id":null,"pending_overruns":[]}`
@@ -30,11 +30,11 @@ test "one advance's overspend doesn't account for another's shortfall" {
   with_agency(agency => {
     shoot = created(agency.add_shoot([(1, 1)]))
     (over, short) = (created(advance_cash(shoot, 100)), created(advance_cash(shoot, 100)))
-    _ = created(agency.add_receipt(over, paper("1", "catering", 200)))
+    _ = created(agency.add_receipt(over, cost_of("1", "catering", 200)))
     expect refusal(close(agency.dairy)) == "409 unaccounted_advance"
-    _ = created(move_cash(short, "returns", 100))
+    _ = created(record_cash(short, "returns", 100))
     expect refusal(close(agency.dairy)) == "409 unaccounted_advance"
-    _ = created(move_cash(over, "top-ups", 100))
+    _ = created(record_cash(over, "top-ups", 100))
     expect close(agency.dairy).status() == 200
   })
 }
@@ -48,7 +48,7 @@ test "a job with advances on two shoots waits for both, whichever is settled fir
     only_on = [agency.phone, agency.dairy]  // the other job that each advance holds up
     expect agency.producer.get("/jobs/2/paperwork").int_at("unaccounted_advances.size") == 2
 
-    _ = created(move_cash(first, "returns", 100))
+    _ = created(record_cash(first, "returns", 100))
     paperwork = agency.producer.get("/jobs/2/paperwork")
     expect paperwork.int_at("unaccounted_advances.size") == 1
     expect paperwork.int_at("unaccounted_advances.0.id") == second
@@ -56,7 +56,7 @@ test "a job with advances on two shoots waits for both, whichever is settled fir
     expect refusal(close(only_on[second - 1])) == "409 unaccounted_advance"
     expect close(only_on[first - 1]).status() == 200
 
-    _ = created(agency.add_receipt(second, paper("1", "catering", 100)))
+    _ = created(agency.add_receipt(second, cost_of("1", "catering", 100)))
     expect close(agency.bank).status() == 200
     for shoot in [1, 2] { expect advance_cash(shoot, 5).status() == 409 }
   })
@@ -68,7 +68,7 @@ test "an overspend on one shoot doesn't account for a shortfall on another" {
       _ = created(advance_cash(created(agency.add_shoot([(1, 1)])), 100))
     }
 
-    _ = created(agency.add_receipt(1, paper("1", "catering", 200)))
+    _ = created(agency.add_receipt(1, cost_of("1", "catering", 200)))
     expect refusal(close(agency.dairy)) == "409 unaccounted_advance"
   })
 }
@@ -82,7 +82,7 @@ test "a job also waits for its invoices, and for its client's answers" {
     expect dairy.client.post("/estimates/{estimate}/approve", "").status() == 200
 
     overrun = created(agency.ask_overrun(dairy, "crew", 5))
-    order = created(agency.add_order(created(agency.add_shoot([(1, 1)])), paper("1", "crew", 9)))
+    order = created(agency.add_order(created(agency.add_shoot([(1, 1)])), cost_of("1", "crew", 9)))
     paperwork = agency.producer.get("/jobs/1/paperwork")
     expect paperwork.int_at("pending_overruns.0.id") == overrun
     expect paperwork.int_at("uninvoiced_orders.0.id") == order
@@ -99,7 +99,7 @@ test "a job with no estimate closes with its costs absorbed, and then takes no m
     _ = agency.share_cameras()
     phone = agency.phone
     shoot = created(agency.add_shoot([(phone.id, 1)]))
-    cost = created(agency.add_bill(shoot, paper("1", "camera", 900)))
+    cost = created(agency.add_bill(shoot, cost_of("1", "camera", 900)))
     expect reopen(phone).status() == 200
     expect agency.producer.get("/jobs/3/paperwork").json_at("is_complete") == "true"
     expect close(phone).text_at("status") == "closed"
@@ -117,12 +117,12 @@ test "a closed job's advance stays accounted for, even where only another job pa
   with_agency(agency => {
     shoot = created(agency.add_shoot([(1, 1), (2, 1)]))
     advance = created(advance_cash(shoot, 500))
-    receipt = created(agency.add_receipt(advance, paper("1", "catering", 500, [(2, 1)])))
+    receipt = created(agency.add_receipt(advance, cost_of("1", "catering", 500, [(2, 1)])))
     expect close(agency.dairy).status() == 200
 
     expect agency.void(receipt).status() == 409
-    expect agency.add_receipt(advance, paper("2", "catering", 5, [(2, 1)])).status() == 409
-    expect move_cash(advance, "top-ups", 5).status() == 409
+    expect agency.add_receipt(advance, cost_of("2", "catering", 5, [(2, 1)])).status() == 409
+    expect record_cash(advance, "top-ups", 5).status() == 409
     expect advance_cash(shoot, 5).status() == 409
 
     expect reopen(agency.dairy).text_at("status") == "open"
@@ -141,18 +141,18 @@ test "when closing races a new advance, just one of them happens" {
   })
 }
 
-test "nothing moves a closed job's figures until it's reopened" {
+test "nothing changes a closed job's figures until it's reopened" {
   with_agency(agency => {
     (dairy, bank) = (agency.dairy, agency.bank)
     agency.agree_estimate(dairy)
     shoot = created(agency.add_shoot([(1, 1), (2, 1)]))
-    bill = created(agency.add_bill(shoot, paper("1", "catering", 900)))
+    bill = created(agency.add_bill(shoot, cost_of("1", "catering", 900)))
     expect close(dairy).status() == 200 and close(agency.phone).status() == 200
     final = agency.producer.get("/jobs/1/actuals").body
 
     for reply in [
-      agency.add_bill(shoot, paper("2", "catering", 10)),
-      agency.add_order(shoot, paper("2", "catering", 10)),
+      agency.add_bill(shoot, cost_of("2", "catering", 10)),
+      agency.add_order(shoot, cost_of("2", "catering", 10)),
       agency.void(bill),
       agency.rematch(bill, dairy, "crew"),
       agency.ask_overrun(dairy, "crew", 10),
@@ -164,11 +164,11 @@ test "nothing moves a closed job's figures until it's reopened" {
 
     // The shoot's other job goes on.
     expect agency.rematch(bill, bank, "iftar").status() == 200
-    _ = created(agency.add_bill(shoot, paper("3", "catering", 10, [(2, 1)])))
+    _ = created(agency.add_bill(shoot, cost_of("3", "catering", 10, [(2, 1)])))
     expect agency.producer.get("/jobs/1/actuals").body == final
 
     expect reopen(dairy).status() == 200
-    _ = created(agency.add_bill(shoot, paper("2", "catering", 10)))
+    _ = created(agency.add_bill(shoot, cost_of("2", "catering", 10)))
     expect dairy.client.get("/jobs/1/bill").json_at("total") == "50455.00"
   })
 }
@@ -180,7 +180,7 @@ test "when closing races a purchase order, just one of them happens" {
       only: [],
       () => tasks.all(
         () => close(agency.dairy).status(),
-        () => agency.add_order(shoot, paper("1", "camera", 500)).status(),
+        () => agency.add_order(shoot, cost_of("1", "camera", 500)).status(),
       ),
     )
     expect statuses is (200, 409) | (409, 201)

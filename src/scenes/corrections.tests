@@ -1,26 +1,26 @@
 import random
 import server/scenarios
 import ../money { Egp }
-import ./steps { Agency, by_line, created, one_line, paper, portions, refusal, with_agency }
+import ./steps { Agency, by_line, created, one_line, cost_of, portions, refusal, with_agency }
 
 with scenarios
 
 test "a void bill stays on record, and can be entered again" {
   with_agency(agency => {
     shoot = created(agency.add_shoot([(1, 1)]))
-    wrong = created(agency.add_bill(shoot, paper("7", "crew", 9000)))
+    wrong = created(agency.add_bill(shoot, cost_of("7", "crew", 9000)))
     voided = agency.void(wrong)
     expect voided.text_at("status") == "void" and voided.int_at("voided_by") == 2
     expect refusal(agency.void(wrong)) == "409 void"
     expect refusal(agency.rematch(wrong, agency.dairy, "cast")) == "409 void"
-    expect portions(agency.add_bill(shoot, paper("7", "crew", 900))) == "1: 900.00"
+    expect portions(agency.add_bill(shoot, cost_of("7", "crew", 900))) == "1: 900.00"
   })
 }
 
 test "voiding an invoice opens its order again" {
   with_agency(agency => {
     shoot = created(agency.add_shoot([(1, 1)]))
-    order = created(agency.add_order(shoot, paper("PO-1", "camera", 900)))
+    order = created(agency.add_order(shoot, cost_of("PO-1", "camera", 900)))
     invoice = created(agency.add_invoice(order, "1", 9000))
     expect refusal(agency.void(order)) == "409 invoiced"
     expect agency.void(invoice).status() == 200
@@ -33,7 +33,7 @@ test "voiding an invoice opens its order again" {
 test "one job's portion is matched to another line, and an invoice follows its order" {
   with_agency(agency => {
     shoot = created(agency.add_shoot([(1, 1), (2, 1)]))
-    order = created(agency.add_order(shoot, paper("PO-1", "camera", 900)))
+    order = created(agency.add_order(shoot, cost_of("PO-1", "camera", 900)))
     expect agency.rematch(order, agency.bank, "Equipment").status() == 200
     expect agency.rematch(order, agency.phone, "equipment").status() == 404
 
@@ -49,7 +49,7 @@ test "a corrected invoice keeps its matches" {
     agency.agree_estimate(dairy, one_line("set", 5000))
     agency.agree_estimate(bank, one_line("decor", 5000))
     shoot = created(agency.add_shoot([(1, 2), (2, 1)]))
-    order = created(agency.add_order(shoot, paper("PO-1", "set", 3000)))
+    order = created(agency.add_order(shoot, cost_of("PO-1", "set", 3000)))
     invoice = created(agency.add_invoice(order, "1", 3300))
     expect agency.rematch(invoice, bank, "decor").status() == 200
     expect agency.void(invoice).status() == 200
@@ -69,7 +69,7 @@ test "voiding an invoice and entering it again changes no job's figures" (seed: 
     for job in jobs { agency.agree_estimate(job) }
     var rng = random.new(seed)
     shoot = created(agency.add_shoot(jobs.map(job => (job.id, 1 + rng.below(5)))))
-    order = created(agency.add_order(shoot, paper("PO-1", "set", 900)))
+    order = created(agency.add_order(shoot, cost_of("PO-1", "set", 900)))
     expect agency.rematch(order, jobs[rng.below(3)], "catering").status() == 200
 
     amount = Egp.units(1 + rng.below(9_000_000))
@@ -95,7 +95,7 @@ test "any of an order's invoices, part or final, can be entered again with no ch
     for job in jobs { agency.agree_estimate(job) }
     var rng = random.new(seed)
     shoot = created(agency.add_shoot(jobs.map(job => (job.id, 1 + rng.below(5)))))
-    order = created(agency.add_order(shoot, paper("PO-1", "set", 900)))
+    order = created(agency.add_order(shoot, cost_of("PO-1", "set", 900)))
 
     // There are three invoices, of which one may be final. They may come to more than the order.
     (amounts, final) = (List.filled_by(3, _ => Egp.units(1 + rng.below(50_000))), rng.below(5))

@@ -2,19 +2,19 @@ import json
 import tasks
 import server/scenarios
 import server/test_db
-import ./steps { advance_cash, created, finance, one_line, paper, portions, refusal, with_agency }
+import ./steps { advance_cash, created, finance, one_line, cost_of, portions, refusal, with_agency }
 
 with scenarios
 
 test "a crew bill is divided by its shoot's weights, to the piastre" {
   with_agency(agency => {
     shoot = created(agency.add_shoot([(1, 1), (2, 1), (3, 1)]))
-    id = created(agency.add_bill(shoot, paper("7", "crew", 1000)))
+    id = created(agency.add_bill(shoot, cost_of("7", "crew", 1000)))
     cost = agency.producer.get("/costs/{id}")
     expect portions(cost) == "1: 333.34, 2: 333.33, 3: 333.33"
     expect cost.text_at("status") == "actual" and cost.int_at("entered_by") == 2
     expect agency.dairy.client.get("/costs/{id}").status() == 403
-    expect agency.dairy.client.post("/shoots/{shoot}/crew-bills", paper("8", "crew", 5)).status()
+    expect agency.dairy.client.post("/shoots/{shoot}/crew-bills", cost_of("8", "crew", 5)).status()
       == 403
   })
 }
@@ -22,12 +22,12 @@ test "a crew bill is divided by its shoot's weights, to the piastre" {
 test "a bill may have its own shares, in any order, among the shoot's jobs" {
   with_agency(agency => {
     shoot = created(agency.add_shoot([(1, 5), (2, 1)]))
-    expect portions(agency.add_bill(shoot, paper("1", "crew", 0.03, [(2, 1), (1, 1)])))
+    expect portions(agency.add_bill(shoot, cost_of("1", "crew", 0.03, [(2, 1), (1, 1)])))
       == "1: 0.02, 2: 0.01"
-    expect portions(agency.add_bill(shoot, paper("2", "crew", 90, [(2, 1)]))) == "2: 90.00"
-    expect refusal(agency.add_bill(shoot, paper("3", "crew", 90, [(3, 1)]))) == "400 not_on_shoot"
-    expect agency.add_bill(shoot, paper("3", "crew", 0)).status() == 400
-    expect agency.add_bill(9, paper("3", "crew", 90)).status() == 404
+    expect portions(agency.add_bill(shoot, cost_of("2", "crew", 90, [(2, 1)]))) == "2: 90.00"
+    expect refusal(agency.add_bill(shoot, cost_of("3", "crew", 90, [(3, 1)]))) == "400 not_on_shoot"
+    expect agency.add_bill(shoot, cost_of("3", "crew", 0)).status() == 400
+    expect agency.add_bill(9, cost_of("3", "crew", 90)).status() == 404
   })
 }
 
@@ -36,7 +36,7 @@ test "a bill that two producers enter at once, on different shoots, counts once"
     shoots = [created(agency.add_shoot([(1, 1)])), created(agency.add_shoot([(2, 1)]))]
     references = ["INV 12", "inv١٢"]
     statuses = simulate(only: [], () => tasks.map_index(2, i => {
-      agency.add_bill(shoots[i], paper(references[i], "crew", 500)).status()
+      agency.add_bill(shoots[i], cost_of(references[i], "crew", 500)).status()
     }))
 
     expect statuses.sorted() == [201, 409]
@@ -55,8 +55,8 @@ test "a bill counts once when it's typed, and then pasted from a chat or a PDF" 
   with_agency(agency => {
     agency.agree_estimate(agency.dairy)
     shoot = created(agency.add_shoot([(1, 1)]))
-    _ = created(agency.add_bill(shoot, paper("١٩", "catering", 900, payee: "حسن")))
-    again = agency.add_bill(shoot, paper(reference, "catering", 900, payee: payee))
+    _ = created(agency.add_bill(shoot, cost_of("١٩", "catering", 900, payee: "حسن")))
+    again = agency.add_bill(shoot, cost_of(reference, "catering", 900, payee: payee))
     expect agency.dairy.client.get("/jobs/1/bill").json_at("total") == "50900.00"
     expect refusal(again) == "409 duplicate"
   })
@@ -67,18 +67,18 @@ test "a bill counts once in its payee's everyday spellings, by any route" {
     agency.agree_estimate(agency.dairy, one_line("crew", 5000))
     shoot = created(agency.add_shoot([(1, 1)]))
     advance = created(advance_cash(shoot, 900))
-    _ = created(agency.add_bill(shoot, paper("41", "crew", 900, payee: "أحمد مصطفى")))
+    _ = created(agency.add_bill(shoot, cost_of("41", "crew", 900, payee: "أحمد مصطفى")))
     for number, payee in ["احمد مصطفي", "أَحْمـــد مصطفى"] {
-      again = paper("41", "crew", 900, payee: payee)
-      order = created(agency.add_order(shoot, paper("PO {number}", "crew", 900, payee: payee)))
+      again = cost_of("41", "crew", 900, payee: payee)
+      order = created(agency.add_order(shoot, cost_of("PO {number}", "crew", 900, payee: payee)))
       expect refusal(agency.add_bill(shoot, again)) == "409 duplicate"
       expect refusal(agency.add_receipt(advance, again)) == "409 duplicate"
       expect refusal(agency.add_invoice(order, "41", 900)) == "409 duplicate"
     }
 
     expect agency.dairy.client.get("/jobs/1/bill").json_at("total") == "900.00"
-    _ = created(agency.add_bill(shoot, paper("7", "crew", 900, payee: "فاطمة")))
-    expect refusal(agency.add_bill(shoot, paper("7", "crew", 900, payee: "فاطمه")))
+    _ = created(agency.add_bill(shoot, cost_of("7", "crew", 900, payee: "فاطمة")))
+    expect refusal(agency.add_bill(shoot, cost_of("7", "crew", 900, payee: "فاطمه")))
       == "409 duplicate"
   })
 }
@@ -95,7 +95,7 @@ test "bills that differ in anything else are all taken" {
       ("Ali", "026"),
       ("Ali", "26"),
     ] {
-      _ = created(agency.add_bill(shoot, paper(reference, "crew", 900, payee: payee)))
+      _ = created(agency.add_bill(shoot, cost_of(reference, "crew", 900, payee: payee)))
     }
   })
 }
@@ -104,9 +104,9 @@ test "a name, a reference or a category of only kashidas and vowel marks is blan
   blank = each("ـــ", "\u{64e} ـ\u{670}")
   with_agency(agency => {
     shoot = created(agency.add_shoot([(1, 1)]))
-    expect agency.add_bill(shoot, paper("7", "crew", 900, payee: blank)).status() == 400
-    expect agency.add_bill(shoot, paper(blank, "crew", 900)).status() == 400
-    expect agency.add_bill(shoot, paper("7", blank, 900)).status() == 400
+    expect agency.add_bill(shoot, cost_of("7", "crew", 900, payee: blank)).status() == 400
+    expect agency.add_bill(shoot, cost_of(blank, "crew", 900)).status() == 400
+    expect agency.add_bill(shoot, cost_of("7", blank, 900)).status() == 400
     expect finance().post("/clients", "\{\"name\":\"{blank}\"}").status() == 400
   })
 }
@@ -114,8 +114,8 @@ test "a name, a reference or a category of only kashidas and vowel marks is blan
 test "a payee or a reference that shows nothing is blank" {
   with_agency(agency => {
     shoot = created(agency.add_shoot([(1, 1)]))
-    expect agency.add_bill(shoot, paper("\u{200f}", "crew", 900)).status() == 400
-    expect agency.add_bill(shoot, paper("7", "crew", 900, payee: " \u{200b} ")).status() == 400
+    expect agency.add_bill(shoot, cost_of("\u{200f}", "crew", 900)).status() == 400
+    expect agency.add_bill(shoot, cost_of("7", "crew", 900, payee: " \u{200b} ")).status() == 400
   })
 }
 
@@ -123,12 +123,12 @@ test "a ligature counts as its letters in a category or a payee, but not in a de
   with_agency(agency => {
     _ = agency.share_cameras()
     for (letter, most) in [("ß", 100), ("\u{fb01}", 50)] {
-      _ = created(agency.add_bill(1, paper("{most}", letter.repeat(most), 900)))
-      expect agency.add_bill(1, paper("1", letter.repeat(most + 1), 900)).status() == 400
+      _ = created(agency.add_bill(1, cost_of("{most}", letter.repeat(most), 900)))
+      expect agency.add_bill(1, cost_of("1", letter.repeat(most + 1), 900)).status() == 400
     }
 
     for (size, status) in [(100, 201), (101, 400)] {
-      body = paper("1", "camera", 900, payee: "\u{fb01}".repeat(size))
+      body = cost_of("1", "camera", 900, payee: "\u{fb01}".repeat(size))
       expect agency.add_bill(1, body).status() == status
     }
 
@@ -148,10 +148,10 @@ test "a key that's sent again gets the first bill, and can't be used for another
   with_agency(agency => {
     _ = agency.share_cameras()
     producer = agency.producer.with_header("idempotency-key", "k")
-    (path, body) = ("/shoots/1/crew-bills", paper("7", "camera", 900, [(1, 1)]))
+    (path, body) = ("/shoots/1/crew-bills", cost_of("7", "camera", 900, [(1, 1)]))
     first = created(producer.post(path, body))
     expect created(producer.post(path, body)) == first
-    expect refusal(producer.post(path, paper("8", "camera", 900, [(1, 1)]))) == "409 key_reused"
+    expect refusal(producer.post(path, cost_of("8", "camera", 900, [(1, 1)]))) == "409 key_reused"
     expect agency.dairy.client.get("/jobs/1/bill").json_at("total") == "900.00"
   })
 }
@@ -160,8 +160,8 @@ test "a retry after a lost reply gets the bill that was saved" {
   with_agency(agency => {
     path = "/shoots/{created(agency.add_shoot([(1, 1), (2, 1)]))}/crew-bills"
     producer = agency.producer.with_header("idempotency-key", "k")
-    _ = simulate(only: [:lost_reply], () => producer.post(path, paper("7", "crew", 500)))
-    expect portions(producer.post(path, paper("7", "crew", 500))) == "1: 250.00, 2: 250.00"
+    _ = simulate(only: [:lost_reply], () => producer.post(path, cost_of("7", "crew", 500)))
+    expect portions(producer.post(path, cost_of("7", "crew", 500))) == "1: 250.00, 2: 250.00"
     expect test_db.rows("select id from cost").size == 1
   })
 }
@@ -170,9 +170,9 @@ test "costs are listed by shoot, job, advance and status" {
   with_agency(agency => {
     (both, alone) =
       (created(agency.add_shoot([(1, 1), (2, 1)])), created(agency.add_shoot([(2, 1)])))
-    _ = created(agency.add_bill(both, paper("1", "crew", 10)))
-    _ = created(agency.add_order(both, paper("2", "camera", 10, [(2, 1)])))
-    _ = created(agency.add_receipt(created(advance_cash(alone, 50)), paper("3", "catering", 10)))
+    _ = created(agency.add_bill(both, cost_of("1", "crew", 10)))
+    _ = created(agency.add_order(both, cost_of("2", "camera", 10, [(2, 1)])))
+    _ = created(agency.add_receipt(created(advance_cash(alone, 50)), cost_of("3", "catering", 10)))
 
     for (query, expected) in [
       ("", "1 2 3"),

@@ -5,7 +5,7 @@ import server/scenarios
 import server/test_db
 import ../money { Egp }
 import ./steps {
-  add_account, advance_cash, category_line, close, created, move_cash, paper, paper_of, reopen,
+  add_account, advance_cash, category_line, close, created, record_cash, cost_of, paper_of, reopen,
   with_agency, with_upgraded_server,
 }
 
@@ -27,7 +27,7 @@ fn objection(statement: Sql) -> Text {
 test "the database keeps portions adding up, and amounts as they were entered" {
   with_agency(agency => {
     _ = created(
-      agency.add_bill(created(agency.add_shoot([(1, 1), (2, 1)])), paper("1", "crew", 10))
+      agency.add_bill(created(agency.add_shoot([(1, 1), (2, 1)])), cost_of("1", "crew", 10))
     )
     expect objection("update portion set category = 'crew'") == ""
     expect objection("update portion set amount = 5.01 where job_id = 1") == "portions_add_up"
@@ -51,8 +51,8 @@ fn recorded_move(left: Str, joined: Str) -> Sql {
 test "the database lets no portion change its line unless that's on record" {
   with_agency(agency => {
     shoot = created(agency.add_shoot([(1, 1)]))
-    _ = created(agency.add_bill(shoot, paper("1", "crew", 10)))
-    order = created(agency.add_order(shoot, paper("2", "crew", 10)))
+    _ = created(agency.add_bill(shoot, cost_of("1", "crew", 10)))
+    order = created(agency.add_order(shoot, cost_of("2", "crew", 10)))
     invoice = created(agency.add_invoice(order, "2", 10))
 
     // An earlier move doesn't stand for a later one, and an order only follows a voided invoice.
@@ -204,10 +204,10 @@ test "the database takes a bill only if it's divided by its weights, among its s
   })
 }
 
-test "the database lets no money move between a bill's jobs" {
+test "the database lets no money shift between a bill's jobs" {
   with_agency(agency => {
     shoot = created(agency.add_shoot([(1, 1), (2, 1), (3, 1)]))
-    _ = created(agency.add_bill(shoot, paper("1", "crew", 1000, [(1, 500), (2, 500)])))
+    _ = created(agency.add_bill(shoot, cost_of("1", "crew", 1000, [(1, 500), (2, 500)])))
     expect close(agency.dairy).status() == 200
     expect objection("update portion set job_id = 3 where job_id = 1")
       == "portion_changes_only_category"
@@ -223,7 +223,7 @@ test "the database lets no money move between a bill's jobs" {
     expect objection("update portion set weight = 1000000") == "portion_changes_only_category"
 
     // A portion of nothing would still give its job a part of an order's invoice.
-    order = created(agency.add_order(shoot, paper("2", "crew", 100, [(1, 1)])))
+    order = created(agency.add_order(shoot, cost_of("2", "crew", 100, [(1, 1)])))
     expect objection("insert into portion values ({order}, 2, 1, 'crew', 0)")
       == "portions_follow_shares"
   })
@@ -235,7 +235,7 @@ test "the database deletes nothing from the books, whether the job is open or cl
     agency.agree_estimate(dairy)
     overrun = created(agency.ask_overrun(dairy, "crew", 10))
     expect dairy.client.post("/overruns/{overrun}/approve", "").status() == 200
-    _ = created(agency.add_bill(created(agency.add_shoot([(1, 1)])), paper("1", "catering", 150)))
+    _ = created(agency.add_bill(created(agency.add_shoot([(1, 1)])), cost_of("1", "catering", 150)))
 
     for is_closed in [false, true] {
       if is_closed { expect close(dairy).status() == 200 }
@@ -260,7 +260,7 @@ test "the database won't let missing cash be written off" {
     shoot = created(agency.add_shoot([(1, 1)]))
     _ = created(agency.add_shoot([(2, 1)]))
     advance = created(advance_cash(shoot, 100))
-    _ = created(move_cash(advance, "returns", 60))
+    _ = created(record_cash(advance, "returns", 60))
 
     expect objection("update advance set amount = 60") == "advance_is_final"
     expect objection("update advance set shoot_id = 2") == "advance_is_final"
@@ -278,9 +278,9 @@ test "the database lets nothing of a cost change but its status" {
     shoot = created(agency.add_shoot([(1, 1)]))
     _ = created(agency.add_shoot([(1, 1)]))
     for _ in 0..2 { _ = created(advance_cash(shoot, 100)) }
-    _ = created(agency.add_receipt(1, paper("1", "catering", 100)))
+    _ = created(agency.add_receipt(1, cost_of("1", "catering", 100)))
     for reference in ["2", "3"] {
-      _ = created(agency.add_order(shoot, paper(reference, "crew", 9)))
+      _ = created(agency.add_order(shoot, cost_of(reference, "crew", 9)))
     }
 
     _ = created(agency.add_invoice(2, "4", 9))
@@ -336,12 +336,13 @@ fn copy_of(cost: Int, shoot: Int, reference: Str) -> Sql {
     """
 }
 
-test "the database takes each paper once, and a receipt only on its advance's shoot" {
+test "the database takes each bill once, and a receipt only on its advance's shoot" {
   with_agency(agency => {
     for _ in 0..2 { _ = created(agency.add_shoot([(1, 1)])) }
-    receipt = created(agency.add_receipt(created(advance_cash(1, 100)), paper("1", "catering", 9)))
+    receipt =
+      created(agency.add_receipt(created(advance_cash(1, 100)), cost_of("1", "catering", 9)))
     invoice =
-      created(agency.add_invoice(created(agency.add_order(1, paper("2", "set", 9))), "2", 9))
+      created(agency.add_invoice(created(agency.add_order(1, cost_of("2", "set", 9))), "2", 9))
 
     expect objection(copy_of(receipt, 1, "1")) == "entered_once"
     expect objection(copy_of(invoice, 1, "3")) == "invoiced_once"
@@ -371,9 +372,9 @@ test "an estimate from before `sent_at` can still be approved, and takes no more
 test "the database keeps an order's status and its jobs' commitments in step with its invoices" {
   with_agency(agency => {
     shoot = created(agency.add_shoot([(1, 1), (2, 1)]))
-    open = created(agency.add_order(shoot, paper("1", "set", 100)))
+    open = created(agency.add_order(shoot, cost_of("1", "set", 100)))
     part = created(agency.add_part(open, "1", 40))
-    invoiced = created(agency.add_order(shoot, paper("2", "set", 100)))
+    invoiced = created(agency.add_order(shoot, cost_of("2", "set", 100)))
     final = created(agency.add_invoice(invoiced, "2", 40))
 
     changes: List<Sql> = [

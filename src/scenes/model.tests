@@ -7,7 +7,7 @@ import ./plain {
   Status, positions, shoot_weights,
 }
 import ./steps {
-  Agency, Commercial, advance_cash, category_line, close, created, move_cash, order_line, paper,
+  Agency, Commercial, advance_cash, category_line, close, created, record_cash, order_line, cost_of,
   paper_of, portions, reopen, with_agency,
 }
 
@@ -103,8 +103,8 @@ fn Run.play(edit self, step: Step) {
         @model.advances.push(Advance { id: created(reply), shoot, given: amount })
       }
     }
-    :return_cash(pick, amount) => @move_cash(picked(pick, advances) else return, -amount)
-    :top_up(pick, amount) => @move_cash(picked(pick, advances) else return, amount)
+    :return_cash(pick, amount) => @record_cash(picked(pick, advances) else return, -amount)
+    :top_up(pick, amount) => @record_cash(picked(pick, advances) else return, amount)
     :close(job) => @close(job)
     :finish_and_close(job) => @finish_and_close(job)
     :reopen(job) => {
@@ -187,7 +187,7 @@ fn Sheet.own_weights(self, shoot: Shoot) -> PerJob {
 fn Run.enter(edit self, shoot: Shoot, kind: Kind, sheet: Sheet, reference: Int) {
   (usual, own) = (shoot_weights[shoot], sheet.own_weights(shoot))
   weights = if own.sum() > 0 { own } else { usual }
-  body = paper("{reference}", sheet.item.name, Egp.units(sheet.amount), shares(own).reversed())
+  body = cost_of("{reference}", sheet.item.name, Egp.units(sheet.amount), shares(own).reversed())
   reply = match kind {
     :bill => @agency.add_bill(shoot + 1, body)
     :order => @agency.add_order(shoot + 1, body)
@@ -369,9 +369,9 @@ fn Run.rematch(edit self, at: Int, job: Job, item: Item) {
 // ## Cash and closing
 
 // A negative amount is returned, and a positive one is a top-up.
-fn Run.move_cash(edit self, at: Int, amount: Int) {
+fn Run.record_cash(edit self, at: Int, amount: Int) {
   Advance { id, shoot, .. } = @model.advances[at]
-  reply = move_cash(id, if amount < 0 { "returns" } else { "top-ups" }, Egp.units(amount.abs()))
+  reply = record_cash(id, if amount < 0 { "returns" } else { "top-ups" }, Egp.units(amount.abs()))
   is_held = amount > 0 or -amount <= @model.cash_held(at)
   if agrees(reply, is_held and @model.are_open(shoot_weights[shoot])) {
     @model.advances[at].given += amount
@@ -403,7 +403,7 @@ fn Run.finish_and_close(edit self, job: Job) {
 
   for at in waiting.advances {
     @close(job)
-    @move_cash(at, -@model.cash_held(at))
+    @record_cash(at, -@model.cash_held(at))
   }
 
   @close(job)

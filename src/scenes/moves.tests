@@ -1,7 +1,7 @@
 import tasks
 import server/scenarios
 import ./steps {
-  Agency, Commercial, close, created, by_line, estimate_of, finance, one_line, paper, refusal,
+  Agency, Commercial, close, created, by_line, estimate_of, finance, one_line, cost_of, refusal,
   with_agency,
 }
 
@@ -18,7 +18,7 @@ fn moves(job: Commercial) -> List<Text> {
 
 // Cost 1, which is all the dairy's.
 fn Agency.add_one_bill(self, category: Str) {
-  _ = created(@add_bill(created(@add_shoot([(1, 1)])), paper("1", category, 400)))
+  _ = created(@add_bill(created(@add_shoot([(1, 1)])), cost_of("1", category, 400)))
 }
 
 test "a move that raises a client's bill is on record, with who made it" {
@@ -61,7 +61,7 @@ test "a match to a portion's own category, in another spelling, changes nothing"
 test "a move outlasts its invoice, and carrying its category on isn't another" {
   with_agency(agency => {
     shoot = created(agency.add_shoot([(1, 2), (2, 1)]))
-    order = created(agency.add_order(shoot, paper("PO-1", "set", 3000)))
+    order = created(agency.add_order(shoot, cost_of("PO-1", "set", 3000)))
     invoice = created(agency.add_invoice(order, "1", 3300))
     expect agency.rematch(invoice, agency.bank, "decor").status() == 200
     expect agency.void(invoice).status() == 200
@@ -123,7 +123,7 @@ test "a match that's sent again after a lost reply is on record once" {
 test "a match on one part moves its order and its other parts, and later invoices follow" {
   with_agency(agency => {
     jobs = agency.share_shoot(one_line("set", 100_000), one_line("decor", 100_000))
-    order = created(agency.add_order(1, paper("PO-1", "set", 90_000)))
+    order = created(agency.add_order(1, cost_of("PO-1", "set", 90_000)))
     first = created(agency.add_part(order, "1", 30_000))
     _ = created(agency.add_part(order, "2", 15_000))
     expect agency.rematch(first, agency.bank, "decor").status() == 200
@@ -147,7 +147,7 @@ test "a match on one part moves its order and its other parts, and later invoice
 test "an invoiced order and a void part get no move, and an order with nothing left gets one of 0" {
   with_agency(agency => {
     dairy = agency.dairy
-    order = created(agency.add_order(created(agency.add_shoot([(1, 1)])), paper("1", "set", 100)))
+    order = created(agency.add_order(created(agency.add_shoot([(1, 1)])), cost_of("1", "set", 100)))
     expect agency.void(created(agency.add_part(order, "1", 10))).status() == 200
     part = created(agency.add_part(order, "1", 100))
     final = created(agency.add_invoice(order, "2", 5))
@@ -167,7 +167,7 @@ test "an invoiced order and a void part get no move, and an order with nothing l
 
 test "a part that races a match ends up on its order's line" {
   with_agency(agency => {
-    order = created(agency.add_order(created(agency.add_shoot([(1, 1)])), paper("1", "set", 100)))
+    order = created(agency.add_order(created(agency.add_shoot([(1, 1)])), cost_of("1", "set", 100)))
     statuses = simulate(
       only: [],
       () => tasks.all(

@@ -1,13 +1,13 @@
 import tasks
 import server/scenarios
-import ./steps { created, field_names, paper, portions, refusal, with_agency }
+import ./steps { created, field_names, cost_of, portions, refusal, with_agency }
 
 with scenarios
 
 test "an invoice takes its order's place, and is divided by the order's weights" {
   with_agency(agency => {
     shoot = created(agency.add_shoot([(1, 1), (2, 1), (3, 1)]))
-    order = created(agency.add_order(shoot, paper("12", "camera", 900, [(1, 2), (3, 1)])))
+    order = created(agency.add_order(shoot, cost_of("12", "camera", 900, [(1, 2), (3, 1)])))
     expect agency.producer.get("/costs/{order}").text_at("status") == "committed"
 
     // The supplier's number may happen to be the order's.
@@ -23,8 +23,8 @@ test "an invoice takes its order's place, and is divided by the order's weights"
 test "an invoice that was entered as a crew bill is refused, and its order stays open" {
   with_agency(agency => {
     shoot = created(agency.add_shoot([(1, 1)]))
-    order = created(agency.add_order(shoot, paper("PO-1", "camera", 900)))
-    _ = created(agency.add_bill(shoot, paper("77", "camera", 900)))
+    order = created(agency.add_order(shoot, cost_of("PO-1", "camera", 900)))
+    _ = created(agency.add_bill(shoot, cost_of("77", "camera", 900)))
     expect refusal(agency.add_invoice(order, "77", 900)) == "409 duplicate"
     expect agency.producer.get("/costs/{order}").text_at("status") == "committed"
   })
@@ -33,7 +33,7 @@ test "an invoice that was entered as a crew bill is refused, and its order stays
 test "of two invoices that arrive at once for an order, only one is taken" {
   with_agency(agency => {
     shoot = created(agency.add_shoot([(1, 1)]))
-    order = created(agency.add_order(shoot, paper("PO-1", "camera", 900)))
+    order = created(agency.add_order(shoot, cost_of("PO-1", "camera", 900)))
     statuses = simulate(only: [], () => {
       tasks.map_index(2, i => agency.add_invoice(order, "{i}", 900).status())
     })

@@ -4,7 +4,7 @@ import server/test_db
 import ../money { Egp }
 import ./steps {
   Agency, Commercial, advance_cash, category_line, close, created, estimate_of, field_names,
-  one_line, order_line, order_state, paper, paper_of, portions, refusal, reopen, totals_of,
+  one_line, order_line, order_state, cost_of, paper_of, portions, refusal, reopen, totals_of,
   with_agency,
 }
 
@@ -50,7 +50,7 @@ test "a paper's lines are costs, which count as one bill and are voided together
     expect totals_of(jobs, "billable") == "8000.00 3500.00"
     expect totals_of(jobs, "absorbed") == "0.00 1500.00"
 
-    as_bill = paper("77", "camera", 5, payee: "cairo rental")
+    as_bill = cost_of("77", "camera", 5, payee: "cairo rental")
     expect refusal(agency.add_paper(1, rental(payee: "cairo rental"))) == "409 duplicate"
     expect refusal(agency.add_bill(1, as_bill)) == "409 duplicate"
     expect refusal(agency.void(2)) == "409 on_paper"
@@ -70,7 +70,7 @@ test "a paper is the same bill as a receipt or an invoice, whichever came first,
   with_agency(agency => {
     _ = agency.hire_cameras()
     advance = created(advance_cash(1, 100))
-    bill = paper("77", "camera", 5, payee: "CairoRental")
+    bill = cost_of("77", "camera", 5, payee: "CairoRental")
     order = created(agency.add_order(1, bill))
     id = created(agency.add_paper(1, rental()))
     expect refusal(agency.add_receipt(advance, bill)) == "409 duplicate"
@@ -161,7 +161,7 @@ test "a paper that arrives at once with its copy, or with the same bill, counts 
   is_copy = each(true, false)
   with_agency(agency => {
     jobs = agency.hire_cameras()
-    as_bill = paper("77", "camera", 13_000, [(1, 8), (2, 5)], "cairo rental")
+    as_bill = cost_of("77", "camera", 13_000, [(1, 8), (2, 5)], "cairo rental")
     replies = simulate(only: [], () => tasks.map_index(2, i => {
       if i == 0 or is_copy { agency.add_paper(1, rental()) } else { agency.add_bill(1, as_bill) }
     }))
@@ -187,8 +187,8 @@ test "a paper invoices two orders and is paid from an advance, until it's voided
   with_agency(agency => {
     jobs = agency.hire_cameras()
     advance = created(advance_cash(1, 10_000))
-    props = created(agency.add_order(1, paper("PO-1", "props", 4000, payee: "أحمد")))
-    set = created(agency.add_order(1, paper("PO-2", "set", 6000, payee: "أحمد")))
+    props = created(agency.add_order(1, cost_of("PO-1", "props", 4000, payee: "أحمد")))
+    set = created(agency.add_order(1, cost_of("PO-2", "set", 6000, payee: "أحمد")))
     lines = [order_line(props, 4200), order_line(set, 3000, false), category_line("transport", 300)]
     body = paper_of("9", 7500, lines, "احمد", advance)
 
@@ -217,7 +217,7 @@ test "a void paper and its line show their fields in order" {
   with_agency(agency => {
     _ = agency.share_cameras()
     advance = created(advance_cash(1, 500))
-    order = created(agency.add_order(1, paper("1", "camera", 900)))
+    order = created(agency.add_order(1, cost_of("1", "camera", 900)))
     body = paper_of("77", 300, [order_line(order, 300, false)], advance: advance)
     voided = agency.void_paper(created(agency.add_paper(1, body)))
 
@@ -232,10 +232,10 @@ test "a paper names only its own shoot's and payee's orders, once each, and its 
   with_agency(agency => {
     _ = agency.hire_cameras()
     other_shoot = created(agency.add_shoot([(1, 2), (2, 1)]))
-    order = created(agency.add_order(1, paper("1", "set", 10)))
-    of_other_payee = created(agency.add_order(1, paper("2", "set", 10, payee: "Omar")))
-    of_other_shoot = created(agency.add_order(other_shoot, paper("3", "set", 10)))
-    bill = created(agency.add_bill(1, paper("4", "set", 10)))
+    order = created(agency.add_order(1, cost_of("1", "set", 10)))
+    of_other_payee = created(agency.add_order(1, cost_of("2", "set", 10, payee: "Omar")))
+    of_other_shoot = created(agency.add_order(other_shoot, cost_of("3", "set", 10)))
+    bill = created(agency.add_bill(1, cost_of("4", "set", 10)))
 
     first = order_line(order, 1, false)
     for second in [
@@ -274,7 +274,7 @@ test "a closed job holds its shoot's advance against a paper for another job's o
   with_agency(agency => {
     _ = agency.hire_cameras()
     advance = created(advance_cash(1, 10))
-    order = created(agency.add_order(1, paper("1", "camera", 50, [(1, 1)])))
+    order = created(agency.add_order(1, cost_of("1", "camera", 50, [(1, 1)])))
     lines = [order_line(order, 10, false)]
     id = created(agency.add_paper(1, paper_of("1", 10, lines, advance: advance)))
     expect close(agency.bank).status() == 200
@@ -290,7 +290,7 @@ test "a match moves one line of a paper with its order, and a corrected paper ke
   is_final = each(true, false)
   with_agency(agency => {
     jobs = agency.hire_cameras()
-    order = created(agency.add_order(1, paper("1", "set", 900)))
+    order = created(agency.add_order(1, cost_of("1", "set", 900)))
     body = paper_of("1", 330, [order_line(order, 300, is_final), category_line("set", 30)])
     entered = agency.add_paper(1, body)
     expect agency.rematch(entered.int_at("costs.0.id"), agency.bank, "camera").status() == 200
@@ -306,7 +306,7 @@ test "a match moves one line of a paper with its order, and a corrected paper ke
 test "of two papers that end the same order at once, one is taken and the other adds nothing" {
   with_agency(agency => {
     _ = agency.hire_cameras()
-    order = created(agency.add_order(1, paper("1", "set", 900)))
+    order = created(agency.add_order(1, cost_of("1", "set", 900)))
     lines = [category_line("camera", 30), order_line(order, 900)]
     replies = simulate(only: [], () => {
       tasks.map_index(2, i => agency.add_paper(1, paper_of("{i}", 930, lines)))

@@ -2,7 +2,7 @@
 import tasks
 import server/scenarios
 import ./steps {
-  close, created, one_line, order_state, paper, portions, refusal, totals_of, with_agency,
+  close, created, one_line, order_state, cost_of, portions, refusal, totals_of, with_agency,
 }
 
 with scenarios
@@ -10,7 +10,7 @@ with scenarios
 test "a deposit leaves the rest of its order committed, until a final invoice stands" {
   with_agency(agency => {
     jobs = agency.share_shoot(one_line("set", 100_000), one_line("set", 100_000))
-    order = created(agency.add_order(1, paper("PO-1", "set", 90_000)))
+    order = created(agency.add_order(1, cost_of("PO-1", "set", 90_000)))
     deposit = created(agency.add_part(order, "1", 30_000))
     expect order_state(order) == "committed 60000.00"
     expect portions(agency.producer.get("/costs/{order}")) == "1: 60000.00, 2: 30000.00"
@@ -40,7 +40,7 @@ test "what remains is divided as a bill would be, and an order with nothing left
   with_agency(agency => {
     jobs = [agency.dairy, agency.bank, agency.phone]
     shoot = created(agency.add_shoot([(1, 1), (2, 1), (3, 1)]))
-    order = created(agency.add_order(shoot, paper("PO-1", "set", 100)))
+    order = created(agency.add_order(shoot, cost_of("PO-1", "set", 100)))
     _ = created(agency.add_part(order, "1", 50))
     expect totals_of(jobs, "actual") == "16.67 16.67 16.66"
     expect totals_of(jobs, "committed") == "16.67 16.67 16.66"
@@ -61,11 +61,11 @@ test "what remains is divided as a bill would be, and an order with nothing left
 test "an order always shows what remains, an invoice whether it's final, and other costs neither" {
   with_agency(agency => {
     shoot = created(agency.add_shoot([(1, 1)]))
-    expect agency.add_order(shoot, paper("PO-1", "set", 100)).json_at("remaining") == "100.00"
+    expect agency.add_order(shoot, cost_of("PO-1", "set", 100)).json_at("remaining") == "100.00"
     expect agency.add_part(1, "1", 40).json_at("final") == "false"
     expect agency.add_invoice(1, "2", 40).json_at("final") == "true"
     expect agency.void(3).json_at("final") == "true"
-    expect not agency.add_bill(shoot, paper("3", "set", 5)).contains("final")
+    expect not agency.add_bill(shoot, cost_of("3", "set", 5)).contains("final")
 
     listed = agency.producer.get("/costs")
     expect listed.json_at("items.0.remaining") == "60.00" and listed.body.count("remaining") == 1
@@ -81,7 +81,7 @@ test "an order always shows what remains, an invoice whether it's final, and oth
 
 test "a part is a bill like any other, and a closed job takes none" {
   with_agency(agency => {
-    order = created(agency.add_order(created(agency.add_shoot([(1, 1)])), paper("1", "set", 100)))
+    order = created(agency.add_order(created(agency.add_shoot([(1, 1)])), cost_of("1", "set", 100)))
     deposit = created(agency.add_part(order, "1", 40))
     expect refusal(agency.add_part(order, "1", 40)) == "409 duplicate"
     expect refusal(agency.add_invoice(order, "1", 60)) == "409 duplicate"
@@ -96,7 +96,7 @@ test "a part is a bill like any other, and a closed job takes none" {
 
 test "parts that arrive at once each come off what remains" {
   with_agency(agency => {
-    order = created(agency.add_order(created(agency.add_shoot([(1, 1)])), paper("1", "set", 100)))
+    order = created(agency.add_order(created(agency.add_shoot([(1, 1)])), cost_of("1", "set", 100)))
     statuses = simulate(only: [], () => {
       tasks.map_index(2, i => agency.add_part(order, "{i}", 30).status())
     })
@@ -107,7 +107,7 @@ test "parts that arrive at once each come off what remains" {
 
 test "when a part races the voiding of its order, just one of them happens" {
   with_agency(agency => {
-    order = created(agency.add_order(created(agency.add_shoot([(1, 1)])), paper("1", "set", 100)))
+    order = created(agency.add_order(created(agency.add_shoot([(1, 1)])), cost_of("1", "set", 100)))
     statuses = simulate(only: [], () => {
       tasks.all(() => agency.void(order).status(), () => agency.add_part(order, "1", 30).status())
     })

@@ -3,7 +3,7 @@
 import server/scenarios { TestClient }
 import server/two_worlds
 import ./steps {
-  Agency, Commercial, add_agency, advance_cash, close, created, order_line, paper, paper_of,
+  Agency, Commercial, add_agency, advance_cash, close, created, order_line, cost_of, paper_of,
   with_server,
 }
 
@@ -41,8 +41,8 @@ test "a client can't tell whether a fixed line made a saving or a loss" {
     bill = worlds.secretly_either(
       owner: agency.producer,
       outsiders: [agency.dairy.client],
-      () => agency.add_bill(1, paper("1", "crew", 90_000)),
-      () => agency.add_bill(1, paper("1", "crew", 240_000)),
+      () => agency.add_bill(1, cost_of("1", "crew", 90_000)),
+      () => agency.add_bill(1, cost_of("1", "crew", 240_000)),
     )
     try_correcting(agency.dairy.client, created(bill))
   })
@@ -54,12 +54,14 @@ test "a client can't tell what the agency absorbs, has ordered or has advanced" 
     agency = start_shooting()
 
     // Each job's catering is at the most that its client could approve here.
-    _ = created(agency.add_bill(1, paper("1", "catering", 63_000)))
+    _ = created(agency.add_bill(1, cost_of("1", "catering", 63_000)))
     order = worlds.secretly(owner: agency.producer, outsiders: [agency.dairy.client], () => {
-      _ = created(agency.add_bill(1, paper("2", "broken lens", 7000)))
-      _ = created(agency.add_receipt(created(advance_cash(1, 9000)), paper("3", "catering", 6000)))
-      expect agency.void(created(agency.add_bill(1, paper("4", "crew", 800)))).status() == 200
-      agency.add_order(1, paper("5", "crew", 5000))
+      _ = created(agency.add_bill(1, cost_of("2", "broken lens", 7000)))
+      _ = created(
+        agency.add_receipt(created(advance_cash(1, 9000)), cost_of("3", "catering", 6000))
+      )
+      expect agency.void(created(agency.add_bill(1, cost_of("4", "crew", 800)))).status() == 200
+      agency.add_order(1, cost_of("5", "crew", 5000))
     })
 
     try_correcting(agency.dairy.client, created(order))
@@ -70,12 +72,12 @@ test "a client can't tell how far a bill that it partly repays went over its lim
   set_time_limit(2m)
   two_worlds.run(with_server, worlds => {
     agency = start_shooting()
-    _ = created(agency.add_bill(1, paper("1", "catering", 30_000)))
+    _ = created(agency.add_bill(1, cost_of("1", "catering", 30_000)))
     bill = worlds.secretly_either(
       owner: agency.producer,
       outsiders: [agency.dairy.client],
-      () => agency.add_bill(1, paper("2", "catering", 33_000)),
-      () => agency.add_bill(1, paper("2", "catering", 90_000)),
+      () => agency.add_bill(1, cost_of("2", "catering", 33_000)),
+      () => agency.add_bill(1, cost_of("2", "catering", 90_000)),
     )
     try_correcting(agency.dairy.client, created(bill))
     expect agency.dairy.client.post("/estimates/4/withdraw", "").status() == 403
@@ -87,9 +89,9 @@ test "a client can't tell how another's job on the same shoot is going" {
   two_worlds.run(with_server, worlds => {
     agency = start_shooting()
     bank = agency.bank
-    _ = created(agency.add_bill(1, paper("1", "catering", 9000)))
+    _ = created(agency.add_bill(1, cost_of("1", "catering", 9000)))
     _ = worlds.secretly(owner: bank.client, outsiders: [agency.dairy.client], () => {
-      _ = created(agency.add_bill(1, paper("2", "catering", 500, [(bank.id, 1)])))
+      _ = created(agency.add_bill(1, cost_of("2", "catering", 500, [(bank.id, 1)])))
       expect agency.rematch(1, bank, "crew").status() == 200
       for overrun in [3, 4, created(agency.ask_overrun(bank, "drone", 700))] {
         expect bank.client.post("/overruns/{overrun}/approve", "").status() == 200

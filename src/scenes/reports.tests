@@ -1,6 +1,6 @@
 import server/scenarios
 import ./steps {
-  Agency, Commercial, advance_cash, by_line, created, estimate_of, one_line, paper, with_agency,
+  Agency, Commercial, advance_cash, by_line, created, estimate_of, one_line, cost_of, with_agency,
 }
 
 with scenarios
@@ -17,9 +17,9 @@ test "a shared shoot is settled against each client's own estimate" {
     agency.agree_estimate(dairy)
     agency.agree_estimate(bank)
     shoot = created(agency.add_shoot([(1, 3), (2, 1)]))
-    _ = created(agency.add_bill(shoot, paper("1", "Crew", 80_000)))
+    _ = created(agency.add_bill(shoot, cost_of("1", "Crew", 80_000)))
     _ = created(
-      agency.add_receipt(created(advance_cash(shoot, 40_000)), paper("2", "catering", 32_000))
+      agency.add_receipt(created(advance_cash(shoot, 40_000)), cost_of("2", "catering", 32_000))
     )
 
     expect totals(agency, dairy)
@@ -42,7 +42,7 @@ test "a shared shoot is settled against each client's own estimate" {
 test "nothing is billed until the client approves the estimate" {
   with_agency(agency => {
     estimate = created(agency.send_estimate(agency.dairy))
-    _ = created(agency.add_bill(created(agency.add_shoot([(1, 1)])), paper("1", "catering", 900)))
+    _ = created(agency.add_bill(created(agency.add_shoot([(1, 1)])), cost_of("1", "catering", 900)))
     expect totals(agency, agency.dairy)
       == "committed 0.00, actual 900.00, billable 0.00, absorbed 900.00, saved 0.00"
     expect agency.dairy.client.post("/estimates/{estimate}/approve", "").status() == 200
@@ -53,7 +53,8 @@ test "nothing is billed until the client approves the estimate" {
 test "an order is committed, and only its invoice is billed, once it's matched" {
   with_agency(agency => {
     agency.agree_estimate(agency.dairy)
-    order = created(agency.add_order(created(agency.add_shoot([(1, 1)])), paper("1", "iftar", 900)))
+    order =
+      created(agency.add_order(created(agency.add_shoot([(1, 1)])), cost_of("1", "iftar", 900)))
     expect totals(agency, agency.dairy)
       == "committed 900.00, actual 0.00, billable 50000.00, absorbed 0.00, saved 50000.00"
     invoice = created(agency.add_invoice(order, "1", 950))
@@ -69,7 +70,7 @@ test "a cost is matched to a line whose category was pasted from a chat or a PDF
   pasted = each("شحن\u{200f}", "\u{feb7}\u{fea4}\u{fee6}")
   with_agency(agency => {
     agency.agree_estimate(agency.dairy, one_line(pasted, 5000))
-    _ = created(agency.add_bill(created(agency.add_shoot([(1, 1)])), paper("1", "شحن", 900)))
+    _ = created(agency.add_bill(created(agency.add_shoot([(1, 1)])), cost_of("1", "شحن", 900)))
     expect totals(agency, agency.dairy)
       == "committed 0.00, actual 900.00, billable 900.00, absorbed 0.00, saved 0.00"
   })
@@ -80,9 +81,9 @@ test "a cost finds its line in an everyday spelling, and the line keeps the esti
     lines = estimate_of([("إضاءة", "reimbursable", 1000), ("art dept", "reimbursable", 500)])
     agency.agree_estimate(agency.dairy, lines)
     shoot = created(agency.add_shoot([(1, 1)]))
-    _ = created(agency.add_bill(shoot, paper("1", "اضاءه", 900)))
-    _ = created(agency.add_bill(shoot, paper("2", "art  dept", 200)))
-    _ = created(agency.add_bill(shoot, paper("3", "ArtDept", 100)))
+    _ = created(agency.add_bill(shoot, cost_of("1", "اضاءه", 900)))
+    _ = created(agency.add_bill(shoot, cost_of("2", "art  dept", 200)))
+    _ = created(agency.add_bill(shoot, cost_of("3", "ArtDept", 100)))
 
     actuals = agency.producer.get("/jobs/1/actuals")
     for report in [agency.dairy.client.get("/jobs/1/bill"), actuals] {
@@ -98,7 +99,7 @@ test "a line that the estimate lacks is spelled as its first approved overrun or
     (dairy, shoot) = (agency.dairy, created(agency.add_shoot([(1, 1)])))
     agency.agree_estimate(dairy, one_line("crew", 100))
     for number, category in ["ab c", "z", "abc", "a bc", "abc", "اضاءه"] {
-      _ = created(agency.add_bill(shoot, paper("{number}", category, 10)))
+      _ = created(agency.add_bill(shoot, cost_of("{number}", category, 10)))
     }
 
     for category in ["إضاءه", "إضاءة", "اضاءة", "y"] {
@@ -126,8 +127,8 @@ test "a client's bill doesn't show what a fixed line cost, or what the agency ab
       == `{"category":"crew","treatment":"fixed","estimate":50000.00,"overruns":0.00,"billable":50000.00}`
 
     shoot = created(agency.add_shoot([(1, 1)]))
-    _ = created(agency.add_bill(shoot, paper("1", "crew", 31_000)))
-    _ = created(agency.add_bill(shoot, paper("2", "broken lens", 7000)))
+    _ = created(agency.add_bill(shoot, cost_of("1", "crew", 31_000)))
+    _ = created(agency.add_bill(shoot, cost_of("2", "broken lens", 7000)))
     expect client.get("/jobs/1/bill").body == before.body
     expect client.get("/jobs/1/actuals").status() == 403
     expect agency.bank.client.get("/jobs/1/bill").status() == 404

@@ -2,7 +2,7 @@
 // part.
 import server/scenarios { Reply }
 import ./steps {
-  Agency, advance_cash, all_rows, category_line, created, finance, one_line, paper, paper_of,
+  Agency, advance_cash, all_rows, category_line, created, finance, one_line, cost_of, paper_of,
   totals_of, with_agency,
 }
 
@@ -11,7 +11,7 @@ with scenarios
 // The dairy's camera has cost 2,000, and overrun 1 asks for the 1,000 that's over its limit.
 fn Agency.overrun_camera(self) {
   @agree_estimate(@dairy, one_line("camera", 1000))
-  _ = created(@add_bill(created(@add_shoot([(@dairy.id, 1)])), paper("1", "camera", 2000)))
+  _ = created(@add_bill(created(@add_shoot([(@dairy.id, 1)])), cost_of("1", "camera", 2000)))
   _ = created(@ask_overrun(@dairy, "camera", 1000))
 }
 
@@ -40,7 +40,7 @@ test "a client who approves part of an overrun approves none of it" {
 test "a shared cost isn't voided for every job when one job is named" {
   with_agency(agency => {
     jobs = agency.share_cameras()
-    _ = created(agency.add_bill(1, paper("1", "camera", 900)))
+    _ = created(agency.add_bill(1, cost_of("1", "camera", 900)))
     expect agency.producer.post("/costs/1/void", `{"job_id": 1}`).status() == 400
     expect totals_of(jobs, "billable") == "600.00 300.00"
 
@@ -53,7 +53,7 @@ test "a mistyped filter lists nothing" {
   with_agency(agency => {
     agency.overrun_camera()
     for reference in ["2", "3"] {
-      _ = created(agency.add_bill(1, paper(reference, "camera", 10)))
+      _ = created(agency.add_bill(1, cost_of(reference, "camera", 10)))
     }
 
     for (path, name) in [

@@ -5,7 +5,7 @@ import random { Rng }
 import server/scenarios { Reply }
 import ../money { Egp }
 import ./steps {
-  Agency, advance_cash, backup_items, by_line, created, estimate_of, one_line, paper, with_agency,
+  Agency, advance_cash, backup_items, by_line, created, estimate_of, one_line, cost_of, with_agency,
 }
 
 with scenarios
@@ -49,10 +49,10 @@ test "a bill is taken the first time and no other, however it's spelled" (seed: 
       (name, serial) = (["حسن", "حسين"][rng.below(2)], ["19", "91", "a19"][rng.below(3)])
       (payee, reference) = (spelled(edit rng, name), spelled(edit rng, serial))
       reply = match rng.below(3) {
-        0 => agency.add_bill(shoot, paper(reference, "crew", 10, payee: payee))
-        1 => agency.add_receipt(advance, paper(reference, "crew", 10, payee: payee))
+        0 => agency.add_bill(shoot, cost_of(reference, "crew", 10, payee: payee))
+        1 => agency.add_receipt(advance, cost_of(reference, "crew", 10, payee: payee))
         else => {
-          order = created(agency.add_order(shoot, paper("PO {number}", "crew", 10, payee: payee)))
+          order = created(agency.add_order(shoot, cost_of("PO {number}", "crew", 10, payee: payee)))
           agency.add_invoice(order, reference, 10)
         }
       }
@@ -82,13 +82,13 @@ test "a category is one line of the bill, however each route spells it" (seed: I
     // Four costs of 10 end up under shipping, and one stays under lodging.
     shoot = created(agency.add_shoot([(1, 1)]))
     advance = created(advance_cash(shoot, 100))
-    _ = created(agency.add_bill(shoot, paper("1", spelled(edit rng, shipping), 10)))
-    _ = created(agency.add_receipt(advance, paper("2", spelled(edit rng, shipping), 10)))
-    order = created(agency.add_order(shoot, paper("3", spelled(edit rng, shipping), 10)))
+    _ = created(agency.add_bill(shoot, cost_of("1", spelled(edit rng, shipping), 10)))
+    _ = created(agency.add_receipt(advance, cost_of("2", spelled(edit rng, shipping), 10)))
+    order = created(agency.add_order(shoot, cost_of("3", spelled(edit rng, shipping), 10)))
     _ = created(agency.add_invoice(order, "3", 10))
-    moved = created(agency.add_bill(shoot, paper("4", spelled(edit rng, lodging), 10)))
+    moved = created(agency.add_bill(shoot, cost_of("4", spelled(edit rng, lodging), 10)))
     expect agency.rematch(moved, dairy, spelled(edit rng, shipping)).status() == 200
-    _ = created(agency.add_bill(shoot, paper("5", spelled(edit rng, lodging), 10)))
+    _ = created(agency.add_bill(shoot, cost_of("5", spelled(edit rng, lodging), 10)))
 
     expect dairy.client.get("/jobs/1/bill").json_at("lines")
       == `[{"category":"شحن","treatment":"reimbursable","estimate":30.00,"overruns":20.00,"billable":40.00}]`
@@ -125,12 +125,12 @@ fn typed(edit rng: Rng, word: Str) -> Text {
 
 // Enters 10 on shoot 1, as a crew bill, a receipt on advance 1, or the invoice of a new order.
 fn Agency.spend(self, edit rng: Rng, payee: Str, reference: Str, category: Str) -> Reply {
-  body = paper(reference, category, 10, payee: payee)
+  body = cost_of(reference, category, 10, payee: payee)
   match rng.below(3) {
     0 => @add_bill(1, body)
     1 => @add_receipt(1, body)
     else => {
-      order = @add_order(1, paper("PO {rng.below(1 << 40)}", category, 10, payee: payee))
+      order = @add_order(1, cost_of("PO {rng.below(1 << 40)}", category, 10, payee: payee))
       @add_invoice(created(order), reference, 10)
     }
   }
@@ -204,7 +204,7 @@ test "a category is shown in lower case, and not as it's compared" {
     agency.agree_estimate(agency.dairy, estimate_of(lines))
     shoot = created(agency.add_shoot([(1, 1)]))
     for category in ["AUSSENDREH", "ΟΔΟΣ", "φωσ"] {
-      _ = created(agency.add_bill(shoot, paper(category, category, 100)))
+      _ = created(agency.add_bill(shoot, cost_of(category, category, 100)))
     }
 
     billed: List<Text> = ["außendreh 100.00", "οδος 100.00", "φως 100.00"]

@@ -151,7 +151,7 @@ pub fn Agency.add_shoot(self, shares: [(Int, Int)]) -> Reply {
 }
 
 // The body of a purchase order, a crew bill or a receipt.
-pub fn paper(
+pub fn cost_of(
   reference: Str,
   category: Str,
   amount: Egp,
@@ -267,7 +267,7 @@ pub fn advance_cash(shoot: Int, amount: Egp) -> Reply {
 }
 
 // `way` is "returns" or "top-ups".
-pub fn move_cash(advance: Int, way: Str, amount: Egp) -> Reply {
+pub fn record_cash(advance: Int, way: Str, amount: Egp) -> Reply {
   finance().post("/advances/{advance}/{way}", json.object().put("amount", amount).finish())
 }
 

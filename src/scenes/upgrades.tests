@@ -7,8 +7,8 @@ import server/test_db
 import ../database
 import ../spelling
 import ./steps {
-  all_rows, backup_items, by_line, category_line, created, finance, order_line, order_state, paper,
-  paper_of, refusal, start_upgraded, with_agency, with_old_database, with_upgraded_server,
+  all_rows, backup_items, by_line, category_line, created, finance, order_line, order_state,
+  cost_of, paper_of, refusal, start_upgraded, with_agency, with_old_database, with_upgraded_server,
 }
 
 with scenarios
@@ -75,8 +75,8 @@ test "an old bill is found in its saved spelling and its plain one, even on a cl
   rows = old_jobs() + [old_bill(1, payee, reference), close_first_job]
   with_upgraded_server(before_plain, rows, () => {
     for body in [
-      paper(reference, "crew", 10, payee: payee),
-      paper("No 19", "crew", 10, payee: "حسن"),
+      cost_of(reference, "crew", 10, payee: payee),
+      cost_of("No 19", "crew", 10, payee: "حسن"),
     ] {
       expect refusal(finance().post("/shoots/2/crew-bills", body)) == "409 duplicate"
     }
@@ -95,7 +95,7 @@ test "the server starts once the second copy is void" {
   bills = [old_bill(1, "حسن", "19"), old_bill(2, "حسن\u{200f}", "19")]
   void: Sql = "update cost set status = 'void', voided_by = 1 where id = 1"
   with_upgraded_server(before_plain, old_jobs() + bills + [void], () => {
-    again = finance().post("/shoots/1/crew-bills", paper("19", "crew", 10, payee: "حسن"))
+    again = finance().post("/shoots/1/crew-bills", cost_of("19", "crew", 10, payee: "حسن"))
     expect again.text_at("error") == "That's already cost 2."
   })
 }
@@ -121,7 +121,7 @@ test "an open job's old costs find their line, and a category that shows nothing
   })
 }
 
-test "the server doesn't start if that would move a closed job's figures" {
+test "the server doesn't start if that would change a closed job's figures" {
   estimate = old_estimate([("crew \u{200f}", "reimbursable")])
   expect_no_start(
     old_jobs() + estimate + [old_bill(1, "حسن", "19"), close_first_job],
@@ -157,7 +157,7 @@ const newly_same: List<(Text, Text)> = [
   ("\u{640}", "\u{640}\u{640}"),
 ]
 
-// It only ignored these in papers.
+// It only ignored these in payees and references.
 const newly_same_categories: List<(Text, Text)> = [
   ("art \t\u{2028}dept", "artdept"),
   ("unit \u{662}\u{6f0}\u{96f}", "unit 209"),
@@ -177,7 +177,7 @@ test "old costs find their lines, and an old bill is found in another spelling" 
     bill = finance().get("/jobs/1/bill")
     expect by_line(bill, "billable") == ["إضاءة 900.00", "art dept 300.00"]
     expect bill.json_at("total") == "1200.00"
-    again = finance().post("/shoots/1/crew-bills", paper("41", "crew", 10, payee: "احمد مصطفي"))
+    again = finance().post("/shoots/1/crew-bills", cost_of("41", "crew", 10, payee: "احمد مصطفي"))
     expect refusal(again) == "409 duplicate"
   })
 }
@@ -200,7 +200,8 @@ test "an old bill on a closed job gets the key that a new one would" {
   (saved, typed) = each(newly_same)
   rows = old_jobs() + [old_bill(1, "x{saved}", "y{saved}"), close_first_job]
   with_upgraded_server(before_everyday, rows, () => {
-    again = finance().post("/shoots/2/crew-bills", paper("y{typed}", "crew", 10, payee: "x{typed}"))
+    again =
+      finance().post("/shoots/2/crew-bills", cost_of("y{typed}", "crew", 10, payee: "x{typed}"))
     expect refusal(again) == "409 duplicate"
 
     // The database's rules are on again.
@@ -263,7 +264,7 @@ test "an old portion's move is on record, however its category was saved" {
 const fully_migrated: Size = database.Migrations.steps.size
 
 fn send_again(payee: Str, reference: Str) -> Text {
-  reply = finance().post("/shoots/1/crew-bills", paper(reference, "crew", 900, payee: payee))
+  reply = finance().post("/shoots/1/crew-bills", cost_of(reference, "crew", 900, payee: payee))
   if reply.status() == 201 { "201" } else { refusal(reply) }
 }
 
@@ -343,7 +344,7 @@ test "each old bill is found in any spelling, whatever key it was saved with" {
   with_upgraded_server(each(stages), old_jobs() + bills + [close_first_job], () => {
     for i, (saved, other) in same_words {
       for word in [saved, other] {
-        again = finance().post("/shoots/2/crew-bills", paper(word, "crew", 10, payee: word))
+        again = finance().post("/shoots/2/crew-bills", cost_of(word, "crew", 10, payee: word))
         expect again.body.contains("That's already cost {i + 1}.")
       }
     }
@@ -389,11 +390,11 @@ const spoil_keys: Sql = """
 test "a paper's lines aren't copies of each other or of their order, but a bill can be one" {
   with_agency(agency => {
     shoot = created(agency.add_shoot([(1, 1)]))
-    order = created(agency.add_order(shoot, paper("7", "set", 10)))
+    order = created(agency.add_order(shoot, cost_of("7", "set", 10)))
     body = paper_of("7", 20, [category_line("crew", 10), order_line(order, 10)])
     _ = created(agency.add_paper(shoot, body))
     run_sql(spoil_keys)
-    copied = created(agency.add_bill(shoot, paper("7", "crew", 20)))
+    copied = created(agency.add_bill(shoot, cost_of("7", "crew", 20)))
 
     since = scenarios.checkpoint()
     expect start_command("PORT=9001").wait_for_exit(1m) == 2
@@ -403,7 +404,7 @@ test "a paper's lines aren't copies of each other or of their order, but a bill 
     scenarios.kill()
     scenarios.start([])
     expect agency.add_paper(shoot, body).text_at("error") == "That's already paper 1."
-    expect refusal(agency.add_order(shoot, paper("7", "set", 10))) == "409 duplicate"
+    expect refusal(agency.add_order(shoot, cost_of("7", "set", 10))) == "409 duplicate"
     expect agency.void_paper(1).status() == 200
   })
 }
@@ -441,7 +442,7 @@ test "the server starts once an approved line is renamed, and the line is final 
     rename_as_readme_says()
     start_upgraded()
 
-    _ = created(finance().post("/shoots/1/crew-bills", paper("1", "lamps", 200)))
+    _ = created(finance().post("/shoots/1/crew-bills", cost_of("1", "lamps", 200)))
     expect finance().get("/jobs/1/bill").json_at("total") == "1200.00"
     expect run_sql(
       "update estimate_line set category = 'set' where category = 'lamps'"
