@@ -7,8 +7,8 @@ limits src/main.stet
 
   // One file says which rows a statement can reach. Plain SQL can reach any.
   only src/access may use server/tables
-  only src/reports may use src/access.charges_to_settle
-  only src/backup may use src/access.spellings_to_match, src/access.repaid_costs
-  only src/upgrade may use src/access.bills_to_key, src/access.copies_under
+  only src/reports may use src/access.portions_to_settle
+  only src/backup may use src/access.saved_categories, src/access.spent_portions
+  only src/upgrade may use src/access.standing_costs
   only src/main may use src/upgrade.refuse_copies, src/upgrade.correct_keys
   nobody may use db.unchecked

@@ -12,9 +12,9 @@ import server/row
 import server/row_ids { Id }
 import server/tables
 import server/verbs
-import ./backup { Item, Repaid, Spelling }
-import ./settlement { Charge }
-import ./upgrade { CostKeys, SavedBill }
+import ./category { Category }
+import ./costs { CostStatus }
+import ./money { Egp }
 
 // ## Callers
 
@@ -194,7 +194,7 @@ pub fn answerable_overruns(approver: Approver) -> Writable<Overruns, Everyone> {
 }
 
 // ## Shoots and what they cost
-// These name several clients' jobs, so only the agency reaches them.
+// These name several clients' jobs, so only the agency reaches them whole.
 
 pub type Shoots {}
 Shoots is tables.Shared { name = "shoot" }
@@ -242,71 +242,6 @@ pub fn papers(_: Staff) -> Writable<Papers, Everyone> { Papers.rows() }
 pub fn portions(_: Staff) -> Writable<Portions, Everyone> { Portions.rows() }
 pub fn moves(_: Staff) -> Writable<Moves, Everyone> { Moves.rows() }
 
-// There are two exceptions. A client's bill is worked out from its own job's totals. The client
-// mustn't be shown them, since they say what a fixed-price line cost.
-pub fn charges_to_settle(viewer: Viewer, job_id: Id<Jobs>) -> sql.Statement<Charge> {
-  """
-    select portion.category, cost.status, min(cost.id) as first_id,
-      sum(case cost.status
-        when 'committed' then coalesce(portion.remaining, portion.amount) else portion.amount
-      end) as amount
-    from {Portions.rows()} join {Costs.rows()} on cost.id = portion.cost_id
-    where portion.job_id = {job_id} and portion.job_id in (select job.id from {visible_jobs(viewer)})
-    group by portion.category, cost.status order by portion.category
-    """
-}
-
-// Its backup is worked out from its own job's portions. The client mustn't be shown these spellings
-// either, since they name what the agency absorbs.
-pub fn spellings_to_match(viewer: Viewer, job_id: Id<Jobs>) -> sql.Statement<Spelling> {
-  """
-    select distinct category as saved, category from {Portions.rows()}
-    where job_id = {job_id} and job_id in (select job.id from {visible_jobs(viewer)})
-    """
-}
-
-// What each of these lines bills goes to its costs, lowest id first, until none is left. The client
-// may be shown these rows, since the rest of what the line cost isn't in them.
-pub fn repaid_costs(viewer: Viewer, job_id: Id<Jobs>, repaid: [Repaid]) -> sql.Rows<Item> {
-  saved = repaid.map(row => row.spelling.saved)
-  shown = repaid.map(row => "{row.line.category}")
-  billable = repaid.map(row => row.line.billable)
-  """
-    select cost_id, category, payee, reference, least(amount, left_to_bill) as amount
-    from (
-      select portion.cost_id, line.shown as category, cost.payee, cost.reference, portion.amount,
-        line.billable + portion.amount
-          - sum(portion.amount) over (partition by line.shown order by portion.cost_id) as left_to_bill
-      from {Portions.rows()} join {Costs.rows()} on cost.id = portion.cost_id
-        join unnest({saved}::text[], {shown}::text[], {billable}::numeric[]) line (saved, shown, billable)
-          on line.saved = portion.category
-      where portion.job_id = {job_id} and portion.job_id in (select job.id from {visible_jobs(viewer)})
-        and cost.status = 'actual' and portion.amount > 0) spent
-    where left_to_bill > 0
-    """
-}
-
-// These two run at startup, for no caller, and on the table as any older build left it.
-pub fn bills_to_key() -> sql.Statement<SavedBill> {
-  "select id, payee, payee_key, reference, reference_key from {Costs.rows()} where status <> 'void'"
-}
-
-// The ids of each set of costs that would be one bill with these keys. A paper is named by its
-// first line, and a table from before papers has no `paper_line`.
-pub fn copies_under(corrected: [CostKeys]) -> sql.Statement<Text> {
-  (ids, payee_keys, reference_keys) = upgrade.columns(corrected)
-  """
-    select coalesce(string_agg(cost.id::text, ' and ' order by cost.id), '')
-    from {Costs.rows()}
-      left join unnest({ids}::bigint[], {payee_keys}::text[], {reference_keys}::text[])
-        corrected (id, payee_key, reference_key) on corrected.id = cost.id
-    where status <> 'void' and coalesce(to_jsonb(cost) ->> 'paper_line', '1') = '1'
-    group by coalesce(corrected.payee_key, cost.payee_key),
-      coalesce(corrected.reference_key, cost.reference_key), kind = 'purchase_order'
-    having count(*) > 1 order by min(cost.id)
-    """
-}
-
 // ## Cash advances
 // Producers enter the receipts, but only finance records that cash changed hands.
 
@@ -330,3 +265,73 @@ pub fn advances(_: Staff) -> Rows<Advances> { Advances.rows().read_only() }
 pub fn cash_records(_: Staff) -> Rows<CashRecords> { CashRecords.rows().read_only() }
 pub fn editable_advances(_: Finance) -> Writable<Advances, Everyone> { Advances.rows() }
 pub fn editable_cash_records(_: Finance) -> Writable<CashRecords, Everyone> { CashRecords.rows() }
+
+// ## What a job's bill and backup are worked out from
+// These reach one job's portions for anyone who can see that job. A client mustn't be shown the
+// rows themselves, since they say what a fixed-price line cost and what the agency absorbs. So each
+// has just the columns that one module needs, and package.stet keeps it to that module.
+
+fn job_portions(viewer: Viewer, job_id: Id<Jobs>) -> Rows<Portions> {
+  Portions.rows()
+    .where("job_id = {job_id} and job_id in (select job.id from {visible_jobs(viewer)})")
+    .read_only()
+}
+
+pub data PortionToSettle is Row {
+  cost_id: Id<Costs>,
+  category: Category,
+  status: CostStatus,
+  amount: Egp,
+  remaining: Egp?,
+}
+
+pub fn portions_to_settle(viewer: Viewer, job_id: Id<Jobs>) -> Rows<PortionToSettle> {
+  """
+    select portion.cost_id, portion.category, cost.status, portion.amount, portion.remaining
+    from {job_portions(viewer, job_id)} join {Costs.rows()} on cost.id = portion.cost_id
+    """
+}
+
+pub data SavedCategory is Row { category: Text }
+
+pub fn saved_categories(viewer: Viewer, job_id: Id<Jobs>) -> Rows<SavedCategory> {
+  "select category from {job_portions(viewer, job_id)}"
+}
+
+pub data SpentPortion is Row {
+  cost_id: Id<Costs>,
+  category: Text,
+  payee: Text,
+  reference: Text,
+  amount: Egp,
+}
+
+pub fn spent_portions(viewer: Viewer, job_id: Id<Jobs>) -> Rows<SpentPortion> {
+  """
+    select portion.cost_id, portion.category, cost.payee, cost.reference, portion.amount
+    from {job_portions(viewer, job_id)} join {Costs.rows()} on cost.id = portion.cost_id
+    where cost.status = 'actual'
+    """
+}
+
+// ## What the upgrade reads
+// It runs at startup, for no caller, so package.stet keeps this to upgrade.stet.
+
+pub data StandingCost is Row {
+  id: Int,
+  payee: Text,
+  payee_key: Text,
+  reference: Text,
+  reference_key: Text,
+  is_order: Bool,
+  is_later_line: Bool,  // of a paper
+}
+
+// The table may be as any older build left it, and one from before papers has no `paper_line`.
+pub fn standing_costs() -> Rows<StandingCost> {
+  """
+    select id, payee, payee_key, reference, reference_key, kind = 'purchase_order' as is_order,
+      coalesce(to_jsonb(cost) ->> 'paper_line', '1') <> '1' as is_later_line
+    from {Costs.rows()} where status <> 'void'
+    """
+}

@@ -18,7 +18,7 @@ pub fn add_routes(edit router: http.Router<Text>) {
 }
 
 // The amount is what the client is charged, which may be less than the job's portion.
-pub data Item is Json, Row {
+data Item is Json, Row {
   cost_id: Id<Costs>,
   category: Text,
   payee: Text,
@@ -28,16 +28,38 @@ pub data Item is Json, Row {
 
 // A portion's category, as it was saved and as it's read. Those differ in some old rows, and the
 // database doesn't know which spellings count as the same.
-pub data Spelling is Row { saved: Text, category: Category }
+data Spelling is Row { saved: Text, category: Category }
 
 // The portions that were saved with this spelling are on this line of the bill.
-pub data Repaid { spelling: Spelling, line: BillLine }
+data Repaid { spelling: Spelling, line: BillLine }
 
 fn list_backup(viewer: Viewer, edit tx: Tx, id: Id<Jobs>, paging: Paging) -> Page<Item> {
   bill = reports.show_bill(viewer, edit tx, id)
-  spellings = tx.all<Spelling>(access.spellings_to_match(viewer, id))
-  items = access.repaid_costs(viewer, id, repaid_at_cost(bill.lines, spellings))
+  spellings = tx.all<Spelling>(
+    "select distinct category as saved, category from {access.saved_categories(viewer, id)}"
+  )
+  items = share_out(viewer, id, repaid_at_cost(bill.lines, spellings))
   tx.page<Item>(items, "cost_id", paging.page())
+}
+
+// What each of these lines bills goes to its costs, lowest id first, until none is left. The client
+// may be shown these items, since the rest of what the line cost isn't in them.
+fn share_out(viewer: Viewer, job_id: Id<Jobs>, repaid: [Repaid]) -> sql.Rows<Item> {
+  saved = repaid.map(row => row.spelling.saved)
+  shown = repaid.map(row => "{row.line.category}")
+  billable = repaid.map(row => row.line.billable)
+  """
+    select cost_id, category, payee, reference, least(amount, left_to_bill) as amount
+    from (
+      select portion.cost_id, line.shown as category, portion.payee, portion.reference, portion.amount,
+        line.billable + portion.amount
+          - sum(portion.amount) over (partition by line.shown order by portion.cost_id) as left_to_bill
+      from {access.spent_portions(viewer, job_id)} portion
+        join unnest({saved}::text[], {shown}::text[], {billable}::numeric[]) line (saved, shown, billable)
+          on line.saved = portion.category
+      where portion.amount > 0) spent
+    where left_to_bill > 0
+    """
 }
 
 fn repaid_at_cost(lines: [BillLine], spellings: [Spelling]) -> List<Repaid> {

@@ -33,7 +33,14 @@ fn books_of(edit tx: Tx, viewer: Viewer, job: Job) -> Books {
     from {access.visible_overruns(viewer)}
     where job_id = {job.id} group by category, status order by category
     """)
-  charges = tx.all<Charge>(access.charges_to_settle(viewer, job.id))
+
+  // An open order counts for what remains of it, which is all of it until a part is invoiced.
+  charges = tx.all<Charge>("""
+    select category, status, min(cost_id) as first_id,
+      sum(case status when 'committed' then coalesce(remaining, amount) else amount end) as amount
+    from {access.portions_to_settle(viewer, job.id)}
+    group by category, status order by category
+    """)
   Books { lines, overruns, charges }
 }
 

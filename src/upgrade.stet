@@ -9,8 +9,8 @@ import ./access
 import ./database
 import ./spelling
 
-pub data CostKeys is Row { id: Int, payee_key: Text, reference_key: Text }
-pub data SavedBill is Row { payee: Text, reference: Text, keys: CostKeys }
+data CostKeys is Row { id: Int, payee_key: Text, reference_key: Text }
+data SavedBill is Row { payee: Text, reference: Text, keys: CostKeys }
 
 // `stet test` checks a statement that names no table against every schema, hence `existing`.
 type NoMigrations {}
@@ -56,7 +56,9 @@ pub fn correct_keys() {
 // The right keys of each standing cost that has others. Fails if they'd make two bills the same.
 fn corrected_keys() -> List<CostKeys> {
   var corrected = List<CostKeys>()
-  db.each_batch<SavedBill>(access.bills_to_key(), bills => {
+  saved: sql.Statement<SavedBill> =
+    "select id, payee, payee_key, reference, reference_key from {access.standing_costs()}"
+  db.each_batch<SavedBill>(saved, bills => {
     for bill in bills {
       keys = CostKeys {
         id: bill.keys.id,
@@ -71,7 +73,7 @@ fn corrected_keys() -> List<CostKeys> {
   // The index `entered_once` already keeps the saved keys apart.
   if corrected.is_empty() { return corrected }
 
-  copies = db.all<Text>(access.copies_under(corrected))
+  copies = copies_under(corrected)
   for ids in copies { Log.line("These costs are one bill: {ids}") }
   if not copies.is_empty() {
     fail config.invalid("DATABASE_URL", "it has a bill twice, so void one copy as README.md says")
@@ -80,6 +82,22 @@ fn corrected_keys() -> List<CostKeys> {
   corrected
 }
 
-pub fn columns(keys: [CostKeys]) -> (List<Int>, List<Text>, List<Text>) {
+// The ids of each set of costs that would be one bill with these keys. A paper is named by its
+// first line.
+fn copies_under(corrected: [CostKeys]) -> List<Text> {
+  (ids, payee_keys, reference_keys) = columns(corrected)
+  db.all<Text>("""
+    select coalesce(string_agg(cost.id::text, ' and ' order by cost.id), '')
+    from {access.standing_costs()} cost
+      left join unnest({ids}::bigint[], {payee_keys}::text[], {reference_keys}::text[])
+        corrected (id, payee_key, reference_key) on corrected.id = cost.id
+    where not cost.is_later_line
+    group by coalesce(corrected.payee_key, cost.payee_key),
+      coalesce(corrected.reference_key, cost.reference_key), cost.is_order
+    having count(*) > 1 order by min(cost.id)
+    """)
+}
+
+fn columns(keys: [CostKeys]) -> (List<Int>, List<Text>, List<Text>) {
   (keys.map(row => row.id), keys.map(row => row.payee_key), keys.map(row => row.reference_key))
 }
