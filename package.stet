@@ -10,5 +10,5 @@ limits src/main.stet
   only src/reports may use src/access.portions_to_settle
   only src/backup may use src/access.saved_categories, src/access.spent_portions
   only src/upgrade may use src/access.standing_costs
-  only src/main may use src/upgrade.refuse_copies, src/upgrade.correct_keys
+  only src/main may use src/upgrade.run
   nobody may use db.unchecked

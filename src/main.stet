@@ -17,7 +17,6 @@ import ./clients
 import ./closing
 import ./corrections
 import ./costs
-import ./database
 import ./estimates
 import ./jobs
 import ./orders
@@ -79,10 +78,7 @@ fn main() {
   // Transactions behave as if they ran one at a time, across all copies of the server. So what a
   // handler has checked is still true when it commits.
   var opened = db.open_from_settings(db.all_serializable())
-  upgrade.wait_for_database(edit opened)
-  with Db = opened { upgrade.refuse_copies() }
-  opened.migrate<database.Migrations>()
-  with Db = opened { upgrade.correct_keys() }
+  upgrade.run(edit opened)
 
   // Up to four cores serve requests. They share what's created above, and the database's
   // connections. Each has its own copy of anything that's created inside this call.
