@@ -1,7 +1,7 @@
 import tasks
 import server/scenarios
 import ./steps {
-  advance_cash, created, finance, record_cash, cost_of, portions, refusal, with_agency,
+  advance_cash, cost_of, created, finance, listed, portions, record_cash, refusal, with_agency,
 }
 
 with scenarios
@@ -43,11 +43,8 @@ test "an advance lists its cash in order, each with its note, and shows its tota
     _ = created(record_cash(advance, "returns", 700))
 
     cash = agency.producer.get("/advances/{advance}/cash")
-    expect cash.int_at("items.size") == 2
-    for at, expected in [`"top_up" 200.00 "Second night"`, `"cash_return" 700.00 ""`] {
-      expect ["kind", "amount", "note"].map(field => cash.json_at("items.{at}.{field}")).join(" ")
-        == expected
-    }
+    expect listed(cash, "items", ["kind", "amount", "note"])
+      == [`"top_up" 200.00 "Second night"`, `"cash_return" 700.00 ""`]
 
     shown = agency.producer.get("/advances/{advance}")
     expect ["amount", "topped_up", "spent", "returned", "balance"].map(name => shown.json_at(name))

@@ -43,7 +43,7 @@ test "an order isn't listed, and its invoices are until they're void" {
     order = created(agency.add_order(1, cost_of("PO", "camera", 9000, payee: "Cairo Rental")))
     expect agency.backup(agency.dairy).is_empty()
 
-    part = created(agency.add_part(order, "D1", 3000))
+    part = created(agency.add_invoice(order, "D1", 3000, is_final: false))
     _ = created(agency.add_invoice(order, "F1", 6300))
     expect agency.backup(agency.dairy)
       == ["camera, Cairo Rental, D1, 2000.00", "camera, Cairo Rental, F1, 4200.00"]

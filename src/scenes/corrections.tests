@@ -1,7 +1,7 @@
 import random
 import server/scenarios
 import ../money { Egp }
-import ./steps { Agency, by_line, created, one_line, cost_of, portions, refusal, with_agency }
+import ./steps { by_line, created, one_line, cost_of, portions, refusal, with_agency }
 
 with scenarios
 
@@ -99,7 +99,10 @@ test "any of an order's invoices, part or final, can be entered again with no ch
 
     // There are three invoices, of which one may be final. They may come to more than the order.
     (amounts, final) = (List.filled_by(3, _ => Egp.units(1 + rng.below(50_000))), rng.below(5))
-    var invoices = List.filled_by(3, at => agency.enter(order, at, amounts[at], at == final))
+    var invoices = List.filled_by(3, at => {
+      created(agency.add_invoice(order, "{at}", amounts[at], at == final))
+    })
+
     for _ in 0..5 {
       category = ["set", "crew", "catering", "drone"][rng.below(4)]
       expect agency.rematch(invoices[rng.below(3)], jobs[rng.below(3)], category).status() == 200
@@ -107,13 +110,8 @@ test "any of an order's invoices, part or final, can be entered again with no ch
       (at, before) =
         (rng.below(3), jobs.map(job => agency.producer.get("/jobs/{job.id}/actuals").body))
       expect agency.void(invoices[at]).status() == 200
-      invoices[at] = agency.enter(order, at, amounts[at], at == final)
+      invoices[at] = created(agency.add_invoice(order, "{at}", amounts[at], at == final))
       expect jobs.map(job => agency.producer.get("/jobs/{job.id}/actuals").body) == before
     }
   })
-}
-
-fn Agency.enter(self, order: Int, reference: Int, amount: Egp, is_final: Bool) -> Int {
-  if is_final { return created(@add_invoice(order, "{reference}", amount)) }
-  created(@add_part(order, "{reference}", amount))
 }

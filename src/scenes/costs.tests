@@ -2,7 +2,9 @@ import json
 import tasks
 import server/scenarios
 import server/test_db
-import ./steps { advance_cash, created, finance, one_line, cost_of, portions, refusal, with_agency }
+import ./steps {
+  advance_cash, cost_of, created, finance, listed, one_line, portions, refusal, with_agency,
+}
 
 with scenarios
 
@@ -181,9 +183,7 @@ test "costs are listed by shoot, job, advance and status" {
       ("advance_id=1", "3"),
       ("job_id=2&status=actual", "1 3"),
     ] {
-      page = agency.producer.get("/costs?{query}")
-      ids = List.filled_by(page.int_at("items.size"), i => page.json_at("items.{i}.id"))
-      expect ids.join(" ") == expected
+      expect listed(agency.producer.get("/costs?{query}"), "items", ["id"]).join(" ") == expected
     }
   })
 }

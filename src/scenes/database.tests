@@ -1,28 +1,14 @@
 // No route sends these statements. They show that the database would stop a new one that did.
 import sql
-import server/db { Db }
 import server/scenarios
 import server/test_db
 import ../money { Egp }
 import ./steps {
-  add_account, advance_cash, category_line, close, created, record_cash, cost_of, paper_of, reopen,
-  with_agency, with_upgraded_server,
+  add_account, advance_cash, category_line, close, cost_of, created, objection, paper_of,
+  record_cash, reopen, with_agency, with_upgraded_server,
 }
 
 with scenarios
-
-// Returns the name of the rule that a statement breaks, or "" if the database takes it.
-fn objection(statement: Sql) -> Text {
-  with db.Pool = db.new_pool(), Db = test_db.of_scene() {
-    db.transaction(tx => tx.execute(db.unchecked(statement))) catch e {
-      if e.cause is :duplicate(name) | :foreign_key(name) { return name }
-      if e.cause is not :rejected { fail e }
-      return "{e.log_tag()}"
-    }
-  }
-
-  ""
-}
 
 test "the database keeps portions adding up, and amounts as they were entered" {
   with_agency(agency => {
@@ -373,7 +359,7 @@ test "the database keeps an order's status and its jobs' commitments in step wit
   with_agency(agency => {
     shoot = created(agency.add_shoot([(1, 1), (2, 1)]))
     open = created(agency.add_order(shoot, cost_of("1", "set", 100)))
-    part = created(agency.add_part(open, "1", 40))
+    part = created(agency.add_invoice(open, "1", 40, is_final: false))
     invoiced = created(agency.add_order(shoot, cost_of("2", "set", 100)))
     final = created(agency.add_invoice(invoiced, "2", 40))
 

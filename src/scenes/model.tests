@@ -7,8 +7,8 @@ import ./plain {
   Status, positions, shoot_weights,
 }
 import ./steps {
-  Agency, Commercial, advance_cash, category_line, close, created, record_cash, order_line, cost_of,
-  paper_of, portions, reopen, with_agency,
+  Agency, Commercial, advance_cash, category_line, close, cost_of, created, items_at, listed,
+  order_line, paper_of, portions, record_cash, reopen, with_agency,
 }
 
 with scenarios
@@ -232,12 +232,7 @@ fn Run.record(edit self, reply: Reply, new: Cost) {
 fn Run.invoice(edit self, at: Int, amount: Piastres, is_final: Bool) {
   reference = @new_reference()
   order = @model.costs[at]
-  reply = if is_final {
-    @agency.add_invoice(order.id, "{reference}", Egp.units(amount))
-  } else {
-    @agency.add_part(order.id, "{reference}", Egp.units(amount))
-  }
-
+  reply = @agency.add_invoice(order.id, "{reference}", Egp.units(amount), is_final)
   if not agrees(reply, @model.takes_invoice(at, is_final)) { return }
   if is_final { @model.costs[at].state = :replaced }
   @record(reply, Cost {
@@ -417,13 +412,6 @@ const figure_names: List<Text> = [
   "saved",
 ]
 
-// Each item of a reply's list, as the values of these fields.
-fn listed(reply: Reply, list: Str, fields: [Text]) -> List<Text> {
-  List.filled_by(reply.int_at("{list}.size"), i => {
-    fields.map(field => reply.json_at("{list}.{i}.{field}")).join(" ")
-  })
-}
-
 fn expect_lines(reply: Reply, lines: [Line], names: List<Text>) {
   expected = lines.map(line => {
     figures = names.map(name => "{Egp.units(line.figures[name])}")
@@ -478,11 +466,9 @@ fn Run.compare_backup(self, job: Job, lines: [Line]) {
     page = @jobs[job].client.get(path)
     expect @agency.producer.get(path).body == page.body
     items += listed(page, "items", ["cost_id", "category", "reference", "amount"])
-    for i in 0..page.int_at("items.size") {
-      expect ids.add(page.int_at("items.{i}.cost_id"))
-      charged.get_or_insert(page.text_at("items.{i}.category"), 0) += json.decode<Egp>(
-        page.json_at("items.{i}.amount")
-      )
+    for item in items_at(page, "items") {
+      expect ids.add(item.int_at("cost_id"))
+      charged.get_or_insert(item.text_at("category"), 0) += json.decode<Egp>(item.json_at("amount"))
     }
 
     if not page.contains("next") { break }

@@ -1,18 +1,17 @@
 import tasks
 import server/scenarios
 import ./steps {
-  Agency, Commercial, close, created, by_line, estimate_of, finance, one_line, cost_of, refusal,
-  with_agency,
+  Agency, Commercial, by_line, close, cost_of, created, estimate_of, finance, items_at, one_line,
+  refusal, with_agency,
 }
 
 with scenarios
 
 // A job's moves, as in "cost 1: crew to catering, 400.00".
 fn moves(job: Commercial) -> List<Text> {
-  page = finance().get("/jobs/{job.id}/moves")
-  List.filled_by(page.int_at("items.size"), i => {
-    (left, joined) = (page.text_at("items.{i}.from"), page.text_at("items.{i}.to"))
-    "cost {page.int_at("items.{i}.cost_id")}: {left} to {joined}, {page.json_at("items.{i}.amount")}"
+  items_at(finance().get("/jobs/{job.id}/moves"), "items").map(move => {
+    (left, joined) = (move.text_at("from"), move.text_at("to"))
+    "cost {move.int_at("cost_id")}: {left} to {joined}, {move.json_at("amount")}"
   })
 }
 
@@ -124,8 +123,8 @@ test "a match on one part moves its order and its other parts, and later invoice
   with_agency(agency => {
     jobs = agency.share_shoot(one_line("set", 100_000), one_line("decor", 100_000))
     order = created(agency.add_order(1, cost_of("PO-1", "set", 90_000)))
-    first = created(agency.add_part(order, "1", 30_000))
-    _ = created(agency.add_part(order, "2", 15_000))
+    first = created(agency.add_invoice(order, "1", 30_000, is_final: false))
+    _ = created(agency.add_invoice(order, "2", 15_000, is_final: false))
     expect agency.rematch(first, agency.bank, "decor").status() == 200
 
     actuals = agency.producer.get("/jobs/2/actuals")
@@ -148,8 +147,8 @@ test "an invoiced order and a void part get no move, and an order with nothing l
   with_agency(agency => {
     dairy = agency.dairy
     order = created(agency.add_order(created(agency.add_shoot([(1, 1)])), cost_of("1", "set", 100)))
-    expect agency.void(created(agency.add_part(order, "1", 10))).status() == 200
-    part = created(agency.add_part(order, "1", 100))
+    expect agency.void(created(agency.add_invoice(order, "1", 10, is_final: false))).status() == 200
+    part = created(agency.add_invoice(order, "1", 100, is_final: false))
     final = created(agency.add_invoice(order, "2", 5))
     expect refusal(agency.rematch(order, dairy, "decor")) == "409 invoiced"
     expect agency.rematch(part, dairy, "decor").status() == 200
@@ -172,7 +171,7 @@ test "a part that races a match ends up on its order's line" {
       only: [],
       () => tasks.all(
         () => agency.rematch(order, agency.dairy, "decor").status(),
-        () => agency.add_part(order, "1", 30).status(),
+        () => agency.add_invoice(order, "1", 30, is_final: false).status(),
       ),
     )
 

@@ -61,6 +61,7 @@ test "an order shows the same fields everywhere, and its invoice doesn't take it
     expect agency.producer.get("/costs").json_at("items") == "[{without_portions}]"
     expect agency.producer.get("/jobs/1/paperwork").json_at("uninvoiced_orders")
       == "[{without_portions}]"
-    expect agency.add_part(created(order), "2", 300).text_at("description") == ""
+    expect agency.add_invoice(created(order), "2", 300, is_final: false).text_at("description")
+      == ""
   })
 }

@@ -3,9 +3,9 @@ import server/scenarios { Reply }
 import server/test_db
 import ../money { Egp }
 import ./steps {
-  Agency, Commercial, advance_cash, category_line, close, created, estimate_of, field_names,
-  one_line, order_line, order_state, cost_of, paper_of, portions, refusal, reopen, totals_of,
-  with_agency,
+  Agency, Commercial, advance_cash, category_line, close, cost_of, created, estimate_of,
+  field_names, items_at, one_line, order_line, order_state, paper_of, portions, refusal, reopen,
+  totals_of, with_agency,
 }
 
 with scenarios
@@ -26,7 +26,7 @@ fn rental(total: Egp = 13_000, payee: Str = "Cairo Rental") -> Text {
 
 // One field of each of a paper's costs.
 fn by_cost(reply: Reply, field: Str) -> List<Text> {
-  List.filled_by(reply.int_at("costs.size"), i => reply.text_at("costs.{i}.{field}"))
+  items_at(reply, "costs").map(cost => cost.text_at(field))
 }
 
 fn count_costs() -> Int { test_db.rows("select id from cost").size }
@@ -74,14 +74,14 @@ test "a paper is the same bill as a receipt or an invoice, whichever came first,
     order = created(agency.add_order(1, bill))
     id = created(agency.add_paper(1, rental()))
     expect refusal(agency.add_receipt(advance, bill)) == "409 duplicate"
-    expect refusal(agency.add_part(order, "٧٧", 5)) == "409 duplicate"
+    expect refusal(agency.add_invoice(order, "٧٧", 5, is_final: false)) == "409 duplicate"
 
     expect agency.void_paper(id).status() == 200
     for is_receipt in [true, false] {
       first = if is_receipt {
         agency.add_receipt(advance, bill)
       } else {
-        agency.add_part(order, "77", 5)
+        agency.add_invoice(order, "77", 5, is_final: false)
       }
 
       expect refusal(agency.add_paper(1, rental())) == "409 duplicate"

@@ -1,7 +1,7 @@
 // Helpers for the tests that run the real server beside an empty database.
 import json
 import sql
-import server/db { Schema }
+import server/db { Db, Schema }
 import server/scenarios { Reply, TestClient, as_user }
 import server/test_db
 import ../database
@@ -49,6 +49,24 @@ pub fn all_rows() -> List<List<Text?>> {
     table = sql.any_name(found[0] else panic("a table has a name"))
     test_db.rows("select saved::text from {table} saved order by 1")
   })
+}
+
+// Writes to the scene's database directly, as another program would.
+pub fn run_sql(statement: Sql) {
+  with db.Pool = db.new_pool(), Db = test_db.of_scene() {
+    db.transaction(tx => tx.execute(db.unchecked(statement)))
+  }
+}
+
+// Returns the name of the rule that a statement breaks, or "" if the database takes it.
+pub fn objection(statement: Sql) -> Text {
+  run_sql(statement) catch e {
+    if e.cause is :duplicate(name) | :foreign_key(name) { return name }
+    if e.cause is not :rejected { fail e }
+    return "{e.log_tag()}"
+  }
+
+  ""
 }
 
 fn with_token(name: Str, token: Str) -> TestClient {
@@ -139,14 +157,14 @@ pub fn Agency.ask_overrun(self, job: Commercial, category: Str, amount: Egp) -> 
 data Share is json.Json { job_id: Int, weight: Int }
 
 // Each share is a job's id and its weight.
-fn listed(shares: [(Int, Int)]) -> List<Share> {
+fn shares_of(shares: [(Int, Int)]) -> List<Share> {
   shares.map(((job_id, weight)) => Share { job_id, weight })
 }
 
 pub fn Agency.add_shoot(self, shares: [(Int, Int)]) -> Reply {
   @producer.post(
     "/shoots",
-    json.object().put("name", "Studio Misr").put("shares", listed(shares)).finish(),
+    json.object().put("name", "Studio Misr").put("shares", shares_of(shares)).finish(),
   )
 }
 
@@ -163,34 +181,30 @@ pub fn cost_of(
     .put("reference", reference)
     .put("category", category)
     .put("amount", amount)
-  if shares.is_empty() { body.finish() } else { body.put("shares", listed(shares)).finish() }
+  if shares.is_empty() { body.finish() } else { body.put("shares", shares_of(shares)).finish() }
 }
 
 pub fn Agency.add_bill(self, shoot: Int, body: Str) -> Reply {
   @producer.post("/shoots/{shoot}/crew-bills", body)
 }
 
-// A cost's portions, as in "1: 60.00, 2: 40.00".
-pub fn portions(cost: Reply) -> Text {
-  parts = List.filled_by(cost.int_at("portions.size"), i => {
-    "{cost.int_at("portions.{i}.job_id")}: {cost.json_at("portions.{i}.amount")}"
-  })
-
-  parts.join(", ")
-}
-
 pub fn Agency.add_order(self, shoot: Int, body: Str) -> Reply {
   @producer.post("/shoots/{shoot}/purchase-orders", body)
 }
 
-pub fn Agency.add_invoice(self, order: Int, reference: Str, amount: Egp) -> Reply {
-  body = json.object().put("reference", reference).put("amount", amount).finish()
-  @producer.post("/costs/{order}/invoice", body)
-}
-
-pub fn Agency.add_part(self, order: Int, reference: Str, amount: Egp) -> Reply {
-  body = json.object().put("reference", reference).put("amount", amount).put("final", false)
-  @producer.post("/costs/{order}/invoice", body.finish())
+// A final invoice doesn't say so, since that's the default.
+pub fn Agency.add_invoice(
+  self,
+  order: Int,
+  reference: Str,
+  amount: Egp,
+  is_final: Bool = true,
+) -> Reply {
+  body = json.object().put("reference", reference).put("amount", amount)
+  @producer.post(
+    "/costs/{order}/invoice",
+    if is_final { body.finish() } else { body.put("final", false).finish() },
+  )
 }
 
 // An order's status and what remains of it, as in "committed 60.00".
@@ -217,17 +231,12 @@ pub fn Agency.share_cameras(self) -> List<Commercial> {
   @share_shoot(one_line("camera", 100_000), one_line("camera", 100_000))
 }
 
-// The names of a JSON object's fields in their order, as in "id name".
-pub fn field_names(object: Str) -> Text {
-  json.parse(object).root().entries().map(member => member.name).join(" ")
-}
-
 pub fn Agency.void(self, cost: Int) -> Reply { @producer.post("/costs/{cost}/void", "") }
 
 // One of a paper's lines, under a category.
 pub fn category_line(category: Str, amount: Egp, shares: [(Int, Int)] = []) -> Text {
   line = json.object().put("category", category).put("amount", amount)
-  if shares.is_empty() { line.finish() } else { line.put("shares", listed(shares)).finish() }
+  if shares.is_empty() { line.finish() } else { line.put("shares", shares_of(shares)).finish() }
 }
 
 pub fn order_line(order: Int, amount: Egp, is_final: Bool = true) -> Text {
@@ -278,17 +287,45 @@ pub fn Agency.add_receipt(self, advance: Int, body: Str) -> Reply {
 pub fn close(job: Commercial) -> Reply { finance().post("/jobs/{job.id}/close", "") }
 pub fn reopen(job: Commercial) -> Reply { finance().post("/jobs/{job.id}/reopen", "") }
 
+// ## Reading replies
+
+// One item of a list in a reply. Its fields are read as a reply's are.
+pub type Listed { reply: read Reply, path: Text }
+
+pub fn items_at(reply: Reply, list: Str) -> List<Listed> {
+  List.filled_by(reply.int_at("{list}.size"), i => Listed { reply, path: "{list}.{i}" })
+}
+
+pub fn Listed.text_at(self, field: Str) -> Text { @reply.text_at("{@path}.{field}") }
+pub fn Listed.int_at(self, field: Str) -> Int { @reply.int_at("{@path}.{field}") }
+pub fn Listed.json_at(self, field: Str) -> Text { @reply.json_at("{@path}.{field}") }
+
+// Each item of a reply's list, as the JSON of these fields, as in `7 "crew" 60.00`.
+pub fn listed(reply: Reply, list: Str, fields: [Text]) -> List<Text> {
+  items_at(reply, list).map(item => fields.map(field => item.json_at(field)).join(" "))
+}
+
+// A cost's portions, as in "1: 60.00, 2: 40.00".
+pub fn portions(cost: Reply) -> Text {
+  items_at(cost, "portions")
+    .map(portion => "{portion.int_at("job_id")}: {portion.json_at("amount")}")
+    .join(", ")
+}
+
 // A page of a backup, with each item as in "camera, Hassan, 17, 600.00".
 pub fn backup_items(page: Reply) -> List<Text> {
-  List.filled_by(page.int_at("items.size"), i => {
-    texts = ["category", "payee", "reference"].map(field => page.text_at("items.{i}.{field}"))
-    "{texts.join(", ")}, {page.json_at("items.{i}.amount")}"
+  items_at(page, "items").map(item => {
+    texts = ["category", "payee", "reference"].map(field => item.text_at(field))
+    "{texts.join(", ")}, {item.json_at("amount")}"
   })
 }
 
 // One figure from each line of a bill or of actuals, as in "crew 60.00".
 pub fn by_line(report: Reply, figure: Str) -> List<Text> {
-  List.filled_by(report.int_at("lines.size"), i => {
-    "{report.text_at("lines.{i}.category")} {report.json_at("lines.{i}.{figure}")}"
-  })
+  items_at(report, "lines").map(line => "{line.text_at("category")} {line.json_at(figure)}")
+}
+
+// The names of a JSON object's fields in their order, as in "id name".
+pub fn field_names(object: Str) -> Text {
+  json.parse(object).root().entries().map(member => member.name).join(" ")
 }

@@ -1,14 +1,15 @@
 // The server starts on rows that older builds saved.
 import error
 import sql
-import server/db { Db, Schema }
+import server/db { Schema }
 import server/scenarios { start_command }
 import server/test_db
 import ../database
 import ../spelling
 import ./steps {
-  all_rows, backup_items, by_line, category_line, created, finance, order_line, order_state,
-  cost_of, paper_of, refusal, start_upgraded, with_agency, with_old_database, with_upgraded_server,
+  all_rows, backup_items, by_line, category_line, cost_of, created, finance, order_line,
+  order_state, paper_of, refusal, run_sql, start_upgraded, with_agency, with_old_database,
+  with_upgraded_server,
 }
 
 with scenarios
@@ -48,12 +49,6 @@ fn keyed_bill(
       returning id)
     insert into portion select id, {job}, 1, {category}, {amount} from bill
     """
-}
-
-fn run_sql(statement: Sql) {
-  with db.Pool = db.new_pool(), Db = test_db.of_scene() {
-    db.transaction(tx => tx.execute(db.unchecked(statement)))
-  }
 }
 
 const close_first_job: Sql = "update job set status = 'closed' where id = 1"
