@@ -1,27 +1,19 @@
 // These find each route by themselves, including any that's added later.
-import json
 import sql
 import server/access_test { Customer }
 import server/request_search
 import server/scenarios { TestClient }
 import server/test_db
 import ./steps {
-  add_account, add_client, advance_cash, category_line, created, estimate_of, finance, record_cash,
-  order_line, cost_of, paper_of, with_server,
+  Commercial, Sender, add_account, add_client, advance_cash, category_line, cost_of, created,
+  estimate_of, finance, order_line, paper_of, record_cash, with_server,
 }
 
 with scenarios
 
-fn add_job(client_id: Int, name: Str) -> (Int, Int) {
-  job = created(
-    finance().post("/jobs", json.object().put("client_id", client_id).put("name", name).finish())
-  )
-  (job, send_estimate(job, name))
-}
-
-fn send_estimate(job: Int, name: Str) -> Int {
+fn send_estimate(job: Commercial, name: Str) -> Int {
   lines = estimate_of([("{name} crew", "reimbursable", 20), ("{name} studio", "fixed", 20)])
-  created(finance().post("/jobs/{job}/estimates", lines))
+  created(finance().send_estimate(job, lines))
 }
 
 // Leaves the client with something at each stage, and returns one of its people and a producer.
@@ -32,63 +24,42 @@ fn set_up(name: Str) -> (TestClient, TestClient) {
   // its account out. So the first account is one that nobody calls with.
   _ = add_account("{name} spare", "client", client_id)
   (client, producer) = (add_account(name, "client", client_id), add_account("producer", "producer"))
-  (job, estimate) = add_job(client_id, name)
-  expect client.post("/estimates/{estimate}/approve", "").status() == 200
-  (other_job, withdrawn) = add_job(client_id, "{name} pending")
+  job = Commercial { id: created(finance().add_job(client_id, name)), client }
+  expect client.post("/estimates/{send_estimate(job, name)}/approve", "").status() == 200
+  other_job = Commercial { id: created(finance().add_job(client_id, "{name} pending")), client }
+  withdrawn = send_estimate(other_job, "{name} pending")
   expect producer.post("/estimates/{withdrawn}/withdraw", "").status() == 200
   expect client.post("/estimates/{send_estimate(other_job, name)}/decline", "").status() == 200
   _ = send_estimate(other_job, name)
 
-  overrun =
-    json.object().put("category", "{name} crew").put("amount", 5).put("reason", name).finish()
-  for _ in 0..4 { _ = created(producer.post("/jobs/{job}/overruns", overrun)) }
-  shoot = created(
-    producer.post(
-      "/shoots",
-      "\{\"name\":\"Studio Misr\",\"shares\":[\{\"job_id\":{job},\"weight\":1}]}",
-    )
-  )
-  _ = created(
-    producer.post("/shoots/{shoot}/crew-bills", cost_of("bill no. {job}", "{name} crew", 9))
-  )
-  order = created(
-    producer.post(
-      "/shoots/{shoot}/purchase-orders",
-      cost_of("order no. {job}", "unapproved drone", 9),
-    )
-  )
-  _ = created(
-    producer.post("/costs/{order}/invoice", "\{\"reference\":\"invoice no. {job}\",\"amount\":8}")
-  )
+  crew = "{name} crew"
+  for _ in 0..4 {
+    _ = created(producer.ask_overrun(job, crew, 5, reason: name))
+  }
+
+  shoot = created(producer.add_shoot([(job.id, 1)]))
+  _ = created(producer.add_bill(shoot, cost_of("bill no. {job.id}", crew, 9)))
+  order = created(producer.add_order(shoot, cost_of("order no. {job.id}", "unapproved drone", 9)))
+  _ = created(producer.add_invoice(order, "invoice no. {job.id}", 8))
   advance = created(advance_cash(shoot, 6))
-  _ = created(
-    producer.post("/advances/{advance}/receipts", cost_of("receipt no. {job}", "{name} crew", 2))
-  )
+  _ = created(producer.add_receipt(advance, cost_of("receipt no. {job.id}", crew, 2)))
   _ = created(record_cash(advance, "returns", 1))
 
-  lines = [category_line("{name} crew", 1), order_line(order, 2, false)]
-  on_paper = paper_of("paper no. {job}", 3, lines, advance: advance)
-  _ = created(producer.post("/shoots/{shoot}/papers", on_paper))
+  lines = [category_line(crew, 1), order_line(order, 2, false)]
+  _ = created(producer.add_paper(shoot, paper_of("paper no. {job.id}", 3, lines, advance: advance)))
 
-  open_order = created(
-    producer.post("/shoots/{shoot}/purchase-orders", cost_of("open order no. {job}", "set", 9))
-  )
-  rematch = json.object().put("job_id", job).put("category", "{name} crew").finish()
-  expect producer.post("/costs/{open_order}/match", rematch).status() == 200
+  open_order = created(producer.add_order(shoot, cost_of("open order no. {job.id}", "set", 9)))
+  expect producer.rematch(open_order, job, crew).status() == 200
 
-  _ = created(
-    producer.post("/shoots/{shoot}/crew-bills", cost_of("fixed no. {job}", "{name} studio", 9))
-  )
-  void = created(
-    producer.post("/shoots/{shoot}/crew-bills", cost_of("void no. {job}", "{name} crew", 1))
-  )
-  expect producer.post("/costs/{void}/void", "").status() == 200
+  _ = created(producer.add_bill(shoot, cost_of("fixed no. {job.id}", "{name} studio", 9)))
+  void = created(producer.add_bill(shoot, cost_of("void no. {job.id}", crew, 1)))
+  expect producer.void(void).status() == 200
 
   for list in [
     "/jobs",
-    "/jobs/{other_job}/estimates",
-    "/jobs/{job}/overruns",
-    "/jobs/{job}/backup",
+    "/jobs/{other_job.id}/estimates",
+    "/jobs/{job.id}/overruns",
+    "/jobs/{job.id}/backup",
   ] {
     expect client.get("{list}?after={client.get("{list}?limit=1").text_at("next")}").status() == 200
   }

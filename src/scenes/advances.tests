@@ -1,7 +1,8 @@
 import tasks
 import server/scenarios
 import ./steps {
-  advance_cash, cost_of, created, finance, listed, portions, record_cash, refusal, with_agency,
+  Sender, advance_cash, cost_of, created, finance, listed, portions, record_cash, refusal,
+  with_agency,
 }
 
 with scenarios

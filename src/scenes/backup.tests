@@ -1,7 +1,7 @@
 import server/scenarios { Reply, anonymous }
 import ./steps {
-  Agency, Commercial, advance_cash, backup_items, category_line, close, created, estimate_of,
-  finance, one_line, cost_of, paper_of, with_agency,
+  Agency, Commercial, Sender, advance_cash, backup_items, category_line, close, cost_of, created,
+  estimate_of, finance, one_line, paper_of, with_agency,
 }
 
 with scenarios

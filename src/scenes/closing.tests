@@ -1,6 +1,8 @@
 import tasks
 import server/scenarios
-import ./steps { advance_cash, close, created, record_cash, cost_of, refusal, reopen, with_agency }
+import ./steps {
+  Sender, advance_cash, close, cost_of, created, record_cash, refusal, reopen, with_agency,
+}
 
 with scenarios
 

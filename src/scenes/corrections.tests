@@ -1,7 +1,7 @@
 import random
 import server/scenarios
 import ../money { Egp }
-import ./steps { by_line, created, one_line, cost_of, portions, refusal, with_agency }
+import ./steps { Sender, by_line, cost_of, created, one_line, portions, refusal, with_agency }
 
 with scenarios
 

@@ -3,7 +3,7 @@ import tasks
 import server/scenarios
 import server/test_db
 import ./steps {
-  advance_cash, cost_of, created, finance, listed, one_line, portions, refusal, with_agency,
+  Sender, advance_cash, cost_of, created, finance, listed, one_line, portions, refusal, with_agency,
 }
 
 with scenarios

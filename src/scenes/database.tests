@@ -4,7 +4,7 @@ import server/scenarios
 import server/test_db
 import ../money { Egp }
 import ./steps {
-  add_account, advance_cash, category_line, close, cost_of, created, objection, paper_of,
+  Sender, add_account, advance_cash, category_line, close, cost_of, created, objection, paper_of,
   record_cash, reopen, with_agency, with_upgraded_server,
 }
 

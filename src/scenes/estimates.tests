@@ -1,6 +1,6 @@
 import tasks
 import server/scenarios
-import ./steps { created, estimate_of, finance, refusal, with_agency }
+import ./steps { Sender, created, estimate_of, finance, refusal, with_agency }
 
 with scenarios
 

@@ -7,8 +7,8 @@ import ./plain {
   Status, positions, shoot_weights,
 }
 import ./steps {
-  Agency, Commercial, advance_cash, category_line, close, cost_of, created, items_at, listed,
-  order_line, paper_of, portions, record_cash, reopen, with_agency,
+  Agency, Commercial, Sender, advance_cash, category_line, close, cost_of, created, items_at,
+  listed, order_line, paper_of, portions, record_cash, reopen, with_agency,
 }
 
 with scenarios

@@ -1,8 +1,8 @@
 import tasks
 import server/scenarios
 import ./steps {
-  Agency, Commercial, by_line, close, cost_of, created, estimate_of, finance, items_at, one_line,
-  refusal, with_agency,
+  Agency, Commercial, Sender, by_line, close, cost_of, created, estimate_of, finance, items_at,
+  one_line, refusal, with_agency,
 }
 
 with scenarios
@@ -75,10 +75,7 @@ test "moves are paged, oldest first" {
   with_agency(agency => {
     agency.add_one_bill("crew")
     for category in ["c", "b", "a"] {
-      expect finance()
-          .post("/costs/1/match", "\{\"job_id\":1,\"category\":\"{category}\"}")
-          .status()
-        == 200
+      expect finance().rematch(1, agency.dairy, category).status() == 200
     }
 
     first = agency.producer.get("/jobs/1/moves?limit=2")

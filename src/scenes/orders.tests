@@ -1,6 +1,6 @@
 import tasks
 import server/scenarios
-import ./steps { created, field_names, cost_of, portions, refusal, with_agency }
+import ./steps { Sender, cost_of, created, field_names, portions, refusal, with_agency }
 
 with scenarios
 

@@ -1,5 +1,5 @@
 import server/scenarios
-import ./steps { created, finance, refusal, with_agency }
+import ./steps { Sender, created, finance, refusal, with_agency }
 
 with scenarios
 

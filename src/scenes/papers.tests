@@ -3,7 +3,7 @@ import server/scenarios { Reply }
 import server/test_db
 import ../money { Egp }
 import ./steps {
-  Agency, Commercial, advance_cash, category_line, close, cost_of, created, estimate_of,
+  Agency, Commercial, Sender, advance_cash, category_line, close, cost_of, created, estimate_of,
   field_names, items_at, one_line, order_line, order_state, paper_of, portions, refusal, reopen,
   totals_of, with_agency,
 }

@@ -2,7 +2,7 @@
 import tasks
 import server/scenarios
 import ./steps {
-  close, created, one_line, order_state, cost_of, portions, refusal, totals_of, with_agency,
+  Sender, close, cost_of, created, one_line, order_state, portions, refusal, totals_of, with_agency,
 }
 
 with scenarios

@@ -3,8 +3,8 @@
 import server/scenarios { TestClient }
 import server/two_worlds
 import ./steps {
-  Agency, Commercial, add_agency, advance_cash, close, created, order_line, cost_of, paper_of,
-  with_server,
+  Agency, Commercial, Sender, add_agency, advance_cash, close, cost_of, created, order_line,
+  paper_of, with_server,
 }
 
 with scenarios

@@ -1,6 +1,7 @@
 import server/scenarios
 import ./steps {
-  Agency, Commercial, advance_cash, by_line, created, estimate_of, one_line, cost_of, with_agency,
+  Agency, Commercial, Sender, advance_cash, by_line, cost_of, created, estimate_of, one_line,
+  with_agency,
 }
 
 with scenarios

@@ -2,8 +2,8 @@
 // part.
 import server/scenarios { Reply }
 import ./steps {
-  Agency, advance_cash, all_rows, category_line, created, finance, one_line, cost_of, paper_of,
-  totals_of, with_agency,
+  Agency, Sender, advance_cash, all_rows, category_line, cost_of, created, finance, one_line,
+  paper_of, totals_of, with_agency,
 }
 
 with scenarios

@@ -1,5 +1,5 @@
 import server/scenarios
-import ./steps { created, with_agency }
+import ./steps { Sender, created, with_agency }
 
 with scenarios
 

@@ -5,7 +5,8 @@ import random { Rng }
 import server/scenarios { Reply }
 import ../money { Egp }
 import ./steps {
-  Agency, advance_cash, backup_items, by_line, created, estimate_of, one_line, cost_of, with_agency,
+  Agency, Sender, advance_cash, backup_items, by_line, cost_of, created, estimate_of, one_line,
+  with_agency,
 }
 
 with scenarios

@@ -96,9 +96,8 @@ pub data Commercial { id: Int, client: TestClient }
 
 pub fn add_commercial(producer: TestClient, name: Str) -> Commercial {
   client_id = add_client(name)
-  body = json.object().put("client_id", client_id).put("name", "{name} for Ramadan").finish()
   Commercial {
-    id: created(producer.post("/jobs", body)),
+    id: created(producer.add_job(client_id, "{name} for Ramadan")),
     client: add_account(name, "client", client_id),
   }
 }
@@ -115,6 +114,21 @@ pub fn add_agency() -> Agency {
 }
 
 pub fn with_agency(scene: fn(Agency)) { with_server(() => scene(add_agency())) }
+
+// Who sends a producer's requests: an `Agency`'s own producer, or any client that's signed in.
+pub trait Sender { caller(self) -> TestClient }
+
+pub Agency is Sender {
+  fn caller(self) -> TestClient { @producer }
+}
+
+pub TestClient is Sender {
+  fn caller(self) -> TestClient { self }
+}
+
+pub fn Sender.add_job(self, client_id: Int, name: Str) -> Reply {
+  @caller().post("/jobs", json.object().put("client_id", client_id).put("name", name).finish())
+}
 
 pub fn refusal(reply: Reply) -> Text { "{reply.status()} {reply.text_at("code")}" }
 
@@ -139,19 +153,24 @@ pub fn one_line(category: Str, limit: Egp) -> Text {
   estimate_of([(category, "reimbursable", limit)])
 }
 
-pub fn Agency.send_estimate(self, job: Commercial, body: Str = usual_estimate) -> Reply {
-  @producer.post("/jobs/{job.id}/estimates", body)
+pub fn Sender.send_estimate(self, job: Commercial, body: Str = usual_estimate) -> Reply {
+  @caller().post("/jobs/{job.id}/estimates", body)
 }
 
-pub fn Agency.agree_estimate(self, job: Commercial, body: Str = usual_estimate) {
+pub fn Sender.agree_estimate(self, job: Commercial, body: Str = usual_estimate) {
   id = created(@send_estimate(job, body))
   expect job.client.post("/estimates/{id}/approve", "").status() == 200
 }
 
-pub fn Agency.ask_overrun(self, job: Commercial, category: Str, amount: Egp) -> Reply {
-  body =
-    json.object().put("category", category).put("amount", amount).put("reason", "A second night")
-  @producer.post("/jobs/{job.id}/overruns", body.finish())
+pub fn Sender.ask_overrun(
+  self,
+  job: Commercial,
+  category: Str,
+  amount: Egp,
+  reason: Str = "A second night",
+) -> Reply {
+  body = json.object().put("category", category).put("amount", amount).put("reason", reason)
+  @caller().post("/jobs/{job.id}/overruns", body.finish())
 }
 
 data Share is json.Json { job_id: Int, weight: Int }
@@ -161,8 +180,8 @@ fn shares_of(shares: [(Int, Int)]) -> List<Share> {
   shares.map(((job_id, weight)) => Share { job_id, weight })
 }
 
-pub fn Agency.add_shoot(self, shares: [(Int, Int)]) -> Reply {
-  @producer.post(
+pub fn Sender.add_shoot(self, shares: [(Int, Int)]) -> Reply {
+  @caller().post(
     "/shoots",
     json.object().put("name", "Studio Misr").put("shares", shares_of(shares)).finish(),
   )
@@ -184,16 +203,16 @@ pub fn cost_of(
   if shares.is_empty() { body.finish() } else { body.put("shares", shares_of(shares)).finish() }
 }
 
-pub fn Agency.add_bill(self, shoot: Int, body: Str) -> Reply {
-  @producer.post("/shoots/{shoot}/crew-bills", body)
+pub fn Sender.add_bill(self, shoot: Int, body: Str) -> Reply {
+  @caller().post("/shoots/{shoot}/crew-bills", body)
 }
 
-pub fn Agency.add_order(self, shoot: Int, body: Str) -> Reply {
-  @producer.post("/shoots/{shoot}/purchase-orders", body)
+pub fn Sender.add_order(self, shoot: Int, body: Str) -> Reply {
+  @caller().post("/shoots/{shoot}/purchase-orders", body)
 }
 
 // A final invoice doesn't say so, since that's the default.
-pub fn Agency.add_invoice(
+pub fn Sender.add_invoice(
   self,
   order: Int,
   reference: Str,
@@ -201,7 +220,7 @@ pub fn Agency.add_invoice(
   is_final: Bool = true,
 ) -> Reply {
   body = json.object().put("reference", reference).put("amount", amount)
-  @producer.post(
+  @caller().post(
     "/costs/{order}/invoice",
     if is_final { body.finish() } else { body.put("final", false).finish() },
   )
@@ -231,7 +250,7 @@ pub fn Agency.share_cameras(self) -> List<Commercial> {
   @share_shoot(one_line("camera", 100_000), one_line("camera", 100_000))
 }
 
-pub fn Agency.void(self, cost: Int) -> Reply { @producer.post("/costs/{cost}/void", "") }
+pub fn Sender.void(self, cost: Int) -> Reply { @caller().post("/costs/{cost}/void", "") }
 
 // One of a paper's lines, under a category.
 pub fn category_line(category: Str, amount: Egp, shares: [(Int, Int)] = []) -> Text {
@@ -259,15 +278,15 @@ pub fn paper_of(
   "{heading.finish().trim_suffix("}")},\"lines\":[{lines.join(",")}]}"
 }
 
-pub fn Agency.add_paper(self, shoot: Int, body: Str) -> Reply {
-  @producer.post("/shoots/{shoot}/papers", body)
+pub fn Sender.add_paper(self, shoot: Int, body: Str) -> Reply {
+  @caller().post("/shoots/{shoot}/papers", body)
 }
 
-pub fn Agency.void_paper(self, id: Int) -> Reply { @producer.post("/papers/{id}/void", "") }
+pub fn Sender.void_paper(self, id: Int) -> Reply { @caller().post("/papers/{id}/void", "") }
 
-pub fn Agency.rematch(self, cost: Int, job: Commercial, category: Str) -> Reply {
+pub fn Sender.rematch(self, cost: Int, job: Commercial, category: Str) -> Reply {
   body = json.object().put("job_id", job.id).put("category", category).finish()
-  @producer.post("/costs/{cost}/match", body)
+  @caller().post("/costs/{cost}/match", body)
 }
 
 pub fn advance_cash(shoot: Int, amount: Egp) -> Reply {
@@ -280,8 +299,8 @@ pub fn record_cash(advance: Int, way: Str, amount: Egp) -> Reply {
   finance().post("/advances/{advance}/{way}", json.object().put("amount", amount).finish())
 }
 
-pub fn Agency.add_receipt(self, advance: Int, body: Str) -> Reply {
-  @producer.post("/advances/{advance}/receipts", body)
+pub fn Sender.add_receipt(self, advance: Int, body: Str) -> Reply {
+  @caller().post("/advances/{advance}/receipts", body)
 }
 
 pub fn close(job: Commercial) -> Reply { finance().post("/jobs/{job.id}/close", "") }

@@ -7,7 +7,7 @@ import server/test_db
 import ../database
 import ../spelling
 import ./steps {
-  all_rows, backup_items, by_line, category_line, cost_of, created, finance, order_line,
+  Sender, all_rows, backup_items, by_line, category_line, cost_of, created, finance, order_line,
   order_state, paper_of, refusal, run_sql, start_upgraded, with_agency, with_old_database,
   with_upgraded_server,
 }
@@ -73,11 +73,11 @@ test "an old bill is found in its saved spelling and its plain one, even on a cl
       cost_of(reference, "crew", 10, payee: payee),
       cost_of("No 19", "crew", 10, payee: "حسن"),
     ] {
-      expect refusal(finance().post("/shoots/2/crew-bills", body)) == "409 duplicate"
+      expect refusal(finance().add_bill(2, body)) == "409 duplicate"
     }
 
     // The database's rules are on again.
-    expect finance().post("/costs/1/void", "").status() == 409
+    expect finance().void(1).status() == 409
   })
 }
 
@@ -90,7 +90,7 @@ test "the server starts once the second copy is void" {
   bills = [old_bill(1, "حسن", "19"), old_bill(2, "حسن\u{200f}", "19")]
   void: Sql = "update cost set status = 'void', voided_by = 1 where id = 1"
   with_upgraded_server(before_plain, old_jobs() + bills + [void], () => {
-    again = finance().post("/shoots/1/crew-bills", cost_of("19", "crew", 10, payee: "حسن"))
+    again = finance().add_bill(1, cost_of("19", "crew", 10, payee: "حسن"))
     expect again.text_at("error") == "That's already cost 2."
   })
 }
@@ -172,7 +172,7 @@ test "old costs find their lines, and an old bill is found in another spelling" 
     bill = finance().get("/jobs/1/bill")
     expect by_line(bill, "billable") == ["إضاءة 900.00", "art dept 300.00"]
     expect bill.json_at("total") == "1200.00"
-    again = finance().post("/shoots/1/crew-bills", cost_of("41", "crew", 10, payee: "احمد مصطفي"))
+    again = finance().add_bill(1, cost_of("41", "crew", 10, payee: "احمد مصطفي"))
     expect refusal(again) == "409 duplicate"
   })
 }
@@ -195,12 +195,11 @@ test "an old bill on a closed job gets the key that a new one would" {
   (saved, typed) = each(newly_same)
   rows = old_jobs() + [old_bill(1, "x{saved}", "y{saved}"), close_first_job]
   with_upgraded_server(before_everyday, rows, () => {
-    again =
-      finance().post("/shoots/2/crew-bills", cost_of("y{typed}", "crew", 10, payee: "x{typed}"))
+    again = finance().add_bill(2, cost_of("y{typed}", "crew", 10, payee: "x{typed}"))
     expect refusal(again) == "409 duplicate"
 
     // The database's rules are on again.
-    expect finance().post("/costs/1/void", "").status() == 409
+    expect finance().void(1).status() == 409
   })
 }
 
@@ -259,7 +258,7 @@ test "an old portion's move is on record, however its category was saved" {
 const fully_migrated: Size = database.Migrations.steps.size
 
 fn send_again(payee: Str, reference: Str) -> Text {
-  reply = finance().post("/shoots/1/crew-bills", cost_of(reference, "crew", 900, payee: payee))
+  reply = finance().add_bill(1, cost_of(reference, "crew", 900, payee: payee))
   if reply.status() == 201 { "201" } else { refusal(reply) }
 }
 
@@ -339,7 +338,7 @@ test "each old bill is found in any spelling, whatever key it was saved with" {
   with_upgraded_server(each(stages), old_jobs() + bills + [close_first_job], () => {
     for i, (saved, other) in same_words {
       for word in [saved, other] {
-        again = finance().post("/shoots/2/crew-bills", cost_of(word, "crew", 10, payee: word))
+        again = finance().add_bill(2, cost_of(word, "crew", 10, payee: word))
         expect again.body.contains("That's already cost {i + 1}.")
       }
     }
@@ -437,7 +436,7 @@ test "the server starts once an approved line is renamed, and the line is final 
     rename_as_readme_says()
     start_upgraded()
 
-    _ = created(finance().post("/shoots/1/crew-bills", cost_of("1", "lamps", 200)))
+    _ = created(finance().add_bill(1, cost_of("1", "lamps", 200)))
     expect finance().get("/jobs/1/bill").json_at("total") == "1200.00"
     expect run_sql(
       "update estimate_line set category = 'set' where category = 'lamps'"
@@ -529,11 +528,11 @@ test "an old invoice is final, no figure changes, and a new part follows the old
     expect finance().get("/costs/2").json_at("final") == "true"
     expect order_state(1) == "invoiced 0.00" and order_state(3) == "committed 600.00"
 
-    part = finance().post("/costs/1/invoice", `{"reference":"3","amount":300,"final":false}`)
+    part = finance().add_invoice(1, "3", 300, is_final: false)
     expect part.status() == 201
     expect figures("billable") == ["set 2000.00", "decor 1000.00", "set 0.00"]
 
-    expect finance().post("/costs/2/void", "").status() == 200
+    expect finance().void(2).status() == 200
     expect figures("committed") == ["set 2200.00", "decor 900.00", "set 200.00"]
   })
 }
