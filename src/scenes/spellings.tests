@@ -6,123 +6,57 @@ import server/scenarios { Reply }
 import ../money { Egp }
 import ./steps {
   Agency, Sender, advance_cash, backup_items, by_line, cost_of, created, estimate_of, one_line,
-  with_agency,
+  refusal, with_agency,
 }
 
 with scenarios
 
-// Marks of direction, joiners, a soft hyphen, a byte order mark and a variation selector.
-const invisible: Str = "\u{200e}\u{200f}\u{61c}\u{202a}\u{202b}\u{202c}\u{2067}\u{2069}\u{200b}\u{200c}\u{200d}\u{ad}\u{feff}\u{fe0f}"
+// What's pasted looks like its word, and has other characters. What's typed looks different, but is
+// already in its plain spelling, so it's shown just as it is.
+type Source = pasted | typed
+
+// What can come between letters. In a paste, that's marks of direction, joiners, a soft hyphen, a
+// byte order mark or a variation selector. In typing, it's the kashida, a vowel mark or a space.
+table extras(source: Source) -> Str {
+  :pasted => "\u{200e}\u{200f}\u{61c}\u{202a}\u{202b}\u{202c}\u{2067}\u{2069}\u{200b}\u{200c}\u{200d}\u{ad}\u{feff}\u{fe0f}"
+  :typed  => "\u{640}\u{64b}\u{64c}\u{64d}\u{64e}\u{64f}\u{650}\u{651}\u{652}\u{670} "
+}
 
 // An Arabic letter has a character for each of its joined shapes, and a Latin one has wide forms.
-table ways_to_write(plain: Char) -> Str {
-  'ح'  => "ح\u{fea1}\u{fea2}\u{fea3}\u{fea4}"
-  'س'  => "س\u{feb1}\u{feb2}\u{feb3}\u{feb4}"
-  'ش'  => "ش\u{feb5}\u{feb6}\u{feb7}\u{feb8}"
-  'ك'  => "ك\u{fed9}\u{feda}\u{fedb}\u{fedc}"
-  'ن'  => "ن\u{fee5}\u{fee6}\u{fee7}\u{fee8}"
-  'ي'  => "ي\u{fef1}\u{fef2}\u{fef3}\u{fef4}"
-  'a'  => "aA\u{ff41}\u{ff21}"
-  '1'  => "1\u{661}\u{6f1}\u{ff11}"
-  '9'  => "9\u{669}\u{6f9}\u{ff19}"
-  else => panic("the tests' words have only these characters")
+table ways_to_write(source: Source, letter: Char) -> Text {
+  :pasted | 'ح' => "ح\u{fea1}\u{fea2}\u{fea3}\u{fea4}"
+  :pasted | 'س' => "س\u{feb1}\u{feb2}\u{feb3}\u{feb4}"
+  :pasted | 'ش' => "ش\u{feb5}\u{feb6}\u{feb7}\u{feb8}"
+  :pasted | 'ك' => "ك\u{fed9}\u{feda}\u{fedb}\u{fedc}"
+  :pasted | 'ن' => "ن\u{fee5}\u{fee6}\u{fee7}\u{fee8}"
+  :pasted | 'ي' => "ي\u{fef1}\u{fef2}\u{fef3}\u{fef4}"
+  :pasted | 'a' => "aA\u{ff41}\u{ff21}"
+  :pasted | '1' => "1\u{661}\u{6f1}\u{ff11}"
+  :pasted | '9' => "9\u{669}\u{6f9}\u{ff19}"
+  :typed  | 'ا' => "اأإآٱ"
+  :typed  | 'ي' => "يى"
+  :typed  | 'ه' => "هة"
+  :typed  | '1' => "1\u{661}\u{6f1}\u{967}"
+  _       | _   => "{letter}"
 }
 
 fn one_of(edit rng: Rng, chars: Str) -> Char { chars.char_list()[rng.below(chars.char_count())] }
 
-fn spelled(edit rng: Rng, word: Str) -> Text {
+// Only a paste has extras at its ends, or two of them in a row.
+fn spelled(edit rng: Rng, source: Source, word: Str) -> Text {
   var text = ""
-  for char in word.chars {
-    if rng.below(3) == 0 { text.push_char(one_of(edit rng, invisible)) }
-    text.push_char(one_of(edit rng, ways_to_write(char)))
-    if rng.below(3) == 0 { text.push_char(one_of(edit rng, invisible)) }
+  for letter in word.chars {
+    is_gap = source is :pasted or not text.is_empty()
+    if is_gap and rng.below(3) == 0 { text.push_char(one_of(edit rng, extras(source))) }
+    text.push_char(one_of(edit rng, ways_to_write(source, letter)))
+    if source is :pasted and rng.below(3) == 0 { text.push_char(one_of(edit rng, extras(source))) }
   }
 
   text
-}
-
-test "a bill is taken the first time and no other, however it's spelled" (seed: Int) {
-  with_agency(agency => {
-    shoot = created(agency.add_shoot([(1, 1)]))
-    advance = created(advance_cash(shoot, 100))
-    var rng = random.new(seed), entered = Set<(Text, Text)>()
-    for number in 0..16 {
-      (name, serial) = (["حسن", "حسين"][rng.below(2)], ["19", "91", "a19"][rng.below(3)])
-      (payee, reference) = (spelled(edit rng, name), spelled(edit rng, serial))
-      reply = match rng.below(3) {
-        0 => agency.add_bill(shoot, cost_of(reference, "crew", 10, payee: payee))
-        1 => agency.add_receipt(advance, cost_of(reference, "crew", 10, payee: payee))
-        else => {
-          order = created(agency.add_order(shoot, cost_of("PO {number}", "crew", 10, payee: payee)))
-          agency.add_invoice(order, reference, 10)
-        }
-      }
-
-      is_new = entered.add((name, serial))
-      expect reply.status() == if is_new { 201 } else { 409 }
-      if is_new {
-        expect reply.text_at("payee") == payee and reply.text_at("reference") == reference
-      } else {
-        expect reply.text_at("code") == "duplicate"
-      }
-    }
-
-    expect agency.producer.get("/jobs/1/actuals").json_at("totals.actual")
-      == "{entered.size * 10}.00"
-  })
-}
-
-test "a category is one line of the bill, however each route spells it" (seed: Int) {
-  with_agency(agency => {
-    var rng = random.new(seed)
-    (dairy, shipping, lodging) = (agency.dairy, "شحن", "سكن")
-    agency.agree_estimate(dairy, one_line(spelled(edit rng, shipping), 30))
-    overrun = created(agency.ask_overrun(dairy, spelled(edit rng, shipping), 20))
-    expect dairy.client.post("/overruns/{overrun}/approve", "").status() == 200
-
-    // Four costs of 10 end up under shipping, and one stays under lodging.
-    shoot = created(agency.add_shoot([(1, 1)]))
-    advance = created(advance_cash(shoot, 100))
-    _ = created(agency.add_bill(shoot, cost_of("1", spelled(edit rng, shipping), 10)))
-    _ = created(agency.add_receipt(advance, cost_of("2", spelled(edit rng, shipping), 10)))
-    order = created(agency.add_order(shoot, cost_of("3", spelled(edit rng, shipping), 10)))
-    _ = created(agency.add_invoice(order, "3", 10))
-    moved = created(agency.add_bill(shoot, cost_of("4", spelled(edit rng, lodging), 10)))
-    expect agency.rematch(moved, dairy, spelled(edit rng, shipping)).status() == 200
-    _ = created(agency.add_bill(shoot, cost_of("5", spelled(edit rng, lodging), 10)))
-
-    expect dairy.client.get("/jobs/1/bill").json_at("lines")
-      == `[{"category":"شحن","treatment":"reimbursable","estimate":30.00,"overruns":20.00,"billable":40.00}]`
-    expect agency.producer.get("/jobs/1/actuals").json_at("totals.absorbed") == "10.00"
-  })
-}
-
-// ## Spellings that look different
-
-// The kashida, the vowel marks and a space.
-const ignored: Str = "\u{640}\u{64b}\u{64c}\u{64d}\u{64e}\u{64f}\u{650}\u{651}\u{652}\u{670} "
-
-table ways_to_type(letter: Char) -> Text {
-  'ا'  => "اأإآٱ"
-  'ي'  => "يى"
-  'ه'  => "هة"
-  '1'  => "1\u{661}\u{6f1}\u{967}"
-  else => "{letter}"
 }
 
 // No two of these are the same, though some differ only in a hamza.
 const words: List<Text> = ["مايه", "مائه", "ماءه", "ميه", "اومي1", "اؤمي1"]
-
-// What it returns is already in its plain spelling, so it's shown just as it is.
-fn typed(edit rng: Rng, word: Str) -> Text {
-  var text = ""
-  for letter in word.chars {
-    if not text.is_empty() and rng.below(3) == 0 { text.push_char(one_of(edit rng, ignored)) }
-    text.push_char(one_of(edit rng, ways_to_type(letter)))
-  }
-
-  text
-}
 
 // Enters 10 on shoot 1, as a crew bill, a receipt on advance 1, or the invoice of a new order.
 fn Agency.spend(self, edit rng: Rng, payee: Str, reference: Str, category: Str) -> Reply {
@@ -137,23 +71,57 @@ fn Agency.spend(self, edit rng: Rng, payee: Str, reference: Str, category: Str) 
   }
 }
 
-test "a bill is taken the first time and no other, however it's typed" (seed: Int) {
+// Each source's payees and references, which are few so that bills repeat.
+const bills_from: List<(Source, List<Text>, List<Text>)> = [
+  (:pasted, ["حسن", "حسين"], ["19", "91", "a19"]),
+  (:typed, words, ["ا1", "1"]),
+]
+
+test "a bill is taken the first time and no other, however it's pasted or typed" (seed: Int) {
   with_agency(agency => {
     _ = created(advance_cash(created(agency.add_shoot([(1, 1)])), 100))
     var rng = random.new(seed), entered = Set<(Text, Text)>()
-    for _ in 0..24 {
-      (name, serial) = (words[rng.below(words.size)], ["ا1", "1"][rng.below(2)])
-      (payee, reference) = (typed(edit rng, name), typed(edit rng, serial))
-      reply = agency.spend(edit rng, payee, reference, "crew")
-      if entered.add((name, serial)) {
-        expect reply.text_at("payee") == payee and reply.text_at("reference") == reference
-      } else {
-        expect reply.text_at("code") == "duplicate"
+    for (source, names, serials) in bills_from {
+      for _ in 0..24 {
+        (name, serial) = (names[rng.below(names.size)], serials[rng.below(serials.size)])
+        (payee, reference) = (spelled(edit rng, source, name), spelled(edit rng, source, serial))
+        reply = agency.spend(edit rng, payee, reference, "crew")
+        if entered.add((name, serial)) {
+          expect reply.status() == 201
+          expect reply.text_at("payee") == payee and reply.text_at("reference") == reference
+        } else {
+          expect refusal(reply) == "409 duplicate"
+        }
       }
     }
 
     expect agency.producer.get("/jobs/1/actuals").json_at("totals.actual")
       == "{entered.size * 10}.00"
+  })
+}
+
+test "a category is one line of the bill, however each route spells it" (seed: Int) {
+  with_agency(agency => {
+    var rng = random.new(seed)
+    (dairy, shipping, lodging) = (agency.dairy, "شحن", "سكن")
+    agency.agree_estimate(dairy, one_line(spelled(edit rng, :pasted, shipping), 30))
+    overrun = created(agency.ask_overrun(dairy, spelled(edit rng, :pasted, shipping), 20))
+    expect dairy.client.post("/overruns/{overrun}/approve", "").status() == 200
+
+    // Four costs of 10 end up under shipping, and one stays under lodging.
+    shoot = created(agency.add_shoot([(1, 1)]))
+    advance = created(advance_cash(shoot, 100))
+    _ = created(agency.add_bill(shoot, cost_of("1", spelled(edit rng, :pasted, shipping), 10)))
+    _ = created(agency.add_receipt(advance, cost_of("2", spelled(edit rng, :pasted, shipping), 10)))
+    order = created(agency.add_order(shoot, cost_of("3", spelled(edit rng, :pasted, shipping), 10)))
+    _ = created(agency.add_invoice(order, "3", 10))
+    moved = created(agency.add_bill(shoot, cost_of("4", spelled(edit rng, :pasted, lodging), 10)))
+    expect agency.rematch(moved, dairy, spelled(edit rng, :pasted, shipping)).status() == 200
+    _ = created(agency.add_bill(shoot, cost_of("5", spelled(edit rng, :pasted, lodging), 10)))
+
+    expect dairy.client.get("/jobs/1/bill").json_at("lines")
+      == `[{"category":"شحن","treatment":"reimbursable","estimate":30.00,"overruns":20.00,"billable":40.00}]`
+    expect agency.producer.get("/jobs/1/actuals").json_at("totals.absorbed") == "10.00"
   })
 }
 
@@ -166,7 +134,7 @@ test "each word is one line, and is spelled as it was first approved or spent on
     var rng = random.new(seed), spent = Map<Text, Int>(), on_costs = Map<Text, Text>()
     for number in 0..14 {
       word = words[rng.below(words.size)]
-      category = typed(edit rng, word)
+      category = spelled(edit rng, :typed, word)
       is_moved = rng.below(4) == 0
       cost = created(
         agency.spend(edit rng, "Hassan", "{number}", if is_moved { "misc" } else { category })
@@ -176,11 +144,11 @@ test "each word is one line, and is spelled as it was first approved or spent on
       _ = on_costs.get_or_insert(word, category)
     }
 
-    var approved = Map.of_pairs([(words[0], typed(edit rng, words[0]))])
+    var approved = Map.of_pairs([(words[0], spelled(edit rng, :typed, words[0]))])
     agency.agree_estimate(dairy, one_line(approved[words[0]], 1000))
     for _ in 0..8 {
       word = words[rng.below(3)]
-      category = typed(edit rng, word)
+      category = spelled(edit rng, :typed, word)
       overrun = created(agency.ask_overrun(dairy, category, 1000))
       if rng.below(3) == 0 { continue }
       expect dairy.client.post("/overruns/{overrun}/approve", "").status() == 200
