@@ -1,11 +1,10 @@
 // No route sends these statements. They show that the database would stop a new one that did.
 import sql
 import server/scenarios
-import server/test_db
 import ../money { Egp }
 import ./steps {
-  Sender, add_account, advance_cash, category_line, close, cost_of, created, objection, paper_of,
-  record_cash, reopen, with_agency, with_upgraded_server,
+  Sender, advance_cash, category_line, close, cost_of, created, objection, paper_of, record_cash,
+  reopen, with_agency,
 }
 
 with scenarios
@@ -334,24 +333,6 @@ test "the database takes each bill once, and a receipt only on its advance's sho
     expect objection(copy_of(invoice, 1, "3")) == "invoiced_once"
     expect objection(copy_of(receipt, 2, "3")) == "receipt_is_on_its_shoot"
     expect objection(copy_of(receipt, 1, "3")) == ""
-  })
-}
-
-test "an estimate from before `sent_at` can still be approved, and takes no more lines" {
-  old_rows: List<Sql> = [
-    "insert into client (name) values ('dairy')",
-    "insert into job (client_id, name) values (1, 'Suhoor yoghurt')",
-    "insert into estimate (job_id) values (1)",
-    "insert into estimate_line values (1, 0, 'crew', 'fixed', 100, '')",
-  ]
-
-  with_upgraded_server(27, old_rows, () => {
-    expect test_db.rows("select id from estimate where sent_at is null").size == 1
-    expect objection("insert into estimate_line values (1, 1, 'drone', 'fixed', 7000, '')")
-      == "line_comes_with_its_estimate"
-    client = add_account("salma", "client", 1)
-    expect client.post("/estimates/1/approve", "").status() == 200
-    expect client.get("/jobs/1/bill").json_at("total") == "100.00"
   })
 }
 

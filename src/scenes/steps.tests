@@ -8,35 +8,10 @@ import ../database
 import ../main
 import ../money { Egp }
 
-const admin_token: Str = "the-admin's-token-for-tests"
+pub const admin_token: Str = "the-admin's-token-for-tests"
 
 pub fn with_server(scene: fn()) {
   test_db.run(main.main, database.Migrations.steps, settings: ["ADMIN_TOKEN={admin_token}"], scene)
-}
-
-// The database starts with just the first few migrations and these rows, and no server is running.
-pub fn with_old_database(migrated: Size, inserts: [Sql], scene: fn()) {
-  test_db.run(
-    main.main,
-    database.Migrations.steps[..migrated],
-    autostart: false,
-    settings: ["ADMIN_TOKEN={admin_token}", "PORT=8090"],
-    inserts: inserts,
-    scene,
-  )
-}
-
-// Each migration takes about 0.3 s of the scene's time, and `autostart` only waits for 10 s.
-pub fn start_upgraded() {
-  server = scenarios.start_command("")
-  expect scenarios.becomes_true(1m, () => server.stdout().contains("ready"))
-}
-
-pub fn with_upgraded_server(migrated: Size, inserts: [Sql], scene: fn()) {
-  with_old_database(migrated, inserts, () => {
-    start_upgraded()
-    scene()
-  })
 }
 
 // Every row of every table but the library's. A scene can't call `test_db.read_rows`, since its

@@ -1,313 +1,29 @@
-// The server starts on rows that older builds saved.
+// The server starts on rows that older builds saved. Each section tests one rule of an upgrade.
 import error
 import sql
-import server/db { Schema }
 import server/scenarios { start_command }
 import server/test_db
-import ../database
 import ../spelling
+import ./old_builds {
+  Stage, close_first_job, crew_at_cost, keyed_bill, old_bill, old_estimate, old_jobs, old_orders,
+  old_overrun, start_upgraded, void_old_cost, with_old_database, with_upgraded_server,
+}
 import ./steps {
-  Sender, all_rows, backup_items, by_line, category_line, cost_of, created, finance, order_line,
-  order_state, paper_of, refusal, run_sql, start_upgraded, with_agency, with_old_database,
-  with_upgraded_server,
+  Sender, add_account, all_rows, backup_items, by_line, category_line, cost_of, created, finance,
+  objection, order_line, order_state, paper_of, refusal, run_sql, with_agency,
 }
 
 with scenarios
 
-// How many migrations had run before each change of the rule.
-const oldest: Size = 26
-const before_plain: Size = 52
-const before_everyday: Size = 55
-
-fn old_jobs() -> List<Sql> {
-  [
-    "insert into client (name) values ('dairy')",
-    "insert into job (client_id, name) values (1, 'Suhoor yoghurt'), (1, 'Iftar milk')",
-    "insert into shoot (name) values ('Studio Misr'), ('Studio Misr')",
-    "insert into shoot_share values (1, 1, 1), (2, 2, 1)",
-  ]
-}
-
-// A crew bill on the job's own shoot.
-fn old_bill(job: Int, payee: Str, reference: Str, category: Str = "crew", amount: Int = 10) -> Sql {
-  keyed_bill(job, payee, reference, (payee.replace(" ", ""), reference), category, amount)
-}
-
-fn keyed_bill(
-  job: Int,
-  payee: Str,
-  reference: Str,
-  keys: (Str, Str),
-  category: Str = "crew",
-  amount: Int = 10,
-) -> Sql {
-  """
-    with bill as (
-      insert into cost (shoot_id, kind, status, payee, payee_key, reference, reference_key, amount,
-        description, entered_by)
-      values ({job}, 'crew_bill', 'actual', {payee}, {keys.0}, {reference}, {keys.1}, {amount}, '', 1)
-      returning id)
-    insert into portion select id, {job}, 1, {category}, {amount} from bill
-    """
-}
-
-const close_first_job: Sql = "update job set status = 'closed' where id = 1"
-
-// Expects the server not to start on these rows, and to log why.
-fn expect_no_start(inserts: [Sql], why: Str, migrated: Size = before_plain) {
-  with_old_database(migrated, inserts, () => {
-    since = scenarios.checkpoint()
-    expect start_command("").wait_for_exit(1m) == 2
-    expect since.was_logged(why)
-  })
-}
-
-fn rejected(step: Str) -> Text { "Migration step {step} was rejected with P0001" }
-fn one_bill(one: Int, other: Int) -> Text { "These costs are one bill: \"{one} and {other}\"" }
-
-test "an old bill is found in its saved spelling and its plain one, even on a closed job" {
-  (payee, reference) = ("\u{fea3}\u{feb4}\u{fee6}\u{200f}", "\u{202a}№\u{6f1}\u{6f9}\u{202c}")
-  rows = old_jobs() + [old_bill(1, payee, reference), close_first_job]
-  with_upgraded_server(before_plain, rows, () => {
-    for body in [
-      cost_of(reference, "crew", 10, payee: payee),
-      cost_of("No 19", "crew", 10, payee: "حسن"),
-    ] {
-      expect refusal(finance().add_bill(2, body)) == "409 duplicate"
-    }
-
-    // The database's rules are on again.
-    expect finance().void(1).status() == 409
-  })
-}
-
-test "the server doesn't start while a bill is counted twice" {
-  bills = [old_bill(1, "حسن", "19"), old_bill(1, "حسن", "20"), old_bill(2, "حسن\u{200f}", "19")]
-  expect_no_start(old_jobs() + bills, one_bill(1, 3))
-}
-
-test "the server starts once the second copy is void" {
-  bills = [old_bill(1, "حسن", "19"), old_bill(2, "حسن\u{200f}", "19")]
-  void: Sql = "update cost set status = 'void', voided_by = 1 where id = 1"
-  with_upgraded_server(before_plain, old_jobs() + bills + [void], () => {
-    again = finance().add_bill(1, cost_of("19", "crew", 10, payee: "حسن"))
-    expect again.text_at("error") == "That's already cost 2."
-  })
-}
-
-// The first job's approved estimate, with a line of this amount for each category and pricing.
-fn old_estimate(lines: [(Str, Str)], amount: Int = 100) -> List<Sql> {
-  rows: List<Sql> = lines.map(((category, pricing)) => "({category}::text, {pricing}::text)")
-  [
-    "insert into account (name, role, client_id) values ('Salma', 'client', 1)",
-    """
-      with sent as (insert into estimate (job_id) values (1) returning id)
-      insert into estimate_line select id, row_number() over (), category, pricing, {amount}, ''
-      from sent, (values {Sql.join(rows, ",")}) line (category, pricing)
-      """,
-    "update estimate set status = 'approved', decided_by = 2",
-  ]
-}
-
-test "an open job's old costs find their line, and a category that shows nothing is still read" {
-  estimate = old_estimate([("crew \u{200f}", "reimbursable"), ("\u{200f}", "fixed")])
-  with_upgraded_server(before_plain, old_jobs() + estimate + [old_bill(1, "حسن", "19")], () => {
-    expect finance().get("/jobs/1/bill").json_at("total") == "110.00"
-  })
-}
-
-test "the server doesn't start if that would change a closed job's figures" {
-  estimate = old_estimate([("crew \u{200f}", "reimbursable")])
-  expect_no_start(
-    old_jobs() + estimate + [old_bill(1, "حسن", "19"), close_first_job],
-    rejected("check_categories_by_plain_spelling"),
-  )
-}
-
-test "a closed job that spells each category in one way keeps its bill" {
-  estimate = old_estimate([("crew", "reimbursable"), ("set\u{200f}", "fixed")])
-  rows = old_jobs() + estimate + [old_bill(1, "حسن", "19"), close_first_job]
-  with_upgraded_server(before_plain, rows, () => {
-    expect finance().get("/jobs/1/bill").json_at("total") == "110.00"
-  })
-}
-
-test "the server doesn't start if a line at cost would become a fixed price" {
-  estimate = old_estimate([("crew", "fixed"), ("crew\u{200f}", "reimbursable")])
-  expect_no_start(old_jobs() + estimate, rejected("check_categories_by_plain_spelling"))
-}
-
-// ## Rows from before everyday spellings counted as the same
-
-fn expect_a_clash(inserts: [Sql]) {
-  expect_no_start(old_jobs() + inserts, rejected("compare_everyday_spellings"), before_everyday)
-}
-
-// Both of each pair are as the old build saved them, and it took them to differ.
-const newly_same: List<(Text, Text)> = [
-  ("أإآٱىة", "اااايه"),
-  ("م\u{640}\u{64b}\u{64c}\u{64d}\u{64e}\u{64f}\u{650}\u{651}\u{652}\u{670}ن", "من"),
-  ("ا\u{640}\u{654}", "ا"),
-  ("ى\u{654}", "ئ"),
-  ("\u{640}", "\u{640}\u{640}"),
-]
-
-// It only ignored these in payees and references.
-const newly_same_categories: List<(Text, Text)> = [
-  ("art \t\u{2028}dept", "artdept"),
-  ("unit \u{662}\u{6f0}\u{96f}", "unit 209"),
-  ("cre w\u{200f}", "crew"),
-]
-
-test "old costs find their lines, and an old bill is found in another spelling" {
-  rows = old_jobs()
-    + old_estimate([("إضاءة", "reimbursable"), ("art dept", "reimbursable")], 1000)
-    + [
-      old_bill(1, "حسن", "1", "اضاءه", 900),
-      old_bill(1, "حسن", "2", "art  dept", 200),
-      old_bill(1, "حسن", "3", "artdept", 100),
-      old_bill(2, "أحمد مصطفى", "41"),
-    ]
-  with_upgraded_server(each(before_plain, before_everyday), rows, () => {
-    bill = finance().get("/jobs/1/bill")
-    expect by_line(bill, "billable") == ["إضاءة 900.00", "art dept 300.00"]
-    expect bill.json_at("total") == "1200.00"
-    again = finance().add_bill(1, cost_of("41", "crew", 10, payee: "احمد مصطفي"))
-    expect refusal(again) == "409 duplicate"
-  })
-}
-
-test "old costs are each in the backup once, whatever spelling they were saved in" {
-  rows = old_jobs()
-    + old_estimate([("crew \u{200f}", "reimbursable"), ("crew", "reimbursable")])
-    + [
-      old_bill(1, "حسن", "1", "crew\u{200f}", 90),
-      old_bill(1, "حسن", "2", "crew", 80),
-      old_bill(1, "حسن", "3", "\u{ff43}rew", 70),
-    ]
-  with_upgraded_server(before_plain, rows, () => {
-    expect backup_items(finance().get("/jobs/1/backup"))
-      == ["crew, حسن, 1, 90.00", "crew, حسن, 2, 80.00", "crew, حسن, 3, 30.00"]
-  })
-}
-
-test "an old bill on a closed job gets the key that a new one would" {
-  (saved, typed) = each(newly_same)
-  rows = old_jobs() + [old_bill(1, "x{saved}", "y{saved}"), close_first_job]
-  with_upgraded_server(before_everyday, rows, () => {
-    again = finance().add_bill(2, cost_of("y{typed}", "crew", 10, payee: "x{typed}"))
-    expect refusal(again) == "409 duplicate"
-
-    // The database's rules are on again.
-    expect finance().void(1).status() == 409
-  })
-}
-
-test "the server doesn't start while a bill is there in two everyday spellings" {
-  (one, other) = each(newly_same)
-  bills = [old_bill(1, one, "41"), old_bill(2, other, "41")]
-  expect_no_start(old_jobs() + bills, one_bill(1, 2), before_everyday)
-}
-
-test "the server doesn't start if two of a closed job's lines would become one" {
-  (one, other) = each(newly_same + newly_same_categories)
-  expect_a_clash(
-    old_estimate([(one, "reimbursable")]) + [old_bill(1, "حسن", "1", other), close_first_job]
-  )
-}
-
-test "the server doesn't start if a fixed line and one at cost would become one" {
-  (one, other) = each(newly_same + newly_same_categories)
-  expect_a_clash(old_estimate([(one, "fixed"), (other, "reimbursable")]))
-}
-
-test "a void copy, a blank category and a closed job with no new clash don't stop it" {
-  void: Sql = "update cost set status = 'void', voided_by = 1 where id = 1"
-  lines = [("crew \u{200f}", "reimbursable"), ("مائة", "fixed"), ("\u{640}", "fixed")]
-  rows = old_jobs()
-    + old_estimate(lines)
-    + [old_bill(1, "أحمد", "41"), old_bill(1, "احمد", "41"), old_bill(1, "\u{640}", "1", "ماية")]
-    + [void, close_first_job]
-  with_upgraded_server(before_everyday, rows, () => {
-    expect finance().get("/jobs/1/bill").json_at("total") == "210.00"
-  })
-}
-
-test "an old estimate's two lines of one pricing become one" {
-  rows = old_jobs() + old_estimate([("إضاءة", "reimbursable"), ("اضاءه", "reimbursable")])
-  with_upgraded_server(before_everyday, rows + [old_bill(1, "حسن", "1", "اضاءة", 250)], () => {
-    expect by_line(finance().get("/jobs/1/bill"), "billable") == ["إضاءة 200.00"]
-  })
-}
-
-test "an old portion's move is on record, however its category was saved" {
-  rows = old_jobs() + [old_bill(1, "حسن", "1", "crew \u{200f}")]
-  with_upgraded_server(before_everyday, rows, () => {
-    for category in ["crew", "set"] {
-      body = "\{\"job_id\":1,\"category\":\"{category}\"}"
-      expect finance().post("/costs/1/match", body).status() == 200
-    }
-
-    moves = finance().get("/jobs/1/moves")
-    expect moves.int_at("items.size") == 1 and moves.text_at("items.0.from") == "crew"
-  })
-}
-
-// ## Bills that the migrations gave the wrong keys
-
-const fully_migrated: Size = database.Migrations.steps.size
-
-fn send_again(payee: Str, reference: Str) -> Text {
-  reply = finance().add_bill(1, cost_of(reference, "crew", 900, payee: payee))
-  if reply.status() == 201 { "201" } else { refusal(reply) }
-}
-
-fn crew_at_cost() -> List<Sql> {
-  old_jobs() + old_estimate([("crew", "reimbursable")], 50_000)
-}
-
-// The refusal came after `key_papers_by_plain_spelling`, which doesn't run again.
-test "a bill that the oldest build took after a refused upgrade is found" {
-  (payee, reference) =
-    each(("حسن", "\u{6f1}\u{6f9}"), ("حسن\u{200f}", "19"), ("\u{fea3}\u{feb4}\u{fee6}", "19"))
-  void: Sql = "update cost set status = 'void', voided_by = 1 where id = 2"
-  bills = [
-    old_bill(1, "أحمد", "41", amount: 900),
-    old_bill(1, "احمد", "41", amount: 900),
-    void,
-    old_bill(1, payee, reference, amount: 900),
-  ]
-  with_upgraded_server(before_everyday, crew_at_cost() + bills, () => {
-    expect send_again(payee, reference) == "409 duplicate"
-    expect finance().get("/jobs/1/bill").json_at("total") == "1800.00"
-  })
-}
-
-test "the server doesn't start on a copy that the oldest build took after a refused upgrade" {
-  bills = [
-    keyed_bill(1, "حسن", "\u{6f1}\u{6f9}", ("حسن", "19")),
-    old_bill(1, "حسن", "\u{6f1}\u{6f9}"),
-  ]
-  expect_no_start(crew_at_cost() + bills, one_bill(1, 2), each(before_everyday, fully_migrated))
-}
-
-test "an old bill in Devanagari digits is found, even if the database was already upgraded" {
-  rows = crew_at_cost() + [old_bill(1, "१२", "7", amount: 900)]
-  with_upgraded_server(each(before_plain, fully_migrated), rows, () => {
-    expect send_again("१२", "7") == "409 duplicate"
-    expect finance().get("/jobs/1/bill").json_at("total") == "900.00"
-  })
-}
-
-// An upgrade can stop after any migration, and an old build can then save more bills. So these
-// tests take nothing for granted about a saved key, and go by what was typed.
-const stages: List<Size> = [
-  oldest,
-  before_plain,
-  before_plain + 2,
-  before_everyday,
-  before_parts,
-  fully_migrated,
+// An upgrade can stop after any migration, and an old build can then save more bills. So the tests
+// that try all of these take nothing for granted about a saved key, and go by what was typed.
+const stages: List<Stage> = [
+  :oldest,
+  :before_plain,
+  :before_plain_check,
+  :before_everyday,
+  :before_parts,
+  :fully_migrated,
 ]
 
 // Each pair is one word, and no two pairs are the same word.
@@ -321,6 +37,90 @@ const same_words: List<(Text, Text)> = [
   ("Straße", "STRASSE"),
   ("a\u{2028}b", "A B"),
 ]
+
+// The build before everyday spellings saved both of each pair as they are, and took them to differ.
+const newly_same: List<(Text, Text)> = [
+  ("أإآٱىة", "اااايه"),
+  ("م\u{640}\u{64b}\u{64c}\u{64d}\u{64e}\u{64f}\u{650}\u{651}\u{652}\u{670}ن", "من"),
+  ("ا\u{640}\u{654}", "ا"),
+  ("ى\u{654}", "ئ"),
+  ("\u{640}", "\u{640}\u{640}"),
+]
+
+// That build ignored these differences in payees and references, but not in categories.
+const newly_same_categories: List<(Text, Text)> = [
+  ("art \t\u{2028}dept", "artdept"),
+  ("unit \u{662}\u{6f0}\u{96f}", "unit 209"),
+  ("cre w\u{200f}", "crew"),
+]
+
+// Expects the server not to start on these rows, and to log why.
+fn expect_no_start(inserts: [Sql], why: Str, stage: Stage = :before_plain) {
+  with_old_database(stage, inserts, () => {
+    since = scenarios.checkpoint()
+    expect start_command("").wait_for_exit(1m) == 2
+    expect since.was_logged(why)
+  })
+}
+
+// ## An old bill is found, so it isn't taken again
+
+fn send_again(payee: Str, reference: Str) -> Text {
+  reply = finance().add_bill(1, cost_of(reference, "crew", 900, payee: payee))
+  if reply.status() == 201 { "201" } else { refusal(reply) }
+}
+
+test "an old bill is found in its saved spelling and its plain one, even on a closed job" {
+  (payee, reference) = ("\u{fea3}\u{feb4}\u{fee6}\u{200f}", "\u{202a}№\u{6f1}\u{6f9}\u{202c}")
+  rows = old_jobs() + [old_bill(1, payee, reference), close_first_job]
+  with_upgraded_server(:before_plain, rows, () => {
+    for body in [
+      cost_of(reference, "crew", 10, payee: payee),
+      cost_of("No 19", "crew", 10, payee: "حسن"),
+    ] {
+      expect refusal(finance().add_bill(2, body)) == "409 duplicate"
+    }
+
+    // The database's rules are on again.
+    expect finance().void(1).status() == 409
+  })
+}
+
+test "an old bill on a closed job gets the key that a new one would" {
+  (saved, typed) = each(newly_same)
+  rows = old_jobs() + [old_bill(1, "x{saved}", "y{saved}"), close_first_job]
+  with_upgraded_server(:before_everyday, rows, () => {
+    again = finance().add_bill(2, cost_of("y{typed}", "crew", 10, payee: "x{typed}"))
+    expect refusal(again) == "409 duplicate"
+
+    // The database's rules are on again.
+    expect finance().void(1).status() == 409
+  })
+}
+
+// The refusal came after `key_papers_by_plain_spelling`, which doesn't run again.
+test "a bill that the oldest build took after a refused upgrade is found" {
+  (payee, reference) =
+    each(("حسن", "\u{6f1}\u{6f9}"), ("حسن\u{200f}", "19"), ("\u{fea3}\u{feb4}\u{fee6}", "19"))
+  bills = [
+    old_bill(1, "أحمد", "41", amount: 900),
+    old_bill(1, "احمد", "41", amount: 900),
+    void_old_cost(2),
+    old_bill(1, payee, reference, amount: 900),
+  ]
+  with_upgraded_server(:before_everyday, crew_at_cost() + bills, () => {
+    expect send_again(payee, reference) == "409 duplicate"
+    expect finance().get("/jobs/1/bill").json_at("total") == "1800.00"
+  })
+}
+
+test "an old bill in Devanagari digits is found, even if the database was already upgraded" {
+  rows = crew_at_cost() + [old_bill(1, "१२", "7", amount: 900)]
+  with_upgraded_server(each(Stage.before_plain, Stage.fully_migrated), rows, () => {
+    expect send_again("१२", "7") == "409 duplicate"
+    expect finance().get("/jobs/1/bill").json_at("total") == "900.00"
+  })
+}
 
 test "each old bill is found in any spelling, whatever key it was saved with" {
   // Each has the keys that the next one should have, or else ones that nothing should.
@@ -344,6 +144,56 @@ test "each old bill is found in any spelling, whatever key it was saved with" {
     }
 
     expect test_db.rows("select tgname from pg_trigger where tgenabled <> 'O'") == []
+  })
+}
+
+test "copies of the server that start together wait for the database, and correct its keys" {
+  rows = crew_at_cost() + [old_bill(1, "१२", "7")]
+  with_old_database(each(Stage.before_plain, Stage.fully_migrated), rows, () => {
+    scenarios.set_peer("sql", :down)
+    servers = [8090, 9001, 9002].map(port => start_command("PORT={port}"))
+    scenarios.wait(2m)
+    scenarios.set_peer("sql", :ok)
+    expect scenarios.becomes_true(
+      2m,
+      () => servers.all(server => server.stdout().contains("ready")),
+    )
+    expect send_again("12", "7") == "409 duplicate"
+  })
+}
+
+// ## Two copies of a bill stop the server, until one is void
+
+fn one_bill(one: Int, other: Int) -> Text { "These costs are one bill: \"{one} and {other}\"" }
+
+test "the server doesn't start while a bill is counted twice" {
+  bills = [old_bill(1, "حسن", "19"), old_bill(1, "حسن", "20"), old_bill(2, "حسن\u{200f}", "19")]
+  expect_no_start(old_jobs() + bills, one_bill(1, 3))
+}
+
+test "the server doesn't start while a bill is there in two everyday spellings" {
+  (one, other) = each(newly_same)
+  bills = [old_bill(1, one, "41"), old_bill(2, other, "41")]
+  expect_no_start(old_jobs() + bills, one_bill(1, 2), :before_everyday)
+}
+
+test "the server doesn't start on a copy that the oldest build took after a refused upgrade" {
+  bills = [
+    keyed_bill(1, "حسن", "\u{6f1}\u{6f9}", ("حسن", "19")),
+    old_bill(1, "حسن", "\u{6f1}\u{6f9}"),
+  ]
+  expect_no_start(
+    crew_at_cost() + bills,
+    one_bill(1, 2),
+    each(Stage.before_everyday, Stage.fully_migrated),
+  )
+}
+
+test "the server starts once the second copy is void" {
+  bills = [old_bill(1, "حسن", "19"), old_bill(2, "حسن\u{200f}", "19")]
+  with_upgraded_server(:before_plain, old_jobs() + bills + [void_old_cost(1)], () => {
+    again = finance().add_bill(1, cost_of("19", "crew", 10, payee: "حسن"))
+    expect again.text_at("error") == "That's already cost 2."
   })
 }
 
@@ -403,18 +253,116 @@ test "a paper's lines aren't copies of each other or of their order, but a bill 
   })
 }
 
-test "copies of the server that start together wait for the database, and correct its keys" {
-  rows = crew_at_cost() + [old_bill(1, "१२", "7")]
-  with_old_database(each(before_plain, fully_migrated), rows, () => {
-    scenarios.set_peer("sql", :down)
-    servers = [8090, 9001, 9002].map(port => start_command("PORT={port}"))
-    scenarios.wait(2m)
-    scenarios.set_peer("sql", :ok)
-    expect scenarios.becomes_true(
-      2m,
-      () => servers.all(server => server.stdout().contains("ready")),
-    )
-    expect send_again("12", "7") == "409 duplicate"
+// ## Old categories come under today's rule of spelling
+
+test "an open job's old costs find their line, and a category that shows nothing is still read" {
+  estimate = old_estimate([("crew \u{200f}", "reimbursable"), ("\u{200f}", "fixed")])
+  with_upgraded_server(:before_plain, old_jobs() + estimate + [old_bill(1, "حسن", "19")], () => {
+    expect finance().get("/jobs/1/bill").json_at("total") == "110.00"
+  })
+}
+
+test "old costs find their lines, and an old bill is found in another spelling" {
+  rows = old_jobs()
+    + old_estimate([("إضاءة", "reimbursable"), ("art dept", "reimbursable")], 1000)
+    + [
+      old_bill(1, "حسن", "1", "اضاءه", 900),
+      old_bill(1, "حسن", "2", "art  dept", 200),
+      old_bill(1, "حسن", "3", "artdept", 100),
+      old_bill(2, "أحمد مصطفى", "41"),
+    ]
+  with_upgraded_server(each(Stage.before_plain, Stage.before_everyday), rows, () => {
+    bill = finance().get("/jobs/1/bill")
+    expect by_line(bill, "billable") == ["إضاءة 900.00", "art dept 300.00"]
+    expect bill.json_at("total") == "1200.00"
+    again = finance().add_bill(1, cost_of("41", "crew", 10, payee: "احمد مصطفي"))
+    expect refusal(again) == "409 duplicate"
+  })
+}
+
+test "an old estimate's two lines of one pricing become one" {
+  rows = old_jobs() + old_estimate([("إضاءة", "reimbursable"), ("اضاءه", "reimbursable")])
+  with_upgraded_server(:before_everyday, rows + [old_bill(1, "حسن", "1", "اضاءة", 250)], () => {
+    expect by_line(finance().get("/jobs/1/bill"), "billable") == ["إضاءة 200.00"]
+  })
+}
+
+test "old costs are each in the backup once, whatever spelling they were saved in" {
+  rows = old_jobs()
+    + old_estimate([("crew \u{200f}", "reimbursable"), ("crew", "reimbursable")])
+    + [
+      old_bill(1, "حسن", "1", "crew\u{200f}", 90),
+      old_bill(1, "حسن", "2", "crew", 80),
+      old_bill(1, "حسن", "3", "\u{ff43}rew", 70),
+    ]
+  with_upgraded_server(:before_plain, rows, () => {
+    expect backup_items(finance().get("/jobs/1/backup"))
+      == ["crew, حسن, 1, 90.00", "crew, حسن, 2, 80.00", "crew, حسن, 3, 30.00"]
+  })
+}
+
+test "an old portion's move is on record, however its category was saved" {
+  rows = old_jobs() + [old_bill(1, "حسن", "1", "crew \u{200f}")]
+  with_upgraded_server(:before_everyday, rows, () => {
+    for category in ["crew", "set"] {
+      body = "\{\"job_id\":1,\"category\":\"{category}\"}"
+      expect finance().post("/costs/1/match", body).status() == 200
+    }
+
+    moves = finance().get("/jobs/1/moves")
+    expect moves.int_at("items.size") == 1 and moves.text_at("items.0.from") == "crew"
+  })
+}
+
+// ## That mustn't change a closed job, or make a fixed price of a line at cost
+
+fn rejected(step: Str) -> Text { "Migration step {step} was rejected with P0001" }
+
+fn expect_a_clash(inserts: [Sql]) {
+  expect_no_start(old_jobs() + inserts, rejected("compare_everyday_spellings"), :before_everyday)
+}
+
+test "the server doesn't start if that would change a closed job's figures" {
+  estimate = old_estimate([("crew \u{200f}", "reimbursable")])
+  expect_no_start(
+    old_jobs() + estimate + [old_bill(1, "حسن", "19"), close_first_job],
+    rejected("check_categories_by_plain_spelling"),
+  )
+}
+
+test "the server doesn't start if two of a closed job's lines would become one" {
+  (one, other) = each(newly_same + newly_same_categories)
+  expect_a_clash(
+    old_estimate([(one, "reimbursable")]) + [old_bill(1, "حسن", "1", other), close_first_job]
+  )
+}
+
+test "the server doesn't start if a line at cost would become a fixed price" {
+  estimate = old_estimate([("crew", "fixed"), ("crew\u{200f}", "reimbursable")])
+  expect_no_start(old_jobs() + estimate, rejected("check_categories_by_plain_spelling"))
+}
+
+test "the server doesn't start if a fixed line and one at cost would become one" {
+  (one, other) = each(newly_same + newly_same_categories)
+  expect_a_clash(old_estimate([(one, "fixed"), (other, "reimbursable")]))
+}
+
+test "a closed job that spells each category in one way keeps its bill" {
+  estimate = old_estimate([("crew", "reimbursable"), ("set\u{200f}", "fixed")])
+  rows = old_jobs() + estimate + [old_bill(1, "حسن", "19"), close_first_job]
+  with_upgraded_server(:before_plain, rows, () => {
+    expect finance().get("/jobs/1/bill").json_at("total") == "110.00"
+  })
+}
+
+test "a void copy, a blank category and a closed job with no new clash don't stop it" {
+  lines = [("crew \u{200f}", "reimbursable"), ("مائة", "fixed"), ("\u{640}", "fixed")]
+  rows = old_jobs()
+    + old_estimate(lines)
+    + [old_bill(1, "أحمد", "41"), old_bill(1, "احمد", "41"), old_bill(1, "\u{640}", "1", "ماية")]
+    + [void_old_cost(1), close_first_job]
+  with_upgraded_server(:before_everyday, rows, () => {
+    expect finance().get("/jobs/1/bill").json_at("total") == "210.00"
   })
 }
 
@@ -431,7 +379,7 @@ fn rename_as_readme_says() {
 
 test "the server starts once an approved line is renamed, and the line is final again" {
   lines = [("إضاءة", "fixed"), ("اضاءه", "reimbursable")]
-  with_old_database(oldest, old_jobs() + old_estimate(lines, 1000), () => {
+  with_old_database(:oldest, old_jobs() + old_estimate(lines, 1000), () => {
     expect start_command("").wait_for_exit(1m) == 2
     rename_as_readme_says()
     start_upgraded()
@@ -442,13 +390,6 @@ test "the server starts once an approved line is renamed, and the line is final 
       "update estimate_line set category = 'set' where category = 'lamps'"
     ) fails error.Error { cause: :rejected, .. }
   })
-}
-
-fn old_overrun(job: Int, category: Str, amount: Int) -> List<Sql> {
-  [
-    "insert into overrun (job_id, category, amount, reason) values ({job}, {category}, {amount}, '')",
-    "update overrun set status = 'approved', decided_by = 2 where status = 'pending'",
-  ]
 }
 
 // What stayed behind would join the other line, where an overrun raises a fixed price.
@@ -466,7 +407,7 @@ test "renaming a line changes no figure and no other job, and leaves every rule 
       old_bill(1, "حسن", "2", renamed, 20),
       old_bill(2, "حسن", "3", renamed, 40),
     ]
-  with_old_database(oldest, rows, () => {
+  with_old_database(:oldest, rows, () => {
     expect start_command("").wait_for_exit(1m) == 2
     rename_as_readme_says()
     expect test_db.rows("select tgname from pg_trigger where tgenabled <> 'O'") == []
@@ -485,36 +426,24 @@ test "renaming a line changes no figure and no other job, and leaves every rule 
   })
 }
 
-// ## Rows from before orders were invoiced in parts
+// ## Rows from before a column was added keep their meaning
 
-const before_parts: Size = 60
-
-// Two jobs share a shoot, 2 to 1. Order 1 has invoice 2, which job 2 has matched, and order 3 is
-// open.
-fn old_orders() -> List<Sql> {
-  [
+test "an estimate from before `sent_at` can still be approved, and takes no more lines" {
+  old_rows: List<Sql> = [
     "insert into client (name) values ('dairy')",
-    "insert into account (name, role, client_id) values ('Salma', 'client', 1)",
-    "insert into job (client_id, name) values (1, 'Suhoor yoghurt'), (1, 'Iftar milk')",
-    "insert into shoot (name) values ('Studio Misr')",
-    "insert into shoot_share values (1, 1, 2), (1, 2, 1)",
-    """
-      with sent as (insert into estimate (job_id) values (1), (2) returning id, job_id)
-      insert into estimate_line
-      select id, 0, case job_id when 1 then 'set' else 'decor' end, 'reimbursable', 100000, '' from sent
-      """,
-    "update estimate set status = 'approved', decided_by = 2",
-    """
-      with saved as (
-        insert into cost (shoot_id, kind, status, payee, payee_key, reference, reference_key, amount,
-          description, entered_by, order_id)
-        values (1, 'purchase_order', 'invoiced', 'Ali', 'ali', '1', '1', 3000, '', 1, null),
-          (1, 'invoice', 'actual', 'Ali', 'ali', '1', '1', 2700, '', 1, 1),
-          (1, 'purchase_order', 'committed', 'Ali', 'ali', '2', '2', 600, '', 1, null))
-      insert into portion values (1, 1, 2, 'set', 2000), (1, 2, 1, 'set', 1000),
-        (2, 1, 2, 'set', 1800), (2, 2, 1, 'decor', 900), (3, 1, 2, 'set', 400), (3, 2, 1, 'set', 200)
-      """,
+    "insert into job (client_id, name) values (1, 'Suhoor yoghurt')",
+    "insert into estimate (job_id) values (1)",
+    "insert into estimate_line values (1, 0, 'crew', 'fixed', 100, '')",
   ]
+
+  with_upgraded_server(:before_sent_at, old_rows, () => {
+    expect test_db.rows("select id from estimate where sent_at is null").size == 1
+    expect objection("insert into estimate_line values (1, 1, 'drone', 'fixed', 7000, '')")
+      == "line_comes_with_its_estimate"
+    client = add_account("salma", "client", 1)
+    expect client.post("/estimates/1/approve", "").status() == 200
+    expect client.get("/jobs/1/bill").json_at("total") == "100.00"
+  })
 }
 
 fn figures(figure: Str) -> List<Text> {
@@ -522,7 +451,7 @@ fn figures(figure: Str) -> List<Text> {
 }
 
 test "an old invoice is final, no figure changes, and a new part follows the old match" {
-  with_upgraded_server(before_parts, old_orders(), () => {
+  with_upgraded_server(:before_parts, old_orders(), () => {
     expect figures("actual") == ["set 1800.00", "decor 900.00", "set 0.00"]
     expect figures("committed") == ["set 400.00", "decor 0.00", "set 200.00"]
     expect finance().get("/costs/2").json_at("final") == "true"
