@@ -145,6 +145,14 @@ def renamed_line():
     assert "line_is_final" in psql("update estimate_line set category = 'set' where position = 1").stderr
 
 
+def rare_symbol_joins_its_letter():
+    """README.md warns of this. The migrations' own copy of the rule takes the two to differ."""
+    with new_agency([("\u03d2", "fixed", 1000), ("υ", "reimbursable", 500)]):
+        assert billed() == 1000
+    with serving(NEW):
+        assert billed() == 1500
+
+
 with tempfile.TemporaryDirectory() as builds:
     # LATER has today's rule of spelling, but only applied it to saved bills by its migrations.
     OLDEST, LATER = build("e99ec53", builds), build("9cf1644", builds)
@@ -156,4 +164,5 @@ with tempfile.TemporaryDirectory() as builds:
         sent_again_after_a_refusal(LATER, old)
         never_refused(old)
     renamed_line()
+    rare_symbol_joins_its_letter()
     print("passed")

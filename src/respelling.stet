@@ -5,7 +5,7 @@
 // - Their work on bills has been taken over by upgrade.stet. It refuses two copies of a bill before
 //   these run, and corrects every key afterward.
 // - Their checks on categories are still the only ones. So a category with one of those rare
-//   characters can join another with no refusal.
+//   characters can join another with no refusal, as README.md warns.
 import server/db
 
 // For the next two steps. It does to saved text what `spelling.plain` does to new text, and needs a
