@@ -194,7 +194,8 @@ pub fn answerable_overruns(approver: Approver) -> Writable<Overruns, Everyone> {
 }
 
 // ## Shoots and what they cost
-// These name several clients' jobs, so only the agency reaches them whole.
+// These name several clients' jobs, so these functions are only for the agency. The last two
+// sections of this file have the only other ways to reach costs and portions.
 
 pub type Shoots {}
 Shoots is tables.Shared { name = "shoot" }

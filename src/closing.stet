@@ -32,11 +32,13 @@ table Obstacle        | message: Literal {
   pending_overrun     | "The client hasn't answered an overrun."
 }
 
+spec fn comes_out_even(advance: Advance) -> Bool {
+  advance.spent + advance.returned == advance.amount + advance.topped_up
+}
+
 // Each advance has to come out even by itself, so one's shortfall can't hide behind another's.
 pub spec fn is_in_order(paperwork: Paperwork) -> Bool {
-  paperwork.advances.all(advance => {
-    advance.spent + advance.returned == advance.amount + advance.topped_up
-  })
+  paperwork.advances.all(advance => comes_out_even(advance))
     and paperwork.uninvoiced_orders.is_empty()
     and paperwork.pending_estimate_id is none
     and paperwork.pending_overruns.is_empty()
